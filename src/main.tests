@@ -36,3 +36,15 @@ test "only a parent adds people" {
     expect add_person("Mum", :parent).post("/people", body).status() == 201
   })
 }
+
+test "a parent can revoke any token but the admin's" {
+  with_server(() => {
+    (mum, ann) = (add_person("Mum", :parent), add_person("Ann"))
+    expect mum.get("/people").text_at("items.1.name") == "Mum"
+    expect ann.get("/people").status() == 403 and ann.delete("/people/2/token").status() == 403
+    expect mum.delete("/people/1/token").status() == 409
+    expect mum.delete("/people/9/token").status() == 404
+    expect admin().delete("/people/2/token").status() == 204
+    expect mum.get("/people").status() == 401
+  })
+}
