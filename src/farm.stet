@@ -1,0 +1,50 @@
+// A farm as the rules see it. Places, gates and groups are numbered from 0, and have no names.
+import json { Json }
+import sql { Row }
+
+// A plain gate is open or closed. A swing gate hangs between two ways, its left and its right, and
+// always has one open and the other shut. Either kind is `unknown` until somebody reports it.
+pub type Position = open | closed | left_open | right_open | unknown
+pub Position is Json
+pub Position is Row
+
+// What can shut an opening: nothing, a plain gate, or one side of a swing gate.
+pub type Barrier = gap | plain(Size) | left(Size) | right(Size)
+
+// A way between two places, which animals can take in either direction.
+pub data Opening { a: Size, b: Size, barrier: Barrier }
+
+pub data Farm {
+  is_road: List<Bool>,  // for each place
+  openings: List<Opening>,
+  may_mix: List<(Size, Size)>,  // pairs of groups, in either order
+}
+
+// Puts one gate in a position.
+pub data Step { gate: Size, position: Position }
+
+// Only a gate that's known to be across an opening holds animals back.
+pub fn Barrier.lets_through(self, positions: [Position]) -> Bool {
+  match self {
+    :gap => true
+    :plain(gate) => positions[gate] != :closed
+    :left(gate) => positions[gate] != :right_open
+    :right(gate) => positions[gate] != :left_open
+  }
+}
+
+pub proof fn an_unknown_gate_lets_animals_through(positions: [Position], gate: Size) {
+  require gate < positions.size, positions[gate] == :unknown
+
+  claim Barrier.plain(gate).lets_through(positions)
+  claim Barrier.left(gate).lets_through(positions) and Barrier.right(gate).lets_through(positions)
+}
+
+pub proof fn a_swing_gate_shuts_one_way(positions: [Position], gate: Size) {
+  require gate < positions.size
+
+  claim Barrier.left(gate).lets_through(positions) or Barrier.right(gate).lets_through(positions)
+  claim if positions[gate] is :left_open | :right_open {
+    Barrier.left(gate).lets_through(positions) != Barrier.right(gate).lets_through(positions)
+  }
+}
