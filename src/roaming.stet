@@ -27,6 +27,34 @@ pub spec fn is_walk(farm: Farm, positions: [Position], walk: [Int]) -> Bool {
   walk.size > 0 and every i in 1..walk.size { can_cross(farm, positions, walk[i - 1], walk[i]) }
 }
 
+pub spec fn positions_after(positions: [Position], steps: [Step]) -> [Position] {
+  claim result.size == positions.size
+
+  last = steps.last() else return positions
+  before = positions_after(positions, steps[..steps.size - 1])
+  if last.gate < before.size { before.with_item_at(last.gate, last.position) } else { before }
+}
+
+// Whether an animal that starts in the range could be in this place once the steps are done, if it
+// walks as far as it likes before the first step and after each one.
+pub spec fn could_reach(
+  farm: Farm,
+  positions: [Position],
+  range: [Bool],
+  steps: [Step],
+  place: Int,
+) -> Bool {
+  any walk: [Int] {
+    is_walk(farm, positions_after(positions, steps), walk)
+      and walk[walk.size - 1] == place
+      and if steps.size == 0 {
+        is_in(range, walk[0])
+      } else {
+        could_reach(farm, positions, range, steps[..steps.size - 1], walk[0])
+      }
+  }
+}
+
 pub spec fn is_in(range: [Bool], place: Int) -> Bool { range.get(place) == some(true) }
 
 // No opening that lets animals through leads out of the range.
@@ -49,6 +77,44 @@ pub proof fn no_walk_leaves(farm: Farm, positions: [Position], range: [Bool], wa
 
   if walk.size > 1 {
     no_walk_leaves(farm, positions, range, walk[..walk.size - 1])
+  }
+}
+
+// The range has every place that an animal could reach by the end of these steps.
+pub spec fn covers(
+  range: [Bool],
+  farm: Farm,
+  positions: [Position],
+  start: [Bool],
+  steps: [Step],
+) -> Bool {
+  every place: Int {
+    if could_reach(farm, positions, start, steps, place) { is_in(range, place) }
+  }
+}
+
+proof fn covers_next(
+  range: [Bool],
+  farm: Farm,
+  positions: [Position],
+  start: [Bool],
+  steps: [Step],
+  before: [Bool],
+) {
+  require is_fenced(farm, positions_after(positions, steps), range), is_within(before, range)
+  require if steps.size == 0 {
+    before == start
+  } else {
+    covers(before, farm, positions, start, steps[..steps.size - 1])
+  }
+
+  claim covers(range, farm, positions, start, steps)
+
+  now = positions_after(positions, steps)
+  prove every walk: [Int] {
+    if is_walk(farm, now, walk) and is_in(range, walk[0]) { is_in(range, walk[walk.size - 1]) }
+  } by {
+    no_walk_leaves(farm, now, range, walk)
   }
 }
 
@@ -78,4 +144,27 @@ pub fn spread(farm: Farm, positions: [Position], edit range: List<Bool>) {
 
     if not has_grown { return }
   }
+}
+
+// A group's range once the gates have been moved, one at a time.
+pub fn range_after(farm: Farm, positions: [Position], start: [Bool], steps: [Step]) -> List<Bool> {
+  claim result.size == start.size
+
+  // It misses no place that an animal could have reached, after any of the steps.
+  claim every done in 0..=steps.size { covers(result, farm, positions, start, steps[..done]) }
+
+  var now = copy positions, range = copy start
+  spread(farm, now, edit range)
+  proof covers_next(range, farm, positions, start, steps[..0], start)
+  for at, step in steps {
+    invariant now == positions_after(positions, steps[..at]) and range.size == start.size
+    invariant every done in 0..=at { covers(range, farm, positions, start, steps[..done]) }
+
+    spec before = range
+    now[step.gate] = step.position
+    spread(farm, now, edit range)
+    proof covers_next(range, farm, positions, start, steps[..at + 1], before)
+  }
+
+  range
 }

@@ -22,3 +22,21 @@ expect reached_from(0, [:open, :left_open]) == [0, 1, 2, 3]
 expect reached_from(0, [:open, :right_open]) == [0, 1, 2, 4]
 expect reached_from(3, [:open, :right_open]) == [3]
 expect reached_from(each(0..5), [:unknown, :unknown]) == [0, 1, 2, 3, 4]
+
+fn after(steps: [Step]) -> List<Bool> {
+  range_after(row, [:closed, :left_open], [true, false, false, false, false], steps)
+}
+
+const open_gate = Step { gate: 0, position: :open }
+const close_gate = Step { gate: 0, position: :closed }
+const swing_right = Step { gate: 1, position: :right_open }
+
+test "shutting a gate doesn't bring animals back" {
+  expect after([open_gate, close_gate]) == [true, true, true, true, false]
+  expect after([open_gate, close_gate, swing_right]) == [true, true, true, true, true]
+}
+
+test "the order of the steps matters" {
+  expect after([swing_right, open_gate]) == [true, true, true, false, true]
+  expect after([open_gate, swing_right]) == [true, true, true, true, true]
+}
