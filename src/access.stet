@@ -5,6 +5,7 @@ import json { Json }
 import keys
 import sql { Row }
 import server/auth
+import server/db
 import server/http { SignedIn, Staff }
 import server/tables
 
@@ -43,3 +44,14 @@ pub type People {}
 People is tables.Shared { name = "person" }
 
 pub fn people(_: Parent) -> sql.Writable<People, sql.Everyone> { People.rows() }
+
+// Its one row has the map.
+pub type Farms {}
+Farms is tables.Shared { name = "farm" }
+
+pub fn farm(_: Hand) -> sql.Rows<Farms> { Farms.rows().read_only() }
+
+pub fn farm_to_redraw(_: Parent) -> sql.Writable<Farms, sql.Everyone> { Farms.rows() }
+
+// Every change to the farm does this before it reads anything, so that changes take turns.
+pub fn lock_farm(edit tx: db.Tx) { _ = tx.one<Int>("select id from {Farms.rows()} for update") }

@@ -21,5 +21,15 @@ pub Migrations is db.Schema {
         insert into person (name, role) values ('admin', 'parent')
         """,
     ),
+    db.step(
+      "create_farm",
+      """
+        create table farm (
+          id bigint primary key check (id = 1),
+          version bigint not null,
+          map jsonb not null);
+        insert into farm values (1, 0, '\{"places": [], "gates": [], "groups": []}')
+        """,
+    ),
   ]
 }

@@ -10,10 +10,12 @@ import server/db { Db }
 import server/http
 import ./access { Role }
 import ./database
+import ./mapping
 import ./people
 
 fn add_routes(edit router: http.Router<Text>) {
   people.add_routes(edit router)
+  mapping.add_routes(edit router)
   router.health("/healthz", () => true)
 }
 
@@ -27,14 +29,14 @@ fn main() {
     fail config.invalid("ADMIN_TOKEN", "it's under 16 bytes, so it could be guessed")
   }
 
-  http_config = http.Config { max_body: 65_536, staff_role: Int(Role.parent) }
+  // These leave room for the largest map, with the longest names.
+  http_config = http.Config { max_body: 4 << 20, cpu: 2s, staff_role: Int(Role.parent) }
 
   // Check the settings first, since a migration can't be undone.
   http_config.validate(host)
 
-  // Transactions behave as if they ran one at a time, across all copies of the server. So what a
-  // handler has checked is still true when it commits.
-  var opened = db.open_from_settings(db.all_serializable())
+  // Changes to the farm all touch the same rows, so they take turns by `access.lock_farm`.
+  var opened = db.open_from_settings(db.all_read_committed())
   opened.migrate<database.Migrations>()
 
   // Up to four cores serve requests. They share what's created above, and the database's

@@ -1,8 +1,9 @@
 // These tests run the real server beside an empty database, on a simulated network and clock.
 import json
 import keys { FakeKeys }
+import tasks
 import server/db { Schema }
-import server/scenarios { TestClient, anonymous, as_user }
+import server/scenarios { Reply, TestClient, anonymous, as_user }
 import server/test_db
 
 with scenarios
@@ -46,5 +47,59 @@ test "a parent can revoke any token but the admin's" {
     expect mum.delete("/people/9/token").status() == 404
     expect admin().delete("/people/2/token").status() == 204
     expect mum.get("/people").status() == 401
+  })
+}
+
+// ## The map
+
+//   Top --top gate-- Lane --fork (left)--- Race --gap-- Shed
+//                     |  \--fork (right)-- Bull lane --bull gate-- Bull pen
+//        Road --road gate--+--heifer gate-- Flat
+const home_farm: Str = `
+  {"places": [
+     {"name": "Top", "kind": "paddock"}, {"name": "Flat", "kind": "paddock"},
+     {"name": "Bull pen", "kind": "paddock"}, {"name": "Lane", "kind": "lane"},
+     {"name": "Bull lane", "kind": "lane"}, {"name": "Race", "kind": "lane"},
+     {"name": "Shed", "kind": "shed"}, {"name": "Road", "kind": "road"}],
+   "gates": [
+     {"kind": "plain", "name": "top gate", "between": ["Top", "Lane"]},
+     {"kind": "plain", "name": "heifer gate", "between": ["Flat", "Lane"]},
+     {"kind": "plain", "name": "bull gate", "between": ["Bull pen", "Bull lane"]},
+     {"kind": "plain", "name": "road gate", "between": ["Lane", "Road"]},
+     {"kind": "swing", "name": "fork", "left": ["Lane", "Race"], "right": ["Lane", "Bull lane"]}],
+   "gaps": [["Race", "Shed"]],
+   "groups": ["cows", "heifers", "bull"]}
+  `
+
+fn draw(client: TestClient, map: Str, version: Int = 0) -> Reply {
+  client.put("/map", "\{\"version\": {version}, \"map\": {map}}")
+}
+
+test "only a parent draws the map, and everyone who's signed in can read it" {
+  with_server(() => {
+    ann = add_person("Ann")
+    expect ann.get("/map").int_at("map.places.size") == 0
+    expect draw(ann, home_farm).status() == 403
+    expect draw(admin(), home_farm).int_at("version") == 1
+    expect ann.get("/map").text_at("map.gates.4.right.1") == "Bull lane"
+    expect anonymous().get("/map").status() == 401
+
+    // What's read can be sent back.
+    expect admin().put("/map", ann.get("/map").body).int_at("version") == 2
+  })
+}
+
+test "a map that makes no sense is refused, and the reply says where" {
+  with_server(() => {
+    reply = draw(admin(), home_farm.replace(`["Race", "Shed"]`, `["Race", "Barn"]`))
+    expect reply.status() == 400 and reply.text_at("field") == "gaps[0][1]"
+    expect admin().get("/map").int_at("version") == 0
+  })
+}
+
+test "when two parents redraw the same map at once, one is told" {
+  with_server(() => {
+    parents = [admin(), add_person("Mum", :parent)]
+    expect tasks.map_index(2, i => draw(parents[i], home_farm).status()).sorted() == [200, 409]
   })
 }
