@@ -7,6 +7,7 @@ import sql { Row }
 import server/auth
 import server/db
 import server/http { SignedIn, Staff }
+import server/row
 import server/tables
 
 // In order of rank, since the library knows a role by its number.
@@ -45,6 +46,10 @@ People is tables.Shared { name = "person" }
 
 pub fn people(_: Parent) -> sql.Writable<People, sql.Everyone> { People.rows() }
 
+pub fn name_of(edit tx: db.Tx, hand: Hand) -> Text {
+  row.required(tx.one<Text>("select name from {People.rows()} where id::text = {hand.id}"))
+}
+
 // Its one row has the map.
 pub type Farms {}
 Farms is tables.Shared { name = "farm" }
@@ -55,3 +60,8 @@ pub fn farm_to_redraw(_: Parent) -> sql.Writable<Farms, sql.Everyone> { Farms.ro
 
 // Every change to the farm does this before it reads anything, so that changes take turns.
 pub fn lock_farm(edit tx: db.Tx) { _ = tx.one<Int>("select id from {Farms.rows()} for update") }
+
+pub type Gates {}
+Gates is tables.Shared { name = "gate" }
+
+pub fn gates(_: Hand) -> sql.Writable<Gates, sql.Everyone> { Gates.rows() }

@@ -31,5 +31,20 @@ pub Migrations is db.Schema {
         insert into farm values (1, 0, '\{"places": [], "gates": [], "groups": []}')
         """,
     ),
+    db.step(
+      "create_gate",
+      """
+        create table gate (
+          name text primary key,
+          is_swing boolean not null,
+          position text not null,
+          reported_at timestamptz,
+          reported_by text,
+          constraint position_suits_gate check (
+            position = 'unknown'
+            or (is_swing and position in ('left_open', 'right_open'))
+            or (not is_swing and position in ('open', 'closed'))))
+        """,
+    ),
   ]
 }

@@ -9,6 +9,7 @@ import server/config
 import server/db { Db }
 import server/http
 import ./access { Role }
+import ./chores
 import ./database
 import ./mapping
 import ./people
@@ -16,6 +17,7 @@ import ./people
 fn add_routes(edit router: http.Router<Text>) {
   people.add_routes(edit router)
   mapping.add_routes(edit router)
+  chores.add_routes(edit router)
   router.health("/healthz", () => true)
 }
 

@@ -1,9 +1,10 @@
 // These tests run the real server beside an empty database, on a simulated network and clock.
+import error
 import json
 import keys { FakeKeys }
 import tasks
 import server/db { Schema }
-import server/scenarios { Reply, TestClient, anonymous, as_user }
+import server/scenarios { Reply, TestClient, anonymous, as_user, kill, start }
 import server/test_db
 
 with scenarios
@@ -101,5 +102,70 @@ test "when two parents redraw the same map at once, one is told" {
   with_server(() => {
     parents = [admin(), add_person("Mum", :parent)]
     expect tasks.map_index(2, i => draw(parents[i], home_farm).status()).sorted() == [200, 409]
+  })
+}
+
+// ## Reports
+
+// Runs a scene on the home farm, as a helper.
+fn on_home_farm(scene: fn(TestClient)) {
+  with_server(() => {
+    expect draw(admin(), home_farm).status() == 200
+    scene(add_person("Ann"))
+  })
+}
+
+fn report_gate(client: TestClient, gate: Str, position: Str) -> Reply {
+  client.post("/reports", "\{\"gates\": [\{\"gate\": \"{gate}\", \"position\": \"{position}\"}]}")
+}
+
+fn positions(client: TestClient) -> Text {
+  reply = client.get("/gates")
+  List.filled_by(reply.int_at("gates.size"), at => reply.text_at("gates.{at}.position")).join(" ")
+}
+
+test "a gate is unknown until it's reported, and the report outlasts a restart" {
+  on_home_farm(ann => {
+    expect positions(ann) == "unknown unknown unknown unknown unknown"
+    expect report_gate(anonymous(), "fork", "left_open").status() == 401
+    expect report_gate(ann, "fork", "left_open").status() == 204
+    kill()
+    start([])
+    expect positions(ann) == "unknown unknown unknown unknown left_open"
+    expect ann.get("/gates").text_at("gates.4.reported.by") == "Ann"
+  })
+}
+
+test "a report that has an impossible position or an unmapped gate is refused whole" {
+  on_home_farm(ann => {
+    for (gate, position) in [("fork", "closed"), ("fork", "open"), ("top gate", "left_open")] {
+      expect report_gate(ann, gate, position).text_at("field") == "gates[0].position"
+    }
+
+    body =
+      `{"gates": [{"gate": "top gate", "position": "open"}, {"gate": "x", "position": "open"}]}`
+    expect ann.post("/reports", body).text_at("field") == "gates[1].gate"
+    expect positions(ann) == "unknown unknown unknown unknown unknown"
+  })
+}
+
+test "the database refuses a swing gate that's shut both ways" {
+  on_home_farm(_ => {
+    with db.Pool = db.new_pool(), db.Db = test_db.of_scene() {
+      expect db.execute(
+        "update gate set position = 'closed' where name = 'fork'"
+      ) fails error.Error { cause: :constraint("position_suits_gate"), .. }
+    }
+  })
+}
+
+test "a new map keeps the position of each gate that's just as it was" {
+  on_home_farm(ann => {
+    for gate in ["top gate", "heifer gate", "bull gate"] { _ = report_gate(ann, gate, "closed") }
+    rehung =
+      home_farm.replace(`["Top", "Lane"]`, `["Top", "Race"]`).replace("bull gate", "new gate")
+    expect draw(admin(), rehung, 1).status() == 200
+    expect positions(ann) == "unknown closed unknown unknown unknown"
+    expect report_gate(ann, "bull gate", "open").status() == 400
   })
 }

@@ -34,7 +34,6 @@ fn add_person(parent: Parent, edit tx: Tx, new: NewPerson) -> http.Response {
   http.json(201, json.object().put("id", id).finish()).with_token("token", token)
 }
 
-// The person's row stays, since their reports name them.
 fn revoke_token(parent: Parent, edit tx: Tx, id: Int) {
   if id == access.admin_id {
     fail error.conflict("The admin's token is a setting, so change it there.", code: "is_admin")
