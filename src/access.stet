@@ -65,3 +65,8 @@ pub type Gates {}
 Gates is tables.Shared { name = "gate" }
 
 pub fn gates(_: Hand) -> sql.Writable<Gates, sql.Everyone> { Gates.rows() }
+
+pub type Groups {}
+Groups is tables.Shared { name = "animal_group" }
+
+pub fn groups(_: Hand) -> sql.Writable<Groups, sql.Everyone> { Groups.rows() }

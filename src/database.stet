@@ -46,5 +46,17 @@ pub Migrations is db.Schema {
             or (not is_swing and position in ('open', 'closed'))))
         """,
     ),
+    db.step(
+      "create_animal_group",
+      """
+        create table animal_group (
+          name text primary key,
+          seen_in text,
+          seen_at timestamptz,
+          seen_by text,
+          could_be_in text[] not null,
+          constraint could_be_where_seen check (seen_in is null or seen_in = any(could_be_in)))
+        """,
+    ),
   ]
 }

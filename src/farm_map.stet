@@ -87,6 +87,18 @@ pub fn Chart.new(take map: FarmMap) -> Chart {
   Chart { map, farm: Farm { is_road, openings, may_mix: may_mix.keys() }, places, gates, groups }
 }
 
+pub fn Chart.place_name(self, place: Size) -> Text { @map.places[place].name }
+
+// The names of the places that are flagged in a range.
+pub fn Chart.places_in(self, range: [Bool]) -> List<Text> {
+  var names = List<Text>()
+  for place, is_in in range {
+    if is_in { names.push(@place_name(place)) }
+  }
+
+  names
+}
+
 fn opening(places: Numbers, field: Str, way: Pair, barrier: Barrier) -> Opening {
   (a, b) = places.pair(field, way)
   Opening { a, b, barrier }

@@ -169,3 +169,104 @@ test "a new map keeps the position of each gate that's just as it was" {
     expect report_gate(ann, "bull gate", "open").status() == 400
   })
 }
+
+// ## Where the groups could be
+
+const evening_round: Str = `
+  {"gates": [
+     {"gate": "top gate", "position": "closed"}, {"gate": "heifer gate", "position": "closed"},
+     {"gate": "bull gate", "position": "closed"}, {"gate": "road gate", "position": "closed"},
+     {"gate": "fork", "position": "right_open"}],
+   "groups": [
+     {"group": "cows", "place": "Top"}, {"group": "heifers", "place": "Flat"},
+     {"group": "bull", "place": "Bull pen"}]}
+  `
+
+// Runs a scene in which each group is shut in its own paddock.
+fn after_evening_round(scene: fn(TestClient)) {
+  on_home_farm(ann => {
+    expect ann.post("/reports", evening_round).status() == 204
+    scene(ann)
+  })
+}
+
+fn report_group(client: TestClient, group: Str, place: Str) -> Reply {
+  client.post("/reports", "\{\"groups\": [\{\"group\": \"{group}\", \"place\": \"{place}\"}]}")
+}
+
+fn texts(reply: Reply, path: Str) -> List<Text> { json.decode<List<Text>>(reply.json_at(path)) }
+
+const cows = 0
+const heifers = 1
+const bull = 2
+
+fn could_be_in(client: TestClient, group: Int) -> List<Text> {
+  texts(client.get("/groups"), "groups.{group}.could_be_in")
+}
+
+test "a group that hasn't been seen could be anywhere" {
+  on_home_farm(ann => {
+    expect could_be_in(ann, bull).size == 8
+    expect anonymous().get("/groups").status() == 401
+  })
+}
+
+test "a group could be wherever it's been able to walk, until it's seen again" {
+  after_evening_round(ann => {
+    expect could_be_in(ann, bull) == ["Bull pen"]
+    _ = report_gate(ann, "bull gate", "unknown")
+    expect could_be_in(ann, bull) == ["Bull pen", "Lane", "Bull lane"]
+    _ = report_gate(ann, "bull gate", "closed")
+    _ = report_gate(ann, "fork", "left_open")
+    expect could_be_in(ann, bull) == ["Bull pen", "Lane", "Bull lane", "Race", "Shed"]
+    _ = report_group(ann, "bull", "Bull pen")
+    expect could_be_in(ann, bull) == ["Bull pen"] and could_be_in(ann, cows) == ["Top"]
+  })
+}
+
+test "strays count, and a group can't be reported twice at once" {
+  after_evening_round(ann => {
+    _ = ann.post(
+      "/reports",
+      `{"groups": [{"group": "heifers", "place": "Flat", "strays": ["Race"]}]}`,
+    )
+    expect could_be_in(ann, heifers) == ["Flat", "Race", "Shed"]
+
+    twice = `{"groups": [{"group": "bull", "place": "Top"}, {"group": "bull", "place": "Lane"}]}`
+    expect ann.post("/reports", twice).text_at("field") == "groups[1].group"
+    expect report_group(ann, "bull", "Moon").text_at("field") == "groups[0].place"
+    expect could_be_in(ann, bull) == ["Bull pen"]
+  })
+}
+
+test "on a new map, a group roams through new gates, and is lost if its place has gone" {
+  after_evening_round(ann => {
+    expect draw(admin(), home_farm.replace("top gate", "new gate").replace("Flat", "Flats"), 1)
+        .status()
+      == 200
+    expect could_be_in(ann, cows) == ["Top", "Flats", "Lane", "Bull lane"]
+    expect could_be_in(ann, heifers).size == 8 and could_be_in(ann, bull) == ["Bull pen"]
+  })
+}
+
+test "no report is lost when several arrive at once" {
+  after_evening_round(ann => {
+    hands = [copy ann, add_person("Bo"), add_person("Cy")]
+    gates = ["bull gate", "road gate", "heifer gate"]
+    expect tasks.map_index(3, i => report_gate(hands[i], gates[i], "open").status())
+      == [204, 204, 204]
+    expect positions(ann) == "closed open open open right_open"
+    expect could_be_in(ann, bull) == ["Flat", "Bull pen", "Lane", "Bull lane", "Road"]
+  })
+}
+
+test "a report that's sent again after a lost reply doesn't undo a later one" {
+  after_evening_round(ann => {
+    retrying = ann.with_header("idempotency-key", "k")
+    _ = simulate(only: [:lost_reply], () => report_gate(retrying, "top gate", "closed"))
+    expect report_gate(retrying, "top gate", "closed").status() == 204
+    _ = report_gate(ann, "top gate", "open")
+    expect report_gate(retrying, "top gate", "closed").status() == 204
+    expect positions(ann) == "open closed closed closed right_open"
+  })
+}
