@@ -10,6 +10,7 @@ import ./farm_map { Chart, invalid }
 import ./names { Name }
 import ./records
 import ./state { Sighting, Stamp, State }
+import ./views { GroupView }
 
 pub fn add_routes(edit router: http.Router<Text>) {
   router.change("POST /reports", add_report)
@@ -83,20 +84,9 @@ fn list_gates(hand: Hand, edit tx: Tx) -> GateList {
   }
 }
 
-data GroupView { name: Text, seen_in: Text?, seen: Stamp?, could_be_in: List<Text> }
 data GroupList is Json { groups: List<GroupView> }
 
 fn list_groups(hand: Hand, edit tx: Tx) -> GroupList {
   state = records.load(edit tx, hand)
-  GroupList {
-    groups: List.filled_by(state.groups.size, at => {
-      group = state.groups[at]
-      GroupView {
-        name: state.chart.map.groups[at],
-        seen_in: group.seen.map(seen => state.chart.place_name(seen.place)),
-        seen: group.seen?.stamp,
-        could_be_in: state.chart.places_in(group.range),
-      }
-    }),
-  }
+  GroupList { groups: List.filled_by(state.groups.size, group => views.group_view(state, group)) }
 }

@@ -23,6 +23,13 @@ pub data Farm {
 // Puts one gate in a position.
 pub data Step { gate: Size, position: Position }
 
+pub fn Barrier.gate(self) -> Size? {
+  match self {
+    :gap => none
+    :plain(gate) | :left(gate) | :right(gate) => gate
+  }
+}
+
 // Only a gate that's known to be across an opening holds animals back.
 pub fn Barrier.lets_through(self, positions: [Position]) -> Bool {
   match self {

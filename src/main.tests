@@ -224,6 +224,24 @@ test "a group could be wherever it's been able to walk, until it's seen again" {
   })
 }
 
+test "each group is shown with the dangers that it's in, and the gates to blame" {
+  after_evening_round(ann => {
+    for gate in ["bull gate", "heifer gate"] { _ = report_gate(ann, gate, "open") }
+    reply = ann.get("/groups")
+    expect texts(reply, "groups.{bull}.could_meet") == ["heifers"]
+    expect texts(reply, "groups.{bull}.could_pass") == ["heifer gate", "bull gate", "fork"]
+    expect texts(reply, "groups.{cows}.could_meet") == []
+    expect reply.json_at("groups.{bull}.could_reach_road") == "false"
+
+    _ = report_gate(ann, "road gate", "unknown")
+    expect ann.get("/groups").json_at("groups.{bull}.could_reach_road") == "true"
+
+    friendly = home_farm.replace(`"groups"`, `"may_mix": [["bull", "heifers"]], "groups"`)
+    expect draw(admin(), friendly, 1).status() == 200
+    expect texts(ann.get("/groups"), "groups.{bull}.could_meet") == []
+  })
+}
+
 test "strays count, and a group can't be reported twice at once" {
   after_evening_round(ann => {
     _ = ann.post(

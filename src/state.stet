@@ -18,6 +18,8 @@ pub data State { chart: Chart, gates: List<GateState>, groups: List<GroupState> 
 
 pub fn State.positions(self) -> List<Position> { @gates.map(gate => gate.position) }
 
+pub fn State.ranges(self) -> List<List<Bool>> { @groups.map(group => copy group.range) }
+
 // The gates were moved in this order, and animals may have wandered after each one.
 pub fn State.report_gates(edit self, steps: [Step], stamp: Stamp) {
   claim @groups.size == (old @groups).size
