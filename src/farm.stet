@@ -40,6 +40,33 @@ pub fn Barrier.lets_through(self, positions: [Position]) -> Bool {
   }
 }
 
+// The step that opens it, which a gap doesn't need.
+pub fn Barrier.opened_by(self) -> Step? {
+  match self {
+    :gap => none
+    :plain(gate) => Step { gate, position: :open }
+    :left(gate) => Step { gate, position: :left_open }
+    :right(gate) => Step { gate, position: :right_open }
+  }
+}
+
+// An unknown gate may let the bull out, but it can't be relied on to let the cows in.
+pub fn Barrier.is_known_open(self, positions: [Position]) -> Bool {
+  step = @opened_by() else return true
+  positions[step.gate] == step.position
+}
+
+// Whether the step is for this barrier's gate, and suits its kind.
+pub fn Barrier.can_take(self, step: Step) -> Bool {
+  @gate() == some(step.gate) and match step.position {
+    :open | :closed => self is :plain(_)
+    :left_open | :right_open => self is :left(_) | :right(_)
+    :unknown => false
+  }
+}
+
+pub fn Opening.joins(self, a: Size, b: Size) -> Bool { (@a, @b) == (a, b) or (@a, @b) == (b, a) }
+
 pub proof fn an_unknown_gate_lets_animals_through(positions: [Position], gate: Size) {
   require gate < positions.size, positions[gate] == :unknown
 
