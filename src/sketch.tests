@@ -1,4 +1,5 @@
 // Lets a test draw a small farm in a line. Each place is a letter, and R is the road.
+import random
 import ./farm { Farm, Opening, Position, Step }
 import ./plan { Errand }
 import ./roaming
@@ -48,4 +49,32 @@ pub fn steps(text: Str) -> List<Step> {
       position: Position.from_name(position else "") else panic("no such position"),
     }
   })
+}
+
+// A farm of up to eight places and three groups, with this many gates, of which about half swing.
+// Other groups are often in the way, and some farms are unsafe from the start.
+pub fn random_sketch(seed: Int, gate_count: Size) -> Errand {
+  var rng = random.new(seed), ways = ""
+  for _ in 0..gate_count {
+    (way, other) = (random_way(edit rng), random_way(edit rng))
+    ways.add(match rng.below(12) {
+      0..=3 => "{way}:closed "
+      4 => "{way}:open "
+      5 => "{way}:unknown "
+      6..=8 => "{way}/{other}:left_open "
+      9..=10 => "{way}/{other}:right_open "
+      else => "{way}/{other}:unknown "
+    })
+  }
+
+  if rng.below(3) == 0 { ways.add(random_way(edit rng)) }
+  groups = ["A", "AB", "ABC"][rng.below(3)]
+  pairs: List<(Size, Size)> = [(0, 1), (0, 2), (1, 2)]
+  sketch(ways, groups, pairs.filter(pair => pair.1 < groups.size and rng.below(3) == 0))
+}
+
+fn random_way(edit rng: random.Rng) -> Text {
+  var ends = copy "ABCDEFRS".bytes
+  rng.shuffle(edit ends)
+  ends[..2].utf8_lossy()
 }
