@@ -1,0 +1,12 @@
+// Finding a route among swing gates is NP-hard, so a search is given only so much work. If that runs
+// out, it says so. It never takes that to mean that there's no plan.
+
+pub data TooTangled {}
+
+// A unit is about the work of copying a trial and taking one step in it.
+pub data Budget { left: Int = 500_000 }
+
+pub fn Budget.spend(edit self, work: Int) {
+  if work > @left { fail TooTangled {} }
+  @left -= work
+}

@@ -1,0 +1,114 @@
+// Finds how to move the swing gates so that a given way can be opened safely.
+//
+// Shutting a plain gate never lets an animal anywhere, and opening one never keeps it from
+// anywhere. So nothing is lost by shutting them all first, and opening those on the way last. Only
+// the swing gates' order needs a search, since each opens one way as it shuts another.
+import ./budget { Budget }
+import ./farm { Barrier, Opening, Position, Step }
+import ./trial { Ground, Trial }
+
+// `start` has every plain gate shut. Returns none if no order of swings makes the way safe.
+pub fn find(ground: Ground, start: Trial, way: [Opening], edit budget: Budget) -> List<Step>? {
+  // The search first moves only the gates on the way, as if the rest were walls. Walls can only
+  // help, so if it finds nothing, there's nothing to find. Others join in only if animals get
+  // through them.
+  var is_walled = walls_beside(way, start)
+  loop {
+    found = try search(ground, start, way, is_walled, edit budget)
+    if is_safe_without_walls(ground, start, way, found.swings) { return found.swings }
+
+    leaks = ground.errand.farm.openings.filter_map(
+      opening => leak(opening, start, found.trial, is_walled)
+    )
+    if leaks.is_empty() { panic("walls made a difference, but no animal came to one") }
+    for gate in leaks { is_walled[gate] = false }
+  }
+}
+
+fn walls_beside(way: [Opening], start: Trial) -> List<Bool> {
+  var is_walled = List.filled(start.positions.size, true)
+  for opening in way {
+    if opening.barrier.gate() is some(gate) { is_walled[gate] = false }
+  }
+
+  is_walled
+}
+
+fn is_safe_without_walls(ground: Ground, start: Trial, way: [Opening], swings: [Step]) -> Bool {
+  var trial = start.after(ground, swings) else return false
+  trial.drive_through(ground, List.filled(start.positions.size, false), way)
+}
+
+// The opening's gate, if animals came to it and only a wall held them back.
+fn leak(opening: Opening, start: Trial, end: Trial, is_walled: [Bool]) -> Size? {
+  gate = try opening.barrier.gate()
+  was_reached = [opening.a, opening.b].any(place => start.groups_at[place] != end.groups_at[place])
+  if was_reached and is_walled[gate] and opening.barrier.lets_through(start.positions) {
+    gate
+  } else {
+    none
+  }
+}
+
+// `shut_count` is how many of the way's swing gates have yet to be opened.
+data Attempt { trial: Trial, swings: List<Step>, shut_count: Int }
+
+fn is_more_promising(a: Attempt, b: Attempt) -> Bool {
+  (a.shut_count, a.swings.size) < (b.shut_count, b.swings.size)
+}
+
+// This is high because an attempt is kept in memory.
+const attempt_work = 25
+
+// Tries the gates that aren't walled in every order, and may move one more than once. The result's
+// trial has the group driven through the way.
+fn search(
+  ground: Ground,
+  start: Trial,
+  way: [Opening],
+  is_walled: [Bool],
+  edit budget: Budget,
+) -> Attempt? {
+  moves = ground.errand.farm.openings
+    .filter_map(opening => swing_to_open(opening.barrier))
+    .filter(move => not is_walled[move.gate])
+  needed = way.filter_map(opening => swing_to_open(opening.barrier))
+  most_walls = walls_beside(way, start)
+
+  var queue = Heap<Attempt>(), seen = Set<Trial>()
+  queue.push(attempt_of(start, [], needed), is_more_promising)
+  while queue.pop(is_more_promising) is some(attempt) {
+    budget.spend(1)
+
+    // Animals don't go back, so if the way is unsafe even at best, no more swings will help.
+    var at_best = copy attempt.trial
+    if not at_best.drive_through(ground, most_walls, way) { continue }
+
+    if attempt.shut_count == 0 {
+      var driven = copy attempt
+      if driven.trial.drive_through(ground, is_walled, way) { return driven }
+    }
+
+    for move in moves {
+      if attempt.trial.positions[move.gate] == move.position { continue }
+      budget.spend(1)
+      var next = copy attempt.trial
+      if not next.take_step(ground, is_walled, move) or seen.has(next) { continue }
+
+      budget.spend(attempt_work)
+      seen.add(next)
+      queue.push(attempt_of(next, attempt.swings + [move], needed), is_more_promising)
+    }
+  }
+
+  none
+}
+
+fn attempt_of(take trial: Trial, take swings: List<Step>, needed: [Step]) -> Attempt {
+  shut_count = needed.count(step => trial.positions[step.gate] != step.position)
+  Attempt { trial, swings, shut_count }
+}
+
+fn swing_to_open(barrier: Barrier) -> Step? {
+  if barrier is :plain(_) { none } else { barrier.opened_by() }
+}
