@@ -1,0 +1,107 @@
+// Looks for a plan. It tries the route with the fewest gates to open, and if that can't be made
+// safe, finds which of its openings are to blame and tries the routes that avoid them.
+import graph
+import ./budget { Budget }
+import ./farm { Farm, Opening, Step }
+import ./plan { Errand, Plan }
+import ./swings
+import ./trial { Ground, Trial }
+
+// Returns none only if there's no plan, in any order of any steps.
+pub fn find_plan(errand: Errand, edit budget: Budget) -> Plan? {
+  budget.spend(route_work)
+  ground = Ground(errand)
+  start = try ground.start()
+  closes = closing_steps(errand)
+  all_shut = start.after(ground, closes) else panic("shutting a gate let an animal through")
+
+  var to_try: List<Set<Size>> = [Set()]  // Each item is the openings that a route has to avoid.
+  var cleared = Set<Size>()              // openings that can be made safe, taken alone
+  while to_try.pop() is some(avoided) {
+    budget.spend(route_work)
+    route = cheapest_route(errand, avoided) else continue
+
+    // Most routes that fail have an opening that's unsafe by itself, and that's quickest to find.
+    hopeless = route.openings.filter(
+      at => not cleared.has(at) and not can_open(ground, all_shut, [at], edit budget)
+    )
+    cleared.extend(route.openings.filter(at => not hopeless.has(at)))
+    if not hopeless.is_empty() {
+      to_try.push(avoided.union(Set.of(hopeless)))
+      continue
+    }
+
+    way = openings_at(errand.farm, route.openings)
+    if swings.find(ground, all_shut, way, edit budget) is some(swings_needed) {
+      return Plan { steps: closes + swings_needed + opening_steps(way), route: route.places }
+    }
+
+    for at in conflict(ground, all_shut, route.openings, edit budget) {
+      to_try.push(avoided.union(Set.of([at])))
+    }
+  }
+
+  none
+}
+
+fn closing_steps(errand: Errand) -> List<Step> {
+  errand.farm.openings.filter_map(opening => {
+    :plain(gate) = opening.barrier else return none
+    if errand.positions[gate] == :closed { none } else { Step { gate, position: :closed } }
+  })
+}
+
+// These go from the far end back, so the group stays put until the rest of its way is ready.
+fn opening_steps(way: [Opening]) -> List<Step> {
+  way.reversed()
+    .filter(opening => opening.barrier is :plain(_))
+    .filter_map(opening => opening.barrier.opened_by())
+}
+
+fn openings_at(farm: Farm, numbers: [Size]) -> List<Opening> {
+  numbers.map(at => farm.openings[at])
+}
+
+fn can_open(ground: Ground, all_shut: Trial, numbers: [Size], edit budget: Budget) -> Bool {
+  swings.find(ground, all_shut, openings_at(ground.errand.farm, numbers), edit budget) is not none
+}
+
+// Given openings that can't all be opened safely, drops every one that isn't part of the reason.
+fn conflict(ground: Ground, all_shut: Trial, numbers: [Size], edit budget: Budget) -> List<Size> {
+  var kept = copy numbers
+  for number in numbers {
+    others = kept.filter(other => other != number)
+    if not can_open(ground, all_shut, others, edit budget) { kept = others }
+  }
+
+  kept
+}
+
+pub data Route { places: List<Size>, openings: List<Size> }
+
+const route_work = 50
+
+// The route that has the fewest gates to open, and then the fewest places. It ignores all dangers.
+pub fn cheapest_route(errand: Errand, avoided: Set<Size>) -> Route? {
+  farm = errand.farm
+  numbers: List<Size> =
+    List.filled_by(farm.openings.size, at => Size(at)).filter(at => not avoided.has(at))
+  usable = openings_at(farm, numbers)
+  network = graph.Network.undirected(
+    farm.is_road.size,
+    usable.map(opening => (Int(opening.a), Int(opening.b))),
+  ) else panic("an opening leads off the map")
+
+  gate_cost = u32(farm.is_road.size)
+  costs = usable.map(opening => if opening.barrier.is_known_open(errand.positions) {
+    1
+  } else {
+    1 + gate_cost
+  })
+
+  path = try network.shortest_path(errand.from, errand.to, costs)
+  Route {
+    places: path.nodes.map(place => Size(place)),
+    openings: path.edges.map(edge => numbers[edge]),
+  }
+}
