@@ -1,0 +1,37 @@
+import ./budget { Budget }
+import ./search
+import ./sketch { random_sketch, sketch, steps }
+
+fn tidy_plan(errand: Errand) -> Plan? {
+  var budget = Budget {}
+  without_needless_steps(errand, try search.find_plan(errand, edit budget))
+}
+
+fn tidy_steps(ways: Str, groups: Str) -> List<Step>? { tidy_plan(sketch(ways, groups))?.steps }
+
+test "gates that are right already, or that don't matter, are left alone" {
+  expect tidy_steps("AL:open LS:open CR:open LD:unknown", "A") == some([])
+}
+
+test "an unknown gate on the route is opened, and the cows' own gate is last" {
+  expect tidy_steps("AL:closed LS:unknown", "A") == some(steps("1:open 0:open"))
+}
+
+test "one gate beside the route is shut, and not several beyond it" {
+  expect tidy_steps("AL:closed LS LC:open CR:open CR:unknown", "A")
+    == some(steps("1:closed 0:open"))
+}
+
+test "a tidied plan is sound, and isn't once any step is left out" {
+  for seed in 0..5_000 {
+    errand = random_sketch(seed, 3 + seed % 8)
+    plan = tidy_plan(errand) else continue
+    expect plan.is_sound(errand)
+    for at in 0..plan.steps.size {
+      expect not Plan {
+        steps: plan.steps[..at] + plan.steps[at + 1..],
+        route: plan.route,
+      }.is_sound(errand)
+    }
+  }
+}
