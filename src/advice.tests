@@ -1,0 +1,63 @@
+import ./sketch { place, places, random_sketch, sketch, steps }
+
+fn move_first(groups: [Size], route: Str, walk_to: u8? = none) -> Advice {
+  :move_first(Obstacles {
+    groups,
+    walk_to: walk_to.map(letter => place(letter)),
+    route: places(route),
+  })
+}
+
+expect advise(sketch("AL:closed LS LR:unknown", "A"))
+  == :go(Plan { steps: steps("1:closed 0:open"), route: places("ALS") })
+
+expect advise(sketch("AL:closed", "A")) == :no_way
+expect advise(sketch("AS:closed", "A"), Budget { left: 1 }) == :too_tangled
+
+test "there's no plan while any group is in danger" {
+  expect advise(sketch("AS:closed BR:unknown", "AB")) == :in_danger([1])
+  expect advise(sketch("AS:closed BC:open", "ABC")) == :in_danger([1, 2])
+}
+
+test "the groups on the way have to move, and no others" {
+  expect advise(sketch("AB:closed BS:closed CS:closed", "ABC")) == move_first([1], "ABS")
+  expect advise(sketch("AB:closed BC:closed CS:closed", "ABC")) == move_first([1, 2], "ABCS")
+}
+
+test "if either of two groups could move, only one is named" {
+  expect advise(sketch("AB:closed BS:closed AC:closed CS:closed", "ABC")) == move_first([2], "ACS")
+}
+
+test "a group that could have strayed into the lane has to move" {
+  expect advise(sketch("AL:closed LS:closed BL:open", "AB")) == move_first([1], "ALS")
+}
+
+test "a group has to move if a swing gate would let it out" {
+  expect advise(sketch("AS:closed SR/BR:left_open", "AB")) == move_first([1], "AS")
+}
+
+test "the cows have to be walked over the road, or past a swing gate that they need both ways" {
+  expect advise(sketch("AR:closed RL:closed LS:closed", "A")) == move_first([], "LS", 'L')
+  expect advise(sketch("AL/LS:left_open", "A")) == move_first([], "LS", 'L')
+  expect advise(sketch("AR:closed RB:closed BS:closed", "AB")) == move_first([1], "BS", 'B')
+}
+
+test "doing what's advised leads to a plan, and every group that's named had to move" {
+  var blocked_count = 0
+  for seed in 0..20_000 {
+    asked = random_sketch(seed, 3 + seed % 8)
+    advice = advise(asked)
+    expect advice != :too_tangled
+    :move_first(found) = advice else continue
+    blocked_count += 1
+
+    errand = if found.walk_to is some(to) { gathered_in(asked, to) } else { copy asked }
+    expect found.walk_to is not none or not found.groups.is_empty()
+    expect advise(without(errand, found.groups)) is :go(_)
+    for stays in found.groups {
+      expect advise(without(errand, found.groups.filter(group => group != stays))) is not :go(_)
+    }
+  }
+
+  expect blocked_count > 500
+}
