@@ -13,11 +13,13 @@ import ./chores
 import ./database
 import ./mapping
 import ./people
+import ./planning
 
 fn add_routes(edit router: http.Router<Text>) {
   people.add_routes(edit router)
   mapping.add_routes(edit router)
   chores.add_routes(edit router)
+  planning.add_routes(edit router)
   router.health("/healthz", () => true)
 }
 

@@ -288,3 +288,93 @@ test "a report that's sent again after a lost reply doesn't undo a later one" {
     expect positions(ann) == "open closed closed closed right_open"
   })
 }
+
+// ## Plans
+
+fn step_words(plan: Reply) -> List<Text> {
+  List.filled_by(plan.int_at("steps.size"), at => plan.text_at("steps.{at}.say"))
+}
+
+test "following the morning's plan keeps every group safe, and opens the way to the shed" {
+  after_evening_round(ann => {
+    _ = report_gate(ann, "road gate", "unknown")
+    plan = ann.get("/plan?group=cows")
+    expect plan.text_at("outcome") == "go"
+    expect step_words(plan) == [
+      "Shut road gate.",
+      "Swing fork so that Lane opens to Race, and Lane is shut off from Bull lane.",
+      "Open top gate.",
+    ]
+    expect texts(plan, "route") == ["Top", "Lane", "Race", "Shed"]
+    expect texts(plan, "could_stray_to") == []
+
+    for at in 0..3 {
+      _ = report_gate(ann, plan.text_at("steps.{at}.gate"), plan.text_at("steps.{at}.position"))
+      groups = ann.get("/groups")
+      for group in [cows, heifers, bull] {
+        expect groups.json_at("groups.{group}.could_reach_road") == "false"
+        expect texts(groups, "groups.{group}.could_meet") == []
+      }
+
+      expect step_words(ann.get("/plan?group=cows")) == step_words(plan)[at + 1..]
+    }
+
+    expect could_be_in(ann, cows) == ["Top", "Lane", "Race", "Shed"]
+  })
+}
+
+test "a plan says where stragglers could be left" {
+  after_evening_round(ann => {
+    _ = report_gate(ann, "top gate", "open")
+    expect texts(ann.get("/plan?group=cows"), "could_stray_to") == ["Bull lane"]
+  })
+}
+
+test "the bull has to be moved first if he could be in the lane, even once his gate is shut" {
+  after_evening_round(ann => {
+    for position in ["open", "closed"] { _ = report_gate(ann, "bull gate", position) }
+    blocked = ann.get("/plan?group=cows")
+    expect blocked.text_at("outcome") == "move_first" and blocked.int_at("groups.size") == 1
+    expect blocked.text_at("say").starts_with("Move bull first.")
+    expect texts(blocked, "groups.0.could_be_in") == ["Bull pen", "Lane", "Bull lane"]
+
+    _ = report_group(ann, "bull", "Bull pen")
+    expect ann.get("/plan?group=cows").text_at("outcome") == "go"
+  })
+}
+
+test "there's no plan while a group is lost or in danger" {
+  on_home_farm(ann => {
+    _ = report_group(ann, "cows", "Top")
+    expect ann.get("/plan?group=cows").text_at("say")
+      == "Find heifers and bull first, and report where."
+
+    _ = ann.post("/reports", evening_round)
+    for gate in ["bull gate", "road gate"] { _ = report_gate(ann, gate, "unknown") }
+    answer = ann.get("/plan?group=cows")
+    expect answer.text_at("outcome") == "in_danger" and answer.int_at("groups.size") == 1
+    expect answer.text_at("say").starts_with("As things stand, bull could get to the road.")
+  })
+}
+
+test "a plan can take any group to any place but the road" {
+  after_evening_round(ann => {
+    expect step_words(ann.get("/plan?group=bull&to=Bull%20lane")) == ["Open bull gate."]
+    expect ann.get("/plan?group=bull").text_at("walk_to") == "Lane"
+    expect ann.get("/plan?group=cows&to={each("Road", "Moon")}").text_at("field") == "to"
+    expect ann.get("/plan?group=goats").text_at("field") == "group"
+    expect anonymous().get("/plan?group=cows").status() == 401
+  })
+}
+
+test "a map needs one shed for it to go unnamed, and a way to get there" {
+  after_evening_round(ann => {
+    _ = draw(
+      admin(),
+      home_farm.replace(`["Race", "Shed"]`, "").replace(`"kind": "road"`, `"kind": "shed"`),
+      1,
+    )
+    expect ann.get("/plan?group=cows").text_at("field") == "to"
+    expect ann.get("/plan?group=cows&to=Shed").text_at("outcome") == "no_way"
+  })
+}

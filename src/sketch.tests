@@ -23,10 +23,13 @@ pub fn sketch(ways: Str, groups: Str, may_mix: [(Size, Size)] = []) -> Errand {
   for way in ways.words() {
     (ends, position) = way.cut(':')
     gate = positions.size
-    if position is some(name) { positions.push(Position.from_name(name) else panic("no such position")) }
+    if position is some(name) {
+      positions.push(Position.from_name(name) else panic("no such position"))
+    }
 
     match places(ends.replace("/", "")) {
-      [a, b] => openings.push(Opening { a, b, barrier: if position is none { :gap } else { :plain(gate) } })
+      [a, b] =>
+        openings.push(Opening { a, b, barrier: if position is none { :gap } else { :plain(gate) } })
       [a, b, c, d] => {
         openings.push(Opening { a, b, barrier: :left(gate) })
         openings.push(Opening { a: c, b: d, barrier: :right(gate) })

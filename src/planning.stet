@@ -1,0 +1,182 @@
+// Answers a request for a plan, in the map's names and in words that suit somebody in a dark lane.
+// Nothing is saved, since a gate has only moved once somebody reports it.
+import json { Json }
+import server/db
+import server/http
+import server/verbs { Verbs }
+import ./access { Hand }
+import ./advice { Obstacles }
+import ./farm { Position, Step }
+import ./farm_map { Chart, Pair, invalid }
+import ./names { Name }
+import ./plan { Errand, Plan }
+import ./records
+import ./roaming
+import ./state { State }
+import ./views { GroupView }
+
+pub fn add_routes(edit router: http.Router<Text>) { router.read("GET /plan", show_plan) }
+
+// `to` can be left out if the map has just one shed.
+data Wanted is http.Query { group: Name, to: Name? = none }
+
+data StepView { gate: Text, position: Position, say: Text }
+
+// `could_stray_to` has the places off the route where the group's animals might end up.
+data Go { say: Text, steps: List<StepView>, route: List<Text>, could_stray_to: List<Text> }
+data Trouble { say: Text, groups: List<GroupView> }
+data MoveFirst { say: Text, groups: List<GroupView>, walk_to: Text?, route: List<Text> }
+data NoPlan { say: Text }
+
+type Answer =
+  | go(Go)
+  | find_first(Trouble)
+  | in_danger(Trouble)
+  | move_first(MoveFirst)
+  | no_way(NoPlan)
+  | too_tangled(NoPlan)
+
+Answer is Json { tag = :member("outcome") }
+
+fn show_plan(hand: Hand, request: http.Request, wanted: Wanted) -> Answer {
+  state = db.snapshot(tx => records.load(edit tx, hand))
+  group = state.chart.groups.of_field("group", wanted.group)
+  to = destination(state.chart, wanted.to)
+  request.compute(() => answer(state, group, to))
+}
+
+fn destination(chart: Chart, name: Name?) -> Size {
+  if name is some(given) {
+    place = chart.places.of_field("to", given)
+    if chart.farm.is_road[place] { fail invalid("to", "No plan leads to the road.") }
+    return place
+  }
+
+  [shed] = chart.map.places.filter(place => place.kind == :shed)
+    else fail invalid("to", "It's needed unless the map has just one shed.")
+  chart.places.of_field("to", shed.name)
+}
+
+fn answer(state: State, group: Size, to: Size) -> Answer {
+  unseen =
+    List.filled_by(state.groups.size, at => Size(at)).filter(at => state.groups[at].seen is none)
+  if not unseen.is_empty() {
+    say = "Find {names_of(state, unseen)} first, and report where."
+    return :find_first(Trouble { say, groups: views_of(state, unseen) })
+  }
+
+  seen = state.groups[group].seen else panic("every group has been seen")
+  errand = Errand {
+    farm: state.chart.farm,
+    positions: state.positions(),
+    ranges: state.ranges(),
+    group,
+    from: seen.place,
+    to,
+  }
+
+  match advice.advise(errand) {
+    :go(plan) => :go(go(state.chart, errand, plan))
+    :in_danger(groups) => :in_danger(in_danger(state, groups))
+    :move_first(obstacles) => :move_first(move_first(state, errand, obstacles))
+    :no_way => :no_way(NoPlan {
+      say: "The map has no safe way for {trip(state.chart, errand)}, even if every other group is moved.",
+    })
+    :too_tangled => :too_tangled(NoPlan {
+      say: "There are too many ways to set the swing gates to try them all. Ask for a nearer place.",
+    })
+  }
+}
+
+fn go(chart: Chart, errand: Errand, plan: Plan) -> Go {
+  range =
+    roaming.range_after(errand.farm, errand.positions, errand.ranges[errand.group], plan.steps)
+  route = plan.route.map(place => chart.place_name(place))
+  Go {
+    say: if plan.steps.is_empty() {
+      "The way is open for {trip(chart, errand)}."
+    } else {
+      "Do these in order, and the way is open for {trip(chart, errand)}."
+    },
+    steps: plan.steps.map(step => step_view(chart, step)),
+    could_stray_to: chart.places_in(range).filter(name => not route.has(name)),
+    route,
+  }
+}
+
+fn step_view(chart: Chart, step: Step) -> StepView {
+  gate = chart.map.gates[step.gate]
+  say = match (gate, step.position) {
+    (:plain(_), :open) => "Open {gate.name()}."
+    (:plain(_), :closed) => "Shut {gate.name()}."
+    (:swing(swing), :left_open) => swing_words(swing.name, swing.left, swing.right)
+    (:swing(swing), :right_open) => swing_words(swing.name, swing.right, swing.left)
+    else => panic("a checked plan has a step that can't be done")
+  }
+
+  StepView { gate: gate.name(), position: step.position, say }
+}
+
+fn swing_words(gate: Str, opens: Pair, shuts: Pair) -> Text {
+  "Swing {gate} so that {opens.0} opens to {opens.1}, and {shuts.0} is shut off from {shuts.1}."
+}
+
+fn in_danger(state: State, groups: [Size]) -> Trouble {
+  shown = views_of(state, groups)
+  var say = ""
+  for group in shown {
+    dangers = if group.could_reach_road {
+      ["the road"] + group.could_meet
+    } else {
+      copy group.could_meet
+    }
+
+    say.add("As things stand, {group.name} could get to {listed(dangers)}. ")
+  }
+
+  say.add(
+    "Shut {names_of(state, groups)} in first, then report the gates and where the animals are."
+  )
+  Trouble { say, groups: shown }
+}
+
+fn move_first(state: State, errand: Errand, obstacles: Obstacles) -> MoveFirst {
+  chart = state.chart
+  route = obstacles.route.map(place => chart.place_name(place))
+  walk_to = obstacles.walk_to.map(place => chart.place_name(place))
+
+  var say = ""
+  if not obstacles.groups.is_empty() {
+    say.add(
+      "Move {names_of(state, obstacles.groups)} first. Otherwise the way through {listed(route)} can't be opened without letting them reach the road or a group that they must be kept from. "
+    )
+  }
+
+  if walk_to is some(place) {
+    say.add(
+      "Take {chart.map.groups[errand.group]} to {place} by hand, since no setting of the gates is safe for the whole way. "
+    )
+  }
+
+  say.add("Then report where the animals are, and ask again.")
+  MoveFirst { say, groups: views_of(state, obstacles.groups), walk_to, route }
+}
+
+fn trip(chart: Chart, errand: Errand) -> Text {
+  "{chart.map.groups[errand.group]} from {chart.place_name(errand.from)} to {chart.place_name(errand.to)}"
+}
+
+fn views_of(state: State, groups: [Size]) -> List<GroupView> {
+  groups.map(group => views.group_view(state, group))
+}
+
+fn names_of(state: State, groups: [Size]) -> Text {
+  listed(groups.map(group => copy state.chart.map.groups[group]))
+}
+
+fn listed(names: [Text]) -> Text {
+  if names.size <= 1 { return names.join("") }
+  "{names[..names.size - 1].join(", ")} and {names[names.size - 1]}"
+}
+
+expect listed(["a"]) == "a" and listed(["a", "b", "c"]) == "a, b and c"
