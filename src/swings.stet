@@ -35,8 +35,8 @@ fn walls_beside(way: [Opening], start: Trial) -> List<Bool> {
 }
 
 fn is_safe_without_walls(ground: Ground, start: Trial, way: [Opening], swings: [Step]) -> Bool {
-  var trial = start.after(ground, swings) else return false
-  trial.drive_through(ground, List.filled(start.positions.size, false), way)
+  trial = start.after(ground, swings) else return false
+  driven(ground, trial, List.filled(start.positions.size, false), way) is not none
 }
 
 // The opening's gate, if animals came to it and only a wall held them back.
@@ -50,8 +50,12 @@ fn leak(opening: Opening, start: Trial, end: Trial, is_walled: [Bool]) -> Size? 
   }
 }
 
-// `shut_count` is how many of the way's swing gates have yet to be opened.
-data Attempt { trial: Trial, swings: List<Step>, shut_count: Int }
+data Attempt {
+  trial: Trial,
+  swings: List<Step>,
+  shut_count: Int,  // how many of the way's swing gates have yet to be opened
+  moves_tried: Size = 0,
+}
 
 fn is_more_promising(a: Attempt, b: Attempt) -> Bool {
   (a.shut_count, a.swings.size) < (b.shut_count, b.swings.size)
@@ -69,36 +73,44 @@ fn search(
   is_walled: [Bool],
   edit budget: Budget,
 ) -> Attempt? {
-  moves = ground.errand.farm.openings
-    .filter_map(opening => swing_to_open(opening.barrier))
-    .filter(move => not is_walled[move.gate])
   needed = way.filter_map(opening => swing_to_open(opening.barrier))
+  others = ground.errand.farm.openings
+    .filter_map(opening => swing_to_open(opening.barrier))
+    .filter(move => not is_walled[move.gate] and not needed.has(move))
+  moves = needed + others
   most_walls = walls_beside(way, start)
+
+  // Animals don't go back, so if the way is unsafe even at best, no swings will help.
+  budget.spend(1)
+  if driven(ground, start, most_walls, way) is none { return none }
 
   var queue = Heap<Attempt>(), seen = Set<Trial>()
   queue.push(attempt_of(start, [], needed), is_more_promising)
-  while queue.pop(is_more_promising) is some(attempt) {
-    budget.spend(1)
-
-    // Animals don't go back, so if the way is unsafe even at best, no more swings will help.
-    var at_best = copy attempt.trial
-    if not at_best.drive_through(ground, most_walls, way) { continue }
-
-    if attempt.shut_count == 0 {
-      var driven = copy attempt
-      if driven.trial.drive_through(ground, is_walled, way) { return driven }
+  while queue.pop(is_more_promising) is some(popped) {
+    var attempt = popped
+    if attempt.moves_tried == 0 and attempt.shut_count == 0 {
+      if driven(ground, attempt.trial, is_walled, way) is some(trial) {
+        return Attempt { ..attempt, trial }
+      }
     }
 
-    for move in moves {
-      if attempt.trial.positions[move.gate] == move.position { continue }
+    // An attempt tries one move and goes back in the queue, so that a long lane of swing gates that
+    // gives no trouble takes just one attempt for each.
+    move = moves.get(attempt.moves_tried) else continue
+    attempt.moves_tried += 1
+    if attempt.trial.positions[move.gate] != move.position {
       budget.spend(1)
       var next = copy attempt.trial
-      if not next.take_step(ground, is_walled, move) or seen.has(next) { continue }
-
-      budget.spend(attempt_work)
-      seen.add(next)
-      queue.push(attempt_of(next, attempt.swings + [move], needed), is_more_promising)
+      if next.take_step(ground, is_walled, move)
+          and not seen.has(next)
+          and driven(ground, next, most_walls, way) is not none {
+        budget.spend(attempt_work)
+        seen.add(next)
+        queue.push(attempt_of(next, attempt.swings + [move], needed), is_more_promising)
+      }
     }
+
+    queue.push(attempt, is_more_promising)
   }
 
   none
@@ -107,6 +119,12 @@ fn search(
 fn attempt_of(take trial: Trial, take swings: List<Step>, needed: [Step]) -> Attempt {
   shut_count = needed.count(step => trial.positions[step.gate] != step.position)
   Attempt { trial, swings, shut_count }
+}
+
+// The trial once the group has gone through the way, or none if that isn't safe.
+fn driven(ground: Ground, trial: Trial, is_walled: [Bool], way: [Opening]) -> Trial? {
+  var after = copy trial
+  if after.drive_through(ground, is_walled, way) { after } else { none }
 }
 
 fn swing_to_open(barrier: Barrier) -> Step? {

@@ -47,3 +47,8 @@ test "there's no order if a gate is bad whichever way it lies" {
 test "a search that runs out of work says so" {
   expect swings("AS/AC:right_open", "A", [0], work: 3) fails TooTangled {}
 }
+
+test "a lane of swing gates that gives no trouble takes one attempt for each" {
+  ways = "AB/AI:right_open BC/BJ:right_open CD/CK:right_open DE/DL:right_open EF/EM:right_open FS/FN:right_open"
+  expect swings(ways, "A", [0, 2, 4, 6, 8, 10], work: 7 * attempt_work)?.size == 6
+}
