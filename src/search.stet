@@ -67,11 +67,16 @@ fn can_open(ground: Ground, all_shut: Trial, numbers: [Size], edit budget: Budge
 }
 
 // Given openings that can't all be opened safely, drops every one that isn't part of the reason.
+// Few are, so it begins with long runs of them.
 fn conflict(ground: Ground, all_shut: Trial, numbers: [Size], edit budget: Budget) -> List<Size> {
-  var kept = copy numbers
-  for number in numbers {
-    others = kept.filter(other => other != number)
-    if not can_open(ground, all_shut, others, edit budget) { kept = others }
+  var kept = copy numbers, run = numbers.size
+  while run > 1 {
+    run = run.ceil_div(2)
+    var at = 0
+    while at < kept.size {
+      others = kept[..at] + kept[min(at + run, kept.size)..]
+      if can_open(ground, all_shut, others, edit budget) { at += run } else { kept = others }
+    }
   }
 
   kept

@@ -80,9 +80,11 @@ fn search(
   moves = needed + others
   most_walls = walls_beside(way, start)
 
-  // Animals don't go back, so if the way is unsafe even at best, no swings will help.
+  // Animals don't go back, so if the way is unsafe however the gates end up, no order will help.
   budget.spend(1)
-  if driven(ground, start, most_walls, way) is none { return none }
+  at_best = try driven(ground, start, most_walls, way)
+  side_gates = Set.of(others.map(move => move.gate)).keys().filter(gate => most_walls[gate])
+  if not can_end_safely(ground, at_best, most_walls, side_gates, edit budget) { return none }
 
   var queue = Heap<Attempt>(), seen = Set<Trial>()
   queue.push(attempt_of(start, [], needed), is_more_promising)
@@ -114,6 +116,29 @@ fn search(
   }
 
   none
+}
+
+// Whether each of these walled gates has a position in which it could be left.
+fn can_end_safely(
+  ground: Ground,
+  trial: Trial,
+  is_walled: [Bool],
+  gates: [Size],
+  edit budget: Budget,
+) -> Bool {
+  gate = gates.first() else return true
+  var fewer_walls = copy is_walled
+  fewer_walls[gate] = false
+  for position in [Position.left_open, Position.right_open] {
+    budget.spend(1)
+    var next = copy trial
+    if next.take_step(ground, fewer_walls, Step { gate, position })
+        and can_end_safely(ground, next, fewer_walls, gates[1..], edit budget) {
+      return true
+    }
+  }
+
+  false
 }
 
 fn attempt_of(take trial: Trial, take swings: List<Step>, needed: [Step]) -> Attempt {
