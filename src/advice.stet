@@ -46,7 +46,7 @@ fn propose(errand: Errand, edit budget: Budget) -> Advice {
 
   // The gates alone won't do it even on an empty farm, as when the way crosses the road or needs
   // both sides of one swing gate. So look for the first place along it from which they would.
-  way = search.cheapest_route(errand, Set()) else return :no_way
+  way = way_by_hand(errand) else return :no_way
   for place in way.places {
     if obstacles(gathered_in(copy errand, place), edit budget) is some(found) {
       return :move_first(Obstacles { ..found, walk_to: place })
@@ -54,6 +54,16 @@ fn propose(errand: Errand, edit budget: Budget) -> Advice {
   }
 
   :no_way
+}
+
+// It takes to the road only if there's no other way.
+fn way_by_hand(errand: Errand) -> search.Route? {
+  var onto_road = Set<Size>()
+  for at, opening in errand.farm.openings {
+    if errand.farm.is_road[opening.a] or errand.farm.is_road[opening.b] { onto_road.add(at) }
+  }
+
+  search.cheapest_route(errand, onto_road) else search.cheapest_route(errand, Set())
 }
 
 fn all_groups(errand: Errand) -> List<Size> {

@@ -42,6 +42,11 @@ test "the cows have to be walked over the road, or past a swing gate that they n
   expect advise(sketch("AR:closed RB:closed BS:closed", "AB")) == move_first([1], "BS", 'B')
 }
 
+test "the cows aren't sent along the road if they can be walked through the farm" {
+  expect advise(sketch("AL/LM:left_open MS:closed AR:closed RS:open", "A"))
+    == move_first([], "LMS", 'L')
+}
+
 test "doing what's advised leads to a plan, and every group that's named had to move" {
   var blocked_count = 0
   for seed in 0..20_000 {
