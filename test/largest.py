@@ -1,0 +1,163 @@
+#!/usr/bin/env python3
+"""Runs the largest and most awkward farms that the limits allow through the built program."""
+import itertools
+import json
+import os
+import random
+import subprocess
+import time
+import urllib.error
+import urllib.parse
+import urllib.request
+
+TOKEN = "the-admin-token-for-this-script"
+
+
+def call(method, path, body=None, status=200):
+    data = None if body is None else json.dumps(body, ensure_ascii=False).encode()
+    headers = {"authorization": f"Bearer {TOKEN}", "content-type": "application/json"}
+    request = urllib.request.Request(os.environ["URL"] + path, data, headers, method=method)
+    began = time.monotonic()
+    try:
+        reply = urllib.request.urlopen(request, timeout=60)
+    except urllib.error.HTTPError as refusal:
+        reply = refusal
+    text = reply.read()
+    print(f"  {method} {path.split('?')[0]}: {len(text)} bytes in {time.monotonic() - began:.2f} s")
+    assert reply.status == status, (reply.status, text[:300])
+    return json.loads(text) if text else None
+
+
+def name(label):
+    """The longest name there can be: 60 characters, most of them of four bytes."""
+    return str(label).ljust(60, "🐄")
+
+
+def ends(way):
+    return [name(place) for place in way]
+
+
+def set_up(gates, seen_in, gaps=(), may_mix=()):
+    """Place 299 is the road. A gate is (position, way), or (position, left way, right way)."""
+    drawn = [
+        {"kind": "plain", "between": ends(ways[0])}
+        if len(ways) == 1
+        else {"kind": "swing", "left": ends(ways[0]), "right": ends(ways[1])}
+        for _, *ways in gates
+    ]
+    farm_map = {
+        "places": [{"name": name(at), "kind": "road" if at == 299 else "lane"} for at in range(300)],
+        "gates": [{"name": name(at), **gate} for at, gate in enumerate(drawn)],
+        "gaps": [ends(gap) for gap in gaps],
+        "groups": [name(at) for at in range(len(seen_in))],
+        "may_mix": [ends(pair) for pair in may_mix],
+    }
+    call("PUT", "/map", {"version": call("GET", "/map")["version"], "map": farm_map})
+    report = {
+        "gates": [{"gate": name(at), "position": gate[0]} for at, gate in enumerate(gates)],
+        "groups": [{"group": name(at), "place": name(place)} for at, place in enumerate(seen_in)],
+    }
+    call("POST", "/reports", report, 204)
+    assert len(call("GET", "/gates")["gates"]) == len(gates)
+    assert len(call("GET", "/groups")["groups"]) == len(seen_in)
+    return farm_map
+
+
+def plan(to):
+    return call("GET", "/plan?" + urllib.parse.urlencode({"group": name(0), "to": name(to)}))
+
+
+def lane(position):
+    """Gates that join places 0 to 298 in a row, listed from the far end, which is slowest."""
+    return [(position, (at, at + 1)) for at in reversed(range(298))]
+
+
+def every_limit_at_once():
+    gates = lane("closed") + [("unknown", (at, 299)) for at in range(97, 299)]
+    pairs = itertools.combinations(range(64), 2)
+    farm_map = set_up(gates, [0] * 64, gaps=[(1, 2)] * 500, may_mix=pairs)
+    assert len(plan(298)["steps"]) == 499
+
+    farm_map["places"].append({"name": "one too many", "kind": "lane"})
+    assert call("PUT", "/map", {"version": 1, "map": farm_map}, 400)["field"] == "map.places"
+
+
+def every_group_loose():
+    set_up(lane("unknown") + [("open", (at, 299)) for at in range(202)], range(64))
+    assert len(plan(298)["groups"]) == 64
+
+
+def every_group_in_the_way():
+    set_up(lane("closed"), range(0, 256, 4))
+    assert len(plan(298)["groups"]) == 63
+
+
+def a_race_of_swing_gates():
+    race = [("right_open", (at, at + 1), (at, at + 150)) for at in range(140)]
+    set_up(race, [0])
+    assert len(plan(140)["steps"]) == 140
+
+    # The last gate opens the shed to the road, or else lets the bull out onto it.
+    set_up(race + [("left_open", (140, 299), (295, 299))], [0, 295])
+    assert [group["name"] for group in plan(140)["groups"]] == [name(1)]
+
+    # One more gate opens the race to the road, at one end of it or the other.
+    set_up(race + [("left_open", (1, 299), (140, 299))], [0])
+    assert plan(140)["walk_to"] == name(2)
+
+
+def a_road_to_cross_at_the_far_end():
+    set_up(lane("closed")[2:] + [("closed", (296, 299)), ("closed", (299, 297))], [0])
+    assert plan(297)["walk_to"] == name(297)
+
+
+def a_grid_of_paddocks():
+    rng = random.Random(1)
+    ways = [(at, at + 1) for at in range(255) if at % 16 != 15] + [(at, at + 16) for at in range(240)]
+    rng.shuffle(ways)
+    gates = [("left_open", ways[at], ways[at + 1]) for at in range(0, 60, 2)]
+    gates += [("closed", way) for way in ways[60:]] + [("closed", (at, 299)) for at in range(16)]
+    joined = {place for way in ways[:60] for place in way}
+    others = rng.sample([at for at in range(1, 255) if at not in joined], 63)
+    set_up(gates, [0] + others)
+    assert plan(255)["outcome"] == "go"
+
+
+def too_many_routes_to_try():
+    """Every route passes through several groups that only the cows may mix with."""
+    gates = []
+    for stretch, run in itertools.product(range(12), range(11)):
+        middle = 20 + stretch * 11 + run
+        gates += [("closed", (stretch, middle)), ("closed", (middle, stretch + 1))]
+    set_up(gates, [0, *range(20, 83)], may_mix=[(0, other) for other in range(1, 64)])
+    assert plan(12)["outcome"] == "too_tangled"
+
+
+def wait_until_ready():
+    for _ in range(600):
+        try:
+            return urllib.request.urlopen(os.environ["URL"] + "/healthz").close()
+        except OSError:
+            time.sleep(0.1)
+    raise SystemExit("the server didn't start")
+
+
+with open("server.log", "w") as log:
+    env = {**os.environ, "ADMIN_TOKEN": TOKEN}
+    server = subprocess.Popen([os.environ["PROGRAM"]], env=env, stdout=log, stderr=log)
+try:
+    wait_until_ready()
+    for farm in [
+        every_limit_at_once,
+        every_group_loose,
+        every_group_in_the_way,
+        a_race_of_swing_gates,
+        a_road_to_cross_at_the_far_end,
+        a_grid_of_paddocks,
+        too_many_routes_to_try,
+    ]:
+        print(farm.__name__)
+        farm()
+finally:
+    server.terminate()
+    server.wait()
