@@ -3,6 +3,7 @@ import error
 import json
 import keys { FakeKeys }
 import tasks
+import server/access_test { Customer }
 import server/db { Schema }
 import server/scenarios { Reply, TestClient, anonymous, as_user, kill, start }
 import server/test_db
@@ -289,6 +290,18 @@ test "a report that's sent again after a lost reply doesn't undo a later one" {
   })
 }
 
+test "whatever fails, a gate isn't saved as open without the animals that it lets out" {
+  set_time_limit(5m)
+  after_evening_round(ann => {
+    reply = simulate(() => report_gate(ann, "bull gate", "open"))
+    kill()
+    start([])
+    is_saved = positions(ann) == "closed closed open closed right_open"
+    expect is_saved or reply.end is not :status(204)
+    expect could_be_in(ann, bull).size == if is_saved { 3 } else { 1 }
+  })
+}
+
 // ## Plans
 
 fn step_words(plan: Reply) -> List<Text> {
@@ -377,4 +390,27 @@ test "a map needs one shed for it to go unnamed, and a way to get there" {
     expect ann.get("/plan?group=cows").text_at("field") == "to"
     expect ann.get("/plan?group=cows&to=Shed").text_at("outcome") == "no_way"
   })
+}
+
+// ## Access
+
+fn set_up_family(name: Str) -> Customer {
+  (parent, helper) = (add_person(name, :parent), add_person("{name}'s helper"))
+  _ = draw(parent, home_farm, parent.get("/map").int_at("version"))
+  _ = helper.post("/reports", evening_round)
+  _ = helper.get("/plan?group=cows")
+  Customer {
+    people: [parent, copy helper],
+    never_changes: [
+      ([copy helper], "select * from farm"),
+      ([helper], "select id, name, role, token_hash::text from person"),
+    ],
+  }
+}
+
+// This finds each route by itself, including any that are added later. Everyone shares the one
+// farm.
+test "no route lets a helper change the map or the people" {
+  set_time_limit(5m)
+  access_test.run(with_server, set_up_family, [:shared("/*")], read_rows: test_db.rows)
 }
