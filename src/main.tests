@@ -396,9 +396,11 @@ test "a map needs one shed for it to go unnamed, and a way to get there" {
 
 fn set_up_family(name: Str) -> Customer {
   (parent, helper) = (add_person(name, :parent), add_person("{name}'s helper"))
-  _ = draw(parent, home_farm, parent.get("/map").int_at("version"))
+  map = home_farm.replace(`"groups"`, `"may_mix": [["cows", "heifers"]], "groups"`)
+  _ = draw(parent, map, parent.get("/map").int_at("version"))
   _ = helper.post("/reports", evening_round)
-  _ = helper.get("/plan?group=cows")
+  _ = report_gate(helper, "fork", "left_open")
+  _ = helper.get("/plan?group=cows&to=Shed")
   Customer {
     people: [parent, copy helper],
     never_changes: [

@@ -1,7 +1,7 @@
 // All that's known about the farm, and how reports and a new map change it.
 import ./farm { Position, Step }
 import ./farm_map { Chart }
-import ./roaming { covers, is_fenced, is_in }
+import ./roaming { covers, is_fenced, is_in, is_within }
 
 // When a report was made, and the name of whoever made it.
 pub data Stamp { at: Moment, by: Text }
@@ -42,6 +42,15 @@ pub fn State.report_group(edit self, group: Size, seen: Sighting, strays: [Size]
   claim is_in(@groups[group].range, seen.place)
   claim every stray in strays { is_in(@groups[group].range, stray) }
   claim is_fenced(@chart.farm, @positions(), @groups[group].range)
+
+  // It has no place too many, since it's inside any other such range.
+  claim every other: [Bool] {
+    if is_in(other, seen.place)
+        and strays.all(stray => is_in(other, stray))
+        and is_fenced(@chart.farm, @positions(), other) {
+      is_within(@groups[group].range, other)
+    }
+  }
 
   var range = List.filled(@chart.farm.is_road.size, false)
   range[seen.place] = true

@@ -126,6 +126,8 @@ fn can_end_safely(
   gates: [Size],
   edit budget: Budget,
 ) -> Bool {
+  decreases gates.size
+
   gate = gates.first() else return true
   var fewer_walls = copy is_walled
   fewer_walls[gate] = false
