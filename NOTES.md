@@ -18,5 +18,22 @@
 4. A gate whose position is unknown is assumed to let animals through.
 5. No place that a group could have wandered to is left off its list.
 6. A plan ends with the way to the shed known to be open. If there's no plan, we're told why, and
-   moving the groups that are named is enough to get one.
+   there is one once the groups that are named are out of the way.
 7. Only a parent changes the map, and nobody's report is lost.
+
+## Other rules
+- A report is never refused for showing a danger. It's saved whole, or refused whole if it has a name
+  that isn't on the map, a position that doesn't suit its gate, or the same group twice.
+- Reports count in the order that they arrive. A swing gate moves in an instant.
+- A group that has never been seen could be anywhere, and there's no plan for anybody until it's found.
+- Two groups can reach each other if there's any place where both could be.
+- On a new map, a gate keeps its position only if its name and its ways are written just as before. A
+  group has to be found again if it's renamed, or if a place where it could be is renamed or removed.
+- A plan shuts gates first, then moves swing gates, and then opens gates from the far end back.
+- A plan prefers a route with few gates to open, and may pass through paddocks.
+  No step can be left out, but another plan may be shorter. It leaves a harmless side gate open.
+- An unknown gate on the route gets a step to open it.
+- If any of several groups could be the one to move, the one that's last on the map is named.
+- `move_first` doesn't say where to put a group, or how to walk the herd to `walk_to`.
+- Asking for a plan changes nothing, and a plan isn't updated if somebody then reports a gate.
+- A name has 1 to 60 printable characters, and is matched exactly, including its case.

@@ -1,4 +1,110 @@
 # Gates Before Milking
 
 An HTTP service that follows a dairy farm's lanes and open gates to see where each herd could wander,
-and orders the gate changes for morning milking. It keeps its data in Postgres.
+and orders the gate changes for morning milking. A parent draws the map, and whoever does the chores
+reports the gates and the animals. The service then lists the gates to swing, or says which group has
+to be moved first.
+
+## Running it
+
+`stet build` writes tmp/main. It needs an empty database on Postgres 14 or later, and makes its own
+tables. `ADMIN_TOKEN` signs in the first parent. `HOST` and `PORT` default to 127.0.0.1 and 8080.
+
+    export ADMIN_TOKEN=$(openssl rand -hex 16)
+    DATABASE_URL=postgres://farm@localhost/farm tmp/main
+
+To try it on a development database, run `kit/bin/with-database tmp/main` instead.
+
+## A morning
+
+    farm() { path=$1; shift; curl -s "127.0.0.1:8080$path" -H "Authorization: Bearer $ADMIN_TOKEN" "$@"; }
+
+    farm /map -X PUT --json '{"version": 0, "map": {
+      "places": [{"name": "Top", "kind": "paddock"}, {"name": "Bull pen", "kind": "paddock"},
+                 {"name": "Lane", "kind": "lane"}, {"name": "Race", "kind": "lane"},
+                 {"name": "Back lane", "kind": "lane"}, {"name": "Shed", "kind": "shed"},
+                 {"name": "Road", "kind": "road"}],
+      "gates": [{"kind": "plain", "name": "top gate", "between": ["Top", "Lane"]},
+                {"kind": "plain", "name": "bull gate", "between": ["Bull pen", "Back lane"]},
+                {"kind": "plain", "name": "road gate", "between": ["Lane", "Road"]},
+                {"kind": "swing", "name": "fork", "left": ["Lane", "Race"], "right": ["Lane", "Back lane"]}],
+      "gaps": [["Race", "Shed"]],
+      "groups": ["cows", "bull"]}}'
+
+    farm /reports --json '{
+      "gates": [{"gate": "top gate", "position": "closed"}, {"gate": "bull gate", "position": "closed"},
+                {"gate": "fork", "position": "right_open"}],
+      "groups": [{"group": "cows", "place": "Top"}, {"group": "bull", "place": "Bull pen"}]}'
+
+    farm '/plan?group=cows'
+
+Nobody has reported the road gate, so the plan begins there:
+
+    {"outcome": "go", "say": "Do these in order, and the way is open for cows from Top to Shed.",
+     "steps": [
+       {"gate": "road gate", "position": "closed", "say": "Shut road gate."},
+       {"gate": "fork", "position": "left_open",
+        "say": "Swing fork so that Lane opens to Race, and Lane is shut off from Back lane."},
+       {"gate": "top gate", "position": "open", "say": "Open top gate."}],
+     "route": ["Top", "Lane", "Race", "Shed"], "could_stray_to": []}
+
+Report each gate as you move it. Shutting a gate doesn't bring animals back, so a group could be
+anywhere that it has been able to reach, until somebody reports where it is.
+
+## Routes
+
+Each takes a bearer token, apart from `GET /healthz`. A write may have an `idempotency-key` header, so
+that it's safe to send again.
+
+| Route | Who | What it does |
+|-|-|-|
+| `POST /people` | a parent | Takes a `name` and a `role` (`parent` or `helper`), and returns an `id` and a `token` |
+| `GET /people` | a parent | Lists them |
+| `DELETE /people/:id/token` | a parent | Ends their access |
+| `PUT /map` | a parent | Replaces the map, unless it has changed since `version` |
+| `GET /map` | everyone | Returns the map and its `version` |
+| `POST /reports` | everyone | Takes `gates`, in the order that they were moved, and `groups`, as they were after that |
+| `GET /gates` | everyone | Gives each gate's position, and who reported it when |
+| `GET /groups` | everyone | Gives everywhere that each group could be, the gates it could pass, and its dangers |
+| `GET /plan?group=…&to=…` | everyone | Plans a move. `to` can be left out if the map has just one shed |
+
+- A **plain** gate is `open` or `closed`. A **swing** gate closes one way by opening another, and is
+  `left_open` or `right_open`. Either can be `unknown`. A **gap** is a way with no gate.
+- Every group is kept from every other, unless the map lists the pair, as in
+  `"may_mix": [["cows", "calves"]]`.
+- If some of a group are elsewhere, add their places to its report, as in `"strays": ["Lane"]`.
+- A map can have 300 places, 500 gates, 500 gaps and 64 groups, and a report 500 gates.
+
+| A plan's `outcome` | Means |
+|-|-|
+| `go` | Do the `steps` in order. Afterward, look for stragglers in `could_stray_to` |
+| `move_first` | The `groups` have to be moved before `route` can be opened. If there's a `walk_to`, the herd itself has to be taken that far by hand, as when it has to cross the road |
+| `in_danger` | The `groups` could reach the road or each other already |
+| `find_first` | Nobody has reported where the `groups` are |
+| `no_way` | Moving animals won't help. The map has no way there, or the place itself isn't safe |
+| `too_tangled` | The search gave up, so there may or may not be a plan |
+
+## What's proved, and what's only tested
+
+**Proved**, for any farm once its places and gates have been numbered:
+- A gate whose position is unknown lets animals through, on both sides if it's a swing gate.
+- A swing gate never shuts both of its ways, and shuts exactly one if its position is known.
+- When gates are reported, a group's places come to include every one that an animal could have walked
+  to, before, between or after those moves. When a group is reported, its places are exactly those that
+  can be walked to from where it and its strays were seen.
+- If the final check passes a plan, then before the first step and after every one, no animal can
+  reach the road or a place where a group that it's kept from could be. Each step puts a real gate in
+  one of its two positions, and the route ends up known to be open.
+
+**Checked on every call:** the search isn't proved, so each plan goes through that check, and one that
+failed it would be a 500 and never be shown. The database refuses a position that doesn't suit its
+gate.
+
+**Only tested:**
+- That a plan is found whenever there is one, unless the search says that it gave up. It's compared
+  with a model that tries every order of every step, on 30,000 small farms.
+- That no step of a plan can be left out, and that the groups to move are enough and all needed.
+- That reporting a gate adds no place too many to a group's list.
+- Turning names into numbers and back, the wording of replies, and carrying what's known to a new map.
+- Saving and loading, including reports that race, crash or are sent twice, and who may do what.
+- The largest maps, each of whose requests takes well under a second.
