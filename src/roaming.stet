@@ -114,6 +114,7 @@ proof fn covers_next(
   prove every walk: [Int] {
     if is_walk(farm, now, walk) and is_in(range, walk[0]) { is_in(range, walk[walk.size - 1]) }
   } by {
+    // The range is fenced, so the latest walk ends inside it if it began there.
     no_walk_leaves(farm, now, range, walk)
   }
 }

@@ -134,6 +134,8 @@ fn can_end_safely(
   for position in [Position.left_open, Position.right_open] {
     budget.spend(1)
     var next = copy trial
+
+    // allow(deep-input): it goes one level down for each gate, and a map has at most 500.
     if next.take_step(ground, fewer_walls, Step { gate, position })
         and can_end_safely(ground, next, fewer_walls, gates[1..], edit budget) {
       return true
