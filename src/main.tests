@@ -7,6 +7,7 @@ import server/access_test { Customer }
 import server/db { Schema }
 import server/scenarios { Reply, TestClient, anonymous, as_user, kill, start }
 import server/test_db
+import ./farm_map { FarmMap }
 
 with scenarios
 
@@ -268,6 +269,44 @@ test "on a new map, a group roams through new gates, and is lost if its place ha
   })
 }
 
+// The home farm, with its places, its gates and its groups each in the opposite order.
+fn reordered_home_farm() -> Text {
+  map = json.decode<FarmMap>(home_farm)
+  json.encode(FarmMap {
+    ..map,
+    places: map.places.reversed(),
+    gates: map.gates.reversed(),
+    groups: map.groups.reversed(),
+  })
+}
+
+test "on a reordered map, all that's known stays with its name" {
+  after_evening_round(ann => {
+    for position in ["open", "closed"] { _ = report_gate(ann, "bull gate", position) }
+    _ = report_gate(add_person("Bo"), "road gate", "closed")
+    (old_gates, old_groups) = (ann.get("/gates"), ann.get("/groups"))
+
+    expect draw(admin(), reordered_home_farm(), 1).status() == 200
+    (gates, groups) = (ann.get("/gates"), ann.get("/groups"))
+    for at in 0..5 {
+      expect gates.json_at("gates.{at}") == old_gates.json_at("gates.{4 - at}")
+    }
+
+    for at in 0..3 {
+      (now, before) = ("groups.{at}", "groups.{2 - at}")
+      for field in ["name", "seen_in", "seen"] {
+        expect groups.json_at("{now}.{field}") == old_groups.json_at("{before}.{field}")
+      }
+
+      expect texts(groups, "{now}.could_be_in")
+        == texts(old_groups, "{before}.could_be_in").reversed()
+    }
+
+    expect texts(groups, "groups.0.could_be_in") == ["Bull lane", "Lane", "Bull pen"]
+    expect ann.get("/plan?group=cows").text_at("say").starts_with("Move bull first.")
+  })
+}
+
 test "no report is lost when several arrive at once" {
   after_evening_round(ann => {
     hands = [copy ann, add_person("Bo"), add_person("Cy")]
@@ -336,6 +375,38 @@ test "following the morning's plan keeps every group safe, and opens the way to 
   })
 }
 
+test "a swing to the right names the right way as the one that opens" {
+  after_evening_round(ann => {
+    _ = report_gate(ann, "fork", "left_open")
+    plan = ann.get("/plan?group=heifers&to=Bull%20lane")
+    expect plan.text_at("say")
+      == "Do these in order, and the way is open for heifers from Flat to Bull lane."
+    expect plan.text_at("steps.0.position") == "right_open"
+    expect step_words(plan) == [
+      "Swing fork so that Lane opens to Bull lane, and Lane is shut off from Race.",
+      "Open heifer gate.",
+    ]
+    expect ann.get("/plan?group=cows&to=Top").text_at("say")
+      == "The way is open for cows from Top to Top."
+  })
+}
+
+test "when there's no plan, the words say who has to do what" {
+  after_evening_round(ann => {
+    _ = report_group(ann, "heifers", "Race")
+    expect ann.get("/plan?group=bull").text_at("say")
+      == "Move heifers first. Otherwise the way through Lane, Race and Shed can't be opened "
+        + "without letting them reach the road or a group that they must be kept from. "
+        + "Take bull to Lane by hand, since no setting of the gates is safe for the whole way. "
+        + "Then report where the animals are, and ask again."
+
+    _ = report_group(ann, "bull", "Shed")
+    expect ann.get("/plan?group=cows").text_at("say")
+      == "As things stand, heifers could get to bull. As things stand, bull could get to heifers. "
+        + "Shut heifers and bull in first, then report the gates and where the animals are."
+  })
+}
+
 test "a plan says where stragglers could be left" {
   after_evening_round(ann => {
     _ = report_gate(ann, "top gate", "open")
@@ -388,7 +459,10 @@ test "a map needs one shed for it to go unnamed, and a way to get there" {
       1,
     )
     expect ann.get("/plan?group=cows").text_at("field") == "to"
-    expect ann.get("/plan?group=cows&to=Shed").text_at("outcome") == "no_way"
+    answer = ann.get("/plan?group=cows&to=Shed")
+    expect answer.text_at("outcome") == "no_way"
+    expect answer.text_at("say")
+      == "The map has no safe way for cows from Top to Shed, even if every other group is moved."
   })
 }
 
