@@ -2,12 +2,15 @@
 import error
 import json
 import keys { FakeKeys }
+import random { Rng }
 import tasks
 import server/access_test { Customer }
 import server/db { Schema }
 import server/scenarios { Reply, TestClient, anonymous, as_user, kill, start }
 import server/test_db
+import ./drawn
 import ./farm_map { FarmMap }
+import ./model { Model }
 
 with scenarios
 
@@ -464,6 +467,61 @@ test "a map needs one shed for it to go unnamed, and a way to get there" {
     expect answer.text_at("say")
       == "The map has no safe way for cows from Top to Shed, even if every other group is moved."
   })
+}
+
+// ## Against a model
+
+// Makes one drawn change, in both the service and the model.
+fn change_both(edit rng: Rng, edit expected: Model, hands: [TestClient]) {
+  choice = if expected.map.places.is_empty() { 0 } else { rng.below(20) }
+  match choice {
+    0..=3 => {
+      map = drawn.next_map(edit rng, expected.map)
+      version = admin().get("/map").int_at("version")
+      expect draw(admin(), json.encode(map), version).int_at("version") == version + 1
+      expected = expected.redrawn(map)
+    }
+    4..=10 => report_to_both(drawn.whole_round(edit rng, expected.map), edit expected, hands[0])
+    11..=18 => report_to_both(drawn.small_report(edit rng, expected.map), edit expected, hands[1])
+    else => {
+      kill()
+      start([])
+    }
+  }
+}
+
+fn report_to_both(report: model.Report, edit expected: Model, hand: TestClient) {
+  is_valid = expected.accepts(report)
+  expect hand.post("/reports", json.encode(report)).status() == if is_valid { 204 } else { 400 }
+  if is_valid { expected.take_report(report, by: hand.name) }
+}
+
+fn expect_same_farm(client: TestClient, expected: Model) {
+  expect json.decode<model.Drawing>(client.get("/map").json_at("map")) == expected.map
+  expect json.decode<List<model.KnownGate>>(client.get("/gates").json_at("gates")) == expected.gates
+  expect json.decode<List<model.ShownGroup>>(client.get("/groups").json_at("groups"))
+    == expected.shown_groups()
+}
+
+fn compare_with_model(seed: Int, change_count: Size) {
+  with_server(() => {
+    hands = [add_person("Ann"), add_person("Bo")]
+    var rng = random.new(seed), expected = Model {}
+    for _ in 0..change_count {
+      change_both(edit rng, edit expected, hands)
+      expect_same_farm(hands[0], expected)
+    }
+  })
+}
+
+test "the service agrees with a plain model over drawn maps and reports" (seed: Int) {
+  set_time_limit(5m)
+  compare_with_model(seed, 20)
+}
+
+test "the service agrees with the model through a long season" {
+  set_time_limit(5m)
+  compare_with_model(1, 600)
 }
 
 // ## Access
