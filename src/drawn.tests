@@ -1,6 +1,6 @@
 // Draws small maps and reports at random, for comparing the service with its model.
 import random { Rng }
-import ./model { Drawing, Gate, GateReport, GroupReport, Place, Report, Way }
+import ./model { Drawing, Gate, GateReport, GroupReport, Model, Place, Report, Way }
 
 // Places, gates and groups all take their names from here, so a name that's looked up among the
 // wrong ones is often found. Most of them need care in JSON, in a URL or in a SQL array.
@@ -24,15 +24,16 @@ pub fn one_of<T: Copy>(edit rng: Rng, items: [T]) -> T {
 pub fn next_map(edit rng: Rng, last: Drawing) -> Drawing {
   var places = last.places.filter(_ => rng.chance(0.9))
   for name in names_to_add(edit rng, places.map(place => copy place.name), 6) {
-    kind = one_of<Text>(edit rng, ["paddock", "paddock", "lane", "lane", "shed", "road"])
-    places.push(Place { name, kind })
+    kind = one_of<Text>(edit rng, ["paddock", "paddock", "lane", "lane", "shed"])
+    has_road = places.any(place => place.kind == "road")
+    places.push(Place { name, kind: if has_road and rng.chance(0.95) { kind } else { "road" } })
   }
 
   ends = places.map(place => copy place.name)
   var gates = last.gates
     .filter(gate => gate.open_ways("unknown").all(way => is_among(way, ends)) and rng.chance(0.9))
     .map(gate => if rng.chance(0.1) { written_backward(gate) } else { copy gate })
-  for name in names_to_add(edit rng, gates.map(gate => copy gate.name), 5) {
+  for name in names_to_add(edit rng, gates.map(gate => copy gate.name), 6) {
     gates.push(new_gate(edit rng, name, ends))
   }
 
@@ -78,8 +79,20 @@ fn new_gate(edit rng: Rng, name: Str, places: [Text]) -> Gate {
   }
 }
 
+// A round that leaves no group in danger, if one turns up in a few tries.
+pub fn safe_round(edit rng: Rng, farm: Model) -> Report {
+  for _ in 0..20 {
+    round = whole_round(edit rng, farm.map)
+    var after = copy farm
+    after.take_report(round, by: "anybody")
+    if after.endangered().is_empty() { return round }
+  }
+
+  whole_round(edit rng, farm.map)
+}
+
 // Somebody has shut most of the gates, and found each group in a place of its own.
-pub fn whole_round(edit rng: Rng, map: Drawing) -> Report {
+fn whole_round(edit rng: Rng, map: Drawing) -> Report {
   gates = map.gates.map(gate => GateReport {
     gate: gate.name,
     position: if gate.kind == "plain" and rng.chance(0.7) {

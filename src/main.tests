@@ -1,6 +1,6 @@
 // These tests run the real server beside an empty database, on a simulated network and clock.
 import error
-import json
+import json { Json }
 import keys { FakeKeys }
 import random { Rng }
 import tasks
@@ -481,7 +481,7 @@ fn change_both(edit rng: Rng, edit expected: Model, hands: [TestClient]) {
       expect draw(admin(), json.encode(map), version).int_at("version") == version + 1
       expected = expected.redrawn(map)
     }
-    4..=10 => report_to_both(drawn.whole_round(edit rng, expected.map), edit expected, hands[0])
+    4..=10 => report_to_both(drawn.safe_round(edit rng, expected), edit expected, hands[0])
     11..=18 => report_to_both(drawn.small_report(edit rng, expected.map), edit expected, hands[1])
     else => {
       kill()
@@ -503,25 +503,108 @@ fn expect_same_farm(client: TestClient, expected: Model) {
     == expected.shown_groups()
 }
 
-fn compare_with_model(seed: Int, change_count: Size) {
+data ShownStep { gate: Text, position: Text, say: Text }
+
+data ShownPlan is Json {
+  outcome: Text,
+  steps: List<ShownStep> = [],
+  route: List<Text> = [],
+  could_stray_to: List<Text> = [],
+  groups: List<model.ShownGroup> = [],
+  walk_to: Text? = none,
+}
+
+// Asks for a plan and judges the answer by the model. Returns the outcome.
+fn expect_right_answer(client: TestClient, expected: Model, group: Str, to: Str) -> Text {
+  reply = client.get("/plan?group={group.percent_encode()}&to={to.percent_encode()}")
+  if expected.map.places.has(model.Place { name: to, kind: "road" }) {
+    expect reply.status() == 400
+    return "refused"
+  }
+
+  answer = json.decode<ShownPlan>(reply.body)
+  if not expected.unseen().is_empty() {
+    expect answer == ShownPlan { outcome: "find_first", groups: expected.unseen() }
+  } else if not expected.endangered().is_empty() {
+    expect answer == ShownPlan { outcome: "in_danger", groups: expected.endangered() }
+  } else if expected.has_plan(group, to) {
+    expect_safe_plan(answer, expected, group, to)
+  } else if answer.outcome == "no_way" {
+    expect expected.is_hopeless(group, to)
+  } else {
+    expect_right_obstacles(answer, expected, group, to)
+  }
+
+  if answer.walk_to is none { answer.outcome } else { "walk_to" }
+}
+
+// Does what each step's words say, and looks for a danger after each.
+fn expect_safe_plan(plan: ShownPlan, take farm: Model, group: Str, to: Str) {
+  expect plan.outcome == "go"
+  for step in plan.steps {
+    expect farm.obeying(step.say) == model.GateReport { gate: step.gate, position: step.position }
+    farm.move_gate(step.gate, step.position)
+    expect farm.endangered() == []
+  }
+
+  expect plan.route.first() == farm.seen_in(group) and plan.route.last() == to
+  expect farm.is_open_route(plan.route)
+  expect plan.could_stray_to == farm.group(group).could_be_in.filter(at => not plan.route.has(at))
+}
+
+fn expect_right_obstacles(answer: ShownPlan, farm: Model, group: Str, to: Str) {
+  expect answer.outcome == "move_first"
+  named = answer.groups.map(shown => copy shown.name)
+  expect answer.groups == farm.shown_groups().filter(shown => named.has(shown.name))
+  expect not named.has(group)
+
+  // The herd is walked by hand only if moving every other group wouldn't do.
+  others = farm.map.groups.filter(other => other != group)
+  expect (answer.walk_to is none) == farm.without(others).has_plan(group, to)
+
+  ready = if answer.walk_to is some(place) { farm.after_walking(group, place) } else { copy farm }
+  expect answer.route.first() == ready.seen_in(group) and answer.route.last() == to
+  expect ready.without(named).has_plan(group, to)
+  for stays in named {
+    expect not ready.without(named.filter(other => other != stays)).has_plan(group, to)
+  }
+}
+
+// Returns how often each outcome came up.
+fn compare_with_model(seed: Int, change_count: Size) -> Map<Text, Int> {
+  var outcomes = Map<Text, Int>()
   with_server(() => {
     hands = [add_person("Ann"), add_person("Bo")]
     var rng = random.new(seed), expected = Model {}
     for _ in 0..change_count {
       change_both(edit rng, edit expected, hands)
+      group = drawn.one_of(edit rng, expected.map.groups)
+
+      // While a group is in danger, the answer is much the same wherever the herd is to go.
+      destination_count = if expected.endangered().is_empty() { 8 } else { 1 }
+      for to in rng.sample(expected.map.place_names(), destination_count) {
+        outcomes.increment(expect_right_answer(hands[0], expected, group, to))
+      }
+
+      // This comes last, so that it also shows that asking for a plan changed nothing.
       expect_same_farm(hands[0], expected)
     }
   })
+
+  outcomes
 }
 
-test "the service agrees with a plain model over drawn maps and reports" (seed: Int) {
+test "the service agrees with a plain model over drawn maps, reports and plans" (seed: Int) {
   set_time_limit(5m)
-  compare_with_model(seed, 20)
+  _ = compare_with_model(seed, 12)
 }
 
-test "the service agrees with the model through a long season" {
+test "the service agrees with the model through a long season, which has every outcome" {
   set_time_limit(5m)
-  compare_with_model(1, 600)
+  outcomes = compare_with_model(1, 300)
+  for outcome in ["go", "move_first", "walk_to", "in_danger", "find_first", "no_way", "refused"] {
+    expect (outcomes.get(outcome) else 0) >= 10
+  }
 }
 
 // ## Access

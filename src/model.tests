@@ -191,3 +191,91 @@ pub fn Model.take_report(edit self, report: Report, by: Str) {
 
   @let_wander()
 }
+
+// ## Plans
+
+pub fn Model.unseen(self) -> List<ShownGroup> {
+  @shown_groups().filter(group => group.seen is none)
+}
+
+pub fn Model.endangered(self) -> List<ShownGroup> {
+  @shown_groups().filter(group => group.could_reach_road or not group.could_meet.is_empty())
+}
+
+pub fn Model.group(self, name: Str) -> KnownGroup {
+  @groups.first_where(group => group.name == name) else panic("no such group")
+}
+
+pub fn Model.seen_in(self, group: Str) -> Text { @group(group).seen_in else panic("it's unseen") }
+
+fn Model.known_open_ways(self) -> List<Way> {
+  known = @map.gates.filter(gate => @position_of(gate) != "unknown")
+  @map.gaps + known.flat_map(gate => gate.open_ways(@position_of(gate)))
+}
+
+pub fn Model.is_open_route(self, route: [Text]) -> Bool {
+  ways = @known_open_ways()
+  for at in 1..route.size {
+    (a, b) = (route[at - 1], route[at])
+    if not ways.has((a, b)) and not ways.has((b, a)) { return false }
+  }
+
+  true
+}
+
+// Tries every order of every step.
+pub fn Model.has_plan(self, group: Str, to: Str) -> Bool {
+  var pending: List<Model> = [copy self], tried = Set<(List<KnownGate>, List<KnownGroup>)>()
+  while pending.pop() is some(now) {
+    if tried.has((now.gates, now.groups)) or not now.endangered().is_empty() { continue }
+    tried.add((now.gates, now.groups))
+    if @map.reached([@seen_in(group)], now.known_open_ways()).has(to) { return true }
+
+    for gate in @map.gates {
+      for position in gate.positions().filter(position => position != now.position_of(gate)) {
+        var next = copy now
+        next.move_gate(gate.name, position)
+        pending.push(next)
+      }
+    }
+  }
+
+  false
+}
+
+pub fn Model.without(self, groups: [Text]) -> Model {
+  Model { ..self, groups: @groups.filter(group => not groups.has(group.name)) }
+}
+
+pub fn Model.after_walking(self, group: Str, place: Str) -> Model {
+  var after = copy self
+  after.take_report(Report { groups: [GroupReport { group, place }] }, by: "anybody")
+  after
+}
+
+// Whether the map has no way there, or animals that were put there could reach the road.
+pub fn Model.is_hopeless(self, group: Str, to: Str) -> Bool {
+  every_way = @map.gaps + @map.gates.flat_map(gate => gate.open_ways("unknown"))
+  not @map.reached([@seen_in(group)], every_way).has(to)
+    or @has_road(@map.reached([to], @open_ways()))
+}
+
+// What somebody in the lane would do on being told this.
+pub fn Model.obeying(self, words: Str) -> GateReport? {
+  for gate in @map.gates {
+    for position in gate.positions() {
+      if gate.words_for(position) == words { return GateReport { gate: gate.name, position } }
+    }
+  }
+
+  none
+}
+
+fn Gate.words_for(self, position: Str) -> Text {
+  if position == "open" { return "Open {@name}." }
+  if position == "closed" { return "Shut {@name}." }
+
+  opens = @open_ways(position)[0]
+  shuts = @open_ways("unknown").filter(way => way != opens)[0]
+  "Swing {@name} so that {opens.0} opens to {opens.1}, and {shuts.0} is shut off from {shuts.1}."
+}
