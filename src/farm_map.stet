@@ -2,7 +2,7 @@
 // use.
 import error
 import json { Json }
-import ./farm { Barrier, Farm, Opening }
+import ./farm { Barrier, Farm, Opening, Position }
 import ./names { Name }
 import ./roaming { is_in }
 import ./safety { are_kept_apart }
@@ -45,6 +45,14 @@ pub fn Gate.name(self) -> Str {
   match self {
     :plain(gate) => gate.name
     :swing(gate) => gate.name
+  }
+}
+
+pub fn Gate.can_be(self, position: Position) -> Bool {
+  match position {
+    :open | :closed => self is :plain(_)
+    :left_open | :right_open => self is :swing(_)
+    :unknown => true
   }
 }
 

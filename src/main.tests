@@ -3,6 +3,7 @@ import error
 import json { Json }
 import keys { FakeKeys }
 import random { Rng }
+import sim
 import tasks
 import server/access_test { Customer }
 import server/db { Schema }
@@ -375,6 +376,17 @@ test "following the morning's plan keeps every group safe, and opens the way to 
     }
 
     expect could_be_in(ann, cows) == ["Top", "Lane", "Race", "Shed"]
+  })
+}
+
+test "there's no plan from rows that leave out a place that the bull can reach" {
+  after_evening_round(ann => {
+    with db.Pool = db.new_pool(), db.Db = test_db.of_scene() {
+      _ = db.execute("update gate set position = 'open' where name = 'bull gate'")
+    }
+
+    sim.allow_panics(1)
+    expect ann.get("/plan?group=cows").status() == 500
   })
 }
 

@@ -55,7 +55,7 @@ pub fn load(edit tx: Tx, hand: Hand) -> State {
     )
   })
 
-  State { chart, gates, groups }
+  State.restored(chart, gates, groups) else panic("the saved gates and groups don't fit together")
 }
 
 // Changes what's known of the farm, but not its map.

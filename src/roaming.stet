@@ -70,6 +70,30 @@ pub spec fn is_within(inner: [Bool], outer: [Bool]) -> Bool {
   }
 }
 
+// The range is what `start` grows to while the gates stand still. No walk leaves it (see
+// `no_walk_leaves`), and it has no place too many, since it's inside any other such range.
+pub spec fn is_spread_of(range: [Bool], farm: Farm, positions: [Position], start: [Bool]) -> Bool {
+  is_within(start, range) and is_fenced(farm, positions, range) and every other: [Bool] {
+    if is_within(start, other) and is_fenced(farm, positions, other) { is_within(range, other) }
+  }
+}
+
+// The range is what `start` grows to, if it spreads before the first step and after each one.
+pub spec fn is_range_after(
+  range: [Bool],
+  farm: Farm,
+  positions: [Position],
+  start: [Bool],
+  steps: [Step],
+) -> Bool {
+  if steps.size == 0 { return is_spread_of(range, farm, positions, start) }
+
+  any before: [Bool] {
+    is_range_after(before, farm, positions, start, steps[..steps.size - 1])
+      and is_spread_of(range, farm, positions_after(positions, steps), before)
+  }
+}
+
 pub proof fn no_walk_leaves(farm: Farm, positions: [Position], range: [Bool], walk: [Int]) {
   require is_fenced(farm, positions, range), is_walk(farm, positions, walk), is_in(range, walk[0])
 
@@ -124,14 +148,7 @@ proof fn covers_next(
 // Adds every place that animals can walk to from the range, while the gates stand still.
 pub fn spread(farm: Farm, positions: [Position], edit range: List<Bool>) {
   claim range.size == (old range).size
-
-  // It keeps the places that it had, and no walk leaves it (see `no_walk_leaves`).
-  claim is_within(old range, range) and is_fenced(farm, positions, range)
-
-  // It has no place too many, since it's inside any other such range.
-  claim every other: [Bool] {
-    if is_within(old range, other) and is_fenced(farm, positions, other) { is_within(range, other) }
-  }
+  claim is_spread_of(range, farm, positions, old range)
 
   loop {
     var has_grown = false
@@ -150,6 +167,8 @@ pub fn spread(farm: Farm, positions: [Position], edit range: List<Bool>) {
 // A group's range once the gates have been moved, one at a time.
 pub fn range_after(farm: Farm, positions: [Position], start: [Bool], steps: [Step]) -> List<Bool> {
   claim result.size == start.size
+  claim is_within(start, result) and is_fenced(farm, positions_after(positions, steps), result)
+  claim is_range_after(result, farm, positions, start, steps)
 
   // It misses no place that an animal could have reached, after any of the steps.
   claim every done in 0..=steps.size { covers(result, farm, positions, start, steps[..done]) }
@@ -159,6 +178,8 @@ pub fn range_after(farm: Farm, positions: [Position], start: [Bool], steps: [Ste
   proof covers_next(range, farm, positions, start, steps[..0], start)
   for at, step in steps {
     invariant now == positions_after(positions, steps[..at]) and range.size == start.size
+    invariant is_within(start, range) and is_fenced(farm, now, range)
+    invariant is_range_after(range, farm, positions, start, steps[..at])
     invariant every done in 0..=at { covers(range, farm, positions, start, steps[..done]) }
 
     spec before = range
