@@ -1,6 +1,7 @@
 // All that's known about the farm, and how reports and a new map change it.
 import ./farm { Farm, Position, Step }
 import ./farm_map { Chart, Gate }
+import ./names { Name }
 import ./roaming { covers, is_fenced, is_in, is_range_after, is_within, positions_after }
 
 // When a report was made, and the name of whoever made it.
@@ -82,6 +83,8 @@ pub fn State.positions(self) -> List<Position> { @gates.map(gate => gate.positio
 
 pub fn State.ranges(self) -> List<List<Bool>> { @groups.map(group => copy group.range) }
 
+// ## Reports
+
 // The gates were moved in this order, and animals may have wandered after each one.
 pub fn State.report_gates(edit self, steps: [Step], stamp: Stamp) {
   proved require every step in steps {
@@ -148,10 +151,89 @@ pub fn State.report_group(edit self, group: Size, seen: Sighting, strays: [Size]
   @groups[group] = GroupState { seen, range }
 }
 
+// ## A new map
+
+// The group has been seen, and the new map has every place where it could be.
+spec fn can_be_placed(group: GroupState, old_chart: Chart, chart: Chart) -> Bool {
+  group.seen is not none and every at, place in old_chart.map.places {
+    if is_in(group.range, at) {
+      any same in chart.map.places { same.name == place.name }
+    }
+  }
+}
+
+// By the places' names, the group was seen where it was before, and could still be wherever it
+// could.
+spec fn is_carried_over(was: GroupState, old_chart: Chart, now: GroupState, chart: Chart) -> Bool {
+  was.seen is some(before)
+    and now.seen is some(seen)
+    and seen.stamp == before.stamp
+    and seen.place < chart.map.places.size
+    and before.place < old_chart.map.places.size
+    and chart.map.places[seen.place].name == old_chart.map.places[before.place].name
+    and has_places_of(now.range, chart, was.range, old_chart)
+}
+
+spec fn has_places_of(range: [Bool], chart: Chart, old_range: [Bool], old_chart: Chart) -> Bool {
+  every at, place in chart.map.places {
+    if old_chart.has_place(old_range, place.name) { is_in(range, at) }
+  }
+}
+
+// What's known on the new map of the group that has this name.
+spec fn is_right_on(
+  state: State,
+  chart: Chart,
+  positions: [Position],
+  name: Name,
+  now: GroupState,
+) -> Bool {
+  (state.chart.map.groups.has(name) or now.seen is none) and every at, was in state.groups {
+    if state.chart.map.groups[at] == name {
+      if can_be_placed(was, state.chart, chart) {
+        is_carried_over(was, state.chart, now, chart) and every other: [Bool] {
+          if has_places_of(other, chart, was.range, state.chart)
+              and is_fenced(chart.farm, positions, other) {
+            is_within(now.range, other)
+          }
+        }
+      } else {
+        now.seen is none
+      }
+    }
+  }
+}
+
 // Carries over to a new map what's still known to be true there.
 pub fn State.redrawn(self, take chart: Chart) -> State {
+  claim identical(result.chart, chart)
+
   // A gate keeps its position only if it's just as it was, since one that's been rehung may lie
   // either way.
+  claim every at, gate in chart.map.gates {
+    every was_at, was in @chart.map.gates {
+      if was == gate { result.gates[at] == @gates[was_at] }
+    }
+  }
+
+  claim every at, gate in chart.map.gates {
+    @chart.map.gates.has(gate)
+      or result.gates[at] == GateState { position: :unknown, reported: none }
+  }
+
+  claim every at, name in chart.map.groups {
+    is_right_on(self, chart, positions_of(result.gates), name, result.groups[at])
+  }
+
+  // Whatever has changed, no place is taken off a group's list while both are on the map.
+  claim every at, name in chart.map.groups {
+    every was_at, was in @groups {
+      if @chart.map.groups[was_at] == name {
+        has_places_of(result.groups[at].range, chart, was.range, @chart)
+      }
+    }
+  }
+
   gates = chart.map.gates.map(gate => {
     at = @chart.map.gates.find(gate) else return GateState {}
     copy @gates[at]
@@ -162,25 +244,30 @@ pub fn State.redrawn(self, take chart: Chart) -> State {
   State { chart, gates, groups }
 }
 
-fn State.group_on(self, chart: Chart, positions: [Position], name: Str) -> GroupState {
+fn State.group_on(self, chart: Chart, positions: [Position], name: Name) -> GroupState {
   claim is_whole(result, chart.farm, positions)
+  claim is_right_on(self, chart, positions, name, result)
 
-  var group = @renumbered(chart, name)
-    else return GroupState { seen: none, range: List.filled(chart.map.places.size, true) }
+  anywhere = GroupState { seen: none, range: List.filled(chart.map.places.size, true) }
+  at = @chart.groups.get(name) else return anywhere
+  var group = @renumbered(at, chart) else return anywhere
   roaming.spread(chart.farm, positions, edit group.range)
   group
 }
 
-// Returns none if the group is new or hasn't been seen, or could be in a place that the new map
-// lacks.
-fn State.renumbered(self, chart: Chart, name: Str) -> GroupState? {
+fn State.renumbered(self, at: Size, chart: Chart) -> GroupState? {
+  claim (result is not none) == can_be_placed(@groups[at], @chart, chart)
   claim if result is some(group) {
-    group.range.size == chart.map.places.size
-      and group.seen is some(seen)
-      and is_in(group.range, seen.place)
+    is_carried_over(@groups[at], @chart, group, chart) and group.range.size == chart.map.places.size
   }
 
-  group = @groups[try @chart.groups.get(name)]
+  claim if result is some(group) {
+    every number, place in chart.map.places {
+      group.range[number] == @chart.has_place(@groups[at].range, place.name)
+    }
+  }
+
+  group = @groups[at]
   seen = try group.seen
   var range = List.filled(chart.map.places.size, false)
   for place in @chart.places_in(group.range) { range[try chart.places.get(place)] = true }
