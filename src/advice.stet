@@ -1,16 +1,14 @@
 // What to tell somebody who wants to bring a group somewhere: a plan, or why there isn't one.
 import ./budget { Budget, TooTangled }
-import ./plan {
-  Errand, Plan, can_be_done, keeps_all_off_the_road, keeps_groups_apart, opens_the_way,
-}
-import ./roaming
-import ./safety
+import ./plan { Errand, Plan, keeps_promises }
+import ./roaming { is_in }
+import ./safety { is_clear }
 import ./search
 import ./tidy
 
-// There's a plan along `route` once all of `groups` are out of the way, and none of them can stay.
-// If `walk_to` is set, the errand's own group also has to be taken that far by hand.
-pub data Obstacles { groups: List<Size>, walk_to: Size?, route: List<Size> }
+// `plan` works once all of `groups` are out of the way, and none of them can stay. If `walk_to` is
+// set, the errand's own group also has to be taken that far by hand.
+pub data Obstacles { groups: List<Size>, walk_to: Size?, plan: Plan }
 
 pub type Advice =
   | go(Plan)
@@ -19,25 +17,72 @@ pub type Advice =
   | no_way
   | too_tangled
 
-pub fn advise(errand: Errand, allowed: Budget = Budget {}) -> Advice {
-  claim if result is :go(plan) {
-    keeps_all_off_the_road(errand, plan.steps)
-      and keeps_groups_apart(errand, plan.steps)
-      and can_be_done(errand.farm, plan.steps)
-      and opens_the_way(errand, plan)
-  }
-
-  var budget = allowed
-  advice = propose(errand, edit budget) catch TooTangled(_) { return :too_tangled }
-  if advice is :go(plan) and not plan.is_sound(errand) { panic("the search made an unsound plan") }
-  advice
+// `after` is the errand once the obstacles have been dealt with. No gate has moved, and nor has any
+// group that wasn't named.
+pub spec fn is_after_moving(after: Errand, errand: Errand, obstacles: Obstacles) -> Bool {
+  (after.farm, after.positions, after.to) == (errand.farm, errand.positions, errand.to)
+    and after.from == (obstacles.walk_to else errand.from)
+    and after.ranges.size == errand.ranges.size
+    and every group, range in errand.ranges {
+      if group == errand.group and obstacles.walk_to is some(place) {
+        is_in(after.ranges[group], place)
+      } else {
+        after.ranges[group] == range
+          or (group != errand.group and any named in obstacles.groups { named == group })
+      }
+    }
 }
 
-fn propose(errand: Errand, edit budget: Budget) -> Advice {
+pub spec fn would_leave_a_plan(errand: Errand, obstacles: Obstacles) -> Bool {
+  any after: Errand {
+    is_after_moving(after, errand, obstacles) and keeps_promises(after, obstacles.plan)
+  }
+}
+
+pub fn advise(errand: Errand, allowed: Budget = Budget {}) -> Advice {
+  claim if result is :go(plan) { keeps_promises(errand, plan) }
+  claim if result is :move_first(obstacles) { would_leave_a_plan(errand, obstacles) }
+
+  // A danger is always the answer if there is one, and exactly the groups that are in it are named.
+  claim (result is :in_danger(_))
+    == any group in 0..errand.ranges.size { not is_clear(errand.farm, errand.ranges, group) }
+  claim if result is :in_danger(groups) {
+    every group: Size {
+      groups.has(group)
+        == (group < errand.ranges.size and not is_clear(errand.farm, errand.ranges, group))
+    }
+  }
+
   endangered =
     all_groups(errand).filter(group => safety.is_in_danger(errand.farm, errand.ranges, group))
   if not endangered.is_empty() { return :in_danger(endangered) }
 
+  var budget = allowed
+  advice = propose(errand, edit budget) catch TooTangled(_) { return :too_tangled }
+  is_sound = match advice {
+    :go(plan) => plan.is_sound(errand)
+    :move_first(obstacles) => obstacles.are_enough(errand)
+    :in_danger(_) => false
+    :no_way | :too_tangled => true
+  }
+
+  if not is_sound { panic("the search gave unsound advice") }
+  advice
+}
+
+fn Obstacles.are_enough(self, errand: Errand) -> Bool {
+  claim if result { would_leave_a_plan(errand, self) }
+
+  if @groups.has(errand.group) { return false }
+
+  var after = without(copy errand, @groups)
+  if @walk_to is some(place) { after = gathered_in(after, place) }
+  prove is_after_moving(after, errand, self)
+  @plan.is_sound(after)
+}
+
+// No group is in danger yet.
+fn propose(errand: Errand, edit budget: Budget) -> Advice {
   if search.find_plan(errand, edit budget) is some(plan) {
     return :go(tidy.without_needless_steps(errand, plan))
   }
@@ -75,18 +120,23 @@ fn all_groups(errand: Errand) -> List<Size> {
 fn obstacles(errand: Errand, edit budget: Budget) -> Obstacles? {
   others = all_groups(errand).filter(group => group != errand.group)
   var groups = copy others
-  var route = (try search.find_plan(without(errand, groups), edit budget)).route
+  var plan = try search.find_plan(without(errand, groups), edit budget)
   for other in others {
     fewer = groups.filter(group => group != other)
     plan = search.find_plan(without(copy errand, fewer), edit budget) else continue
     groups = fewer
-    route = plan.route
   }
 
-  Obstacles { groups, walk_to: none, route }
+  Obstacles { groups, walk_to: none, plan }
 }
 
 fn without(take errand: Errand, groups: [Size]) -> Errand {
+  claim result == Errand { ..old errand, ranges: result.ranges }
+  claim result.ranges.size == (old errand).ranges.size
+  claim every group, range in (old errand).ranges {
+    result.ranges[group] == range or any named in groups { named == group }
+  }
+
   for group in groups {
     errand.ranges[group] = List.filled(errand.farm.is_road.size, false)
   }
@@ -95,7 +145,8 @@ fn without(take errand: Errand, groups: [Size]) -> Errand {
 }
 
 fn gathered_in(take errand: Errand, place: Size) -> Errand {
-  var range = List.filled_by(errand.farm.is_road.size, at => at == place)
+  var range = List.filled(errand.farm.is_road.size, false)
+  range[place] = true
   roaming.spread(errand.farm, errand.positions, edit range)
   errand.ranges[errand.group] = range
   errand.from = place

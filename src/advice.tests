@@ -1,11 +1,15 @@
 import ./sketch { place, places, random_sketch, sketch, steps }
 
-fn move_first(groups: [Size], route: Str, walk_to: u8? = none) -> Advice {
-  :move_first(Obstacles {
-    groups,
-    walk_to: walk_to.map(letter => place(letter)),
-    route: places(route),
-  })
+// The groups to move, the route that's then possible, and where to walk the herd.
+type Moves = (List<Size>, List<Size>, Size?)
+
+fn move_first(groups: [Size], route: Str, walk_to: u8? = none) -> Moves {
+  (groups, places(route), walk_to.map(letter => place(letter)))
+}
+
+fn moves_for(errand: Errand) -> Moves? {
+  :move_first(found) = advise(errand) else return none
+  (found.groups, found.plan.route, found.walk_to)
 }
 
 expect advise(sketch("AL:closed LS LR:unknown", "A"))
@@ -20,31 +24,41 @@ test "there's no plan while any group is in danger" {
 }
 
 test "the groups on the way have to move, and no others" {
-  expect advise(sketch("AB:closed BS:closed CS:closed", "ABC")) == move_first([1], "ABS")
-  expect advise(sketch("AB:closed BC:closed CS:closed", "ABC")) == move_first([1, 2], "ABCS")
+  expect moves_for(sketch("AB:closed BS:closed CS:closed", "ABC")) == move_first([1], "ABS")
+  expect moves_for(sketch("AB:closed BC:closed CS:closed", "ABC")) == move_first([1, 2], "ABCS")
 }
 
 test "if either of two groups could move, only one is named" {
-  expect advise(sketch("AB:closed BS:closed AC:closed CS:closed", "ABC")) == move_first([2], "ACS")
+  expect moves_for(sketch("AB:closed BS:closed AC:closed CS:closed", "ABC"))
+    == move_first([2], "ACS")
 }
 
 test "a group that could have strayed into the lane has to move" {
-  expect advise(sketch("AL:closed LS:closed BL:open", "AB")) == move_first([1], "ALS")
+  expect moves_for(sketch("AL:closed LS:closed BL:open", "AB")) == move_first([1], "ALS")
 }
 
 test "a group has to move if a swing gate would let it out" {
-  expect advise(sketch("AS:closed SR/BR:left_open", "AB")) == move_first([1], "AS")
+  expect moves_for(sketch("AS:closed SR/BR:left_open", "AB")) == move_first([1], "AS")
 }
 
 test "the cows have to be walked over the road, or past a swing gate that they need both ways" {
-  expect advise(sketch("AR:closed RL:closed LS:closed", "A")) == move_first([], "LS", 'L')
-  expect advise(sketch("AL/LS:left_open", "A")) == move_first([], "LS", 'L')
-  expect advise(sketch("AR:closed RB:closed BS:closed", "AB")) == move_first([1], "BS", 'B')
+  expect moves_for(sketch("AR:closed RL:closed LS:closed", "A")) == move_first([], "LS", 'L')
+  expect moves_for(sketch("AL/LS:left_open", "A")) == move_first([], "LS", 'L')
+  expect moves_for(sketch("AR:closed RB:closed BS:closed", "AB")) == move_first([1], "BS", 'B')
 }
 
 test "the cows aren't sent along the road if they can be walked through the farm" {
-  expect advise(sketch("AL/LM:left_open MS:closed AR:closed RS:open", "A"))
+  expect moves_for(sketch("AL/LM:left_open MS:closed AR:closed RS:open", "A"))
     == move_first([], "LMS", 'L')
+}
+
+test "the check refuses obstacles that leave a group in the way, or name the herd itself" {
+  errand = sketch("AB:closed BC:closed CS:closed", "ABC")
+  plan = Plan { steps: steps("2:open 1:open 0:open"), route: places("ABCS") }
+  expect Obstacles { groups: [1, 2], walk_to: none, plan }.are_enough(errand)
+  groups = each<List<Size>>([], [1], [2], [0, 1, 2])
+  expect not Obstacles { groups, walk_to: none, plan }.are_enough(errand)
+  expect not Obstacles { groups: [1, 2], walk_to: place('B'), plan }.are_enough(errand)
 }
 
 test "doing what's advised leads to a plan, and every group that's named had to move" {

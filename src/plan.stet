@@ -84,16 +84,17 @@ pub spec fn opens_the_way(errand: Errand, plan: Plan) -> Bool {
     }
 }
 
+pub spec fn keeps_promises(errand: Errand, plan: Plan) -> Bool {
+  keeps_all_off_the_road(errand, plan.steps)
+    and keeps_groups_apart(errand, plan.steps)
+    and can_be_done(errand.farm, plan.steps)
+    and opens_the_way(errand, plan)
+}
+
 // ## The check
 
 pub fn Plan.is_sound(self, errand: Errand) -> Bool {
-  claim if result {
-    keeps_all_off_the_road(errand, @steps) and keeps_groups_apart(errand, @steps)
-  }
-
-  claim if result {
-    can_be_done(errand.farm, @steps) and opens_the_way(errand, self)
-  }
+  claim if result { keeps_promises(errand, self) }
 
   @steps.all(step => errand.farm.openings.any(opening => opening.barrier.can_take(step)))
     and leaves_route_open(errand, self)

@@ -142,7 +142,7 @@ fn in_danger(state: State, groups: [Size]) -> Trouble {
 
 fn move_first(state: State, errand: Errand, obstacles: Obstacles) -> MoveFirst {
   chart = state.chart
-  route = obstacles.route.map(place => chart.place_name(place))
+  route = obstacles.plan.route.map(place => chart.place_name(place))
   walk_to = obstacles.walk_to.map(place => chart.place_name(place))
 
   var say = ""
