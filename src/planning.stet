@@ -5,14 +5,15 @@ import server/db
 import server/http
 import server/verbs { Verbs }
 import ./access { Hand }
-import ./advice { Obstacles }
+import ./advice { Obstacles, would_leave_a_plan }
 import ./farm { Position, Step }
 import ./farm_map { Chart, Pair, invalid }
 import ./names { Name }
-import ./plan { Errand, Plan }
+import ./plan { Errand, Plan, could_be, keeps_promises }
 import ./records
-import ./roaming
-import ./state { State }
+import ./roaming { covers, is_in }
+import ./safety { is_clear }
+import ./state { State, positions_of }
 import ./views { GroupView }
 
 pub fn add_routes(edit router: http.Router<Text>) { router.read("GET /plan", show_plan) }
@@ -38,7 +39,120 @@ type Answer =
 
 Answer is Json { tag = :member("outcome") }
 
+// ## What an answer promises
+
+// The errand has the whole of the saved state, and begins where the group was seen.
+spec fn is_errand_of(errand: Errand, state: State, group: Size, to: Size) -> Bool {
+  errand.farm == state.chart.farm
+    and errand.positions == positions_of(state.gates)
+    and errand.ranges == state.groups.map(known => known.range)
+    and (errand.group, errand.to) == (group, to)
+    and group < state.groups.size
+    and state.groups[group].seen is some(seen)
+    and errand.from == seen.place
+}
+
+// `shown` has the name of each of these things, in order.
+spec fn are_names_of(shown: [Text], numbers: [Size], names: [Text]) -> Bool {
+  shown.size == numbers.size
+    and every at, number in numbers { names.get(number) == some(shown[at]) }
+}
+
+spec fn are_views_of(shown: [GroupView], groups: [Size], chart: Chart) -> Bool {
+  shown.size == groups.size and every at, group in groups {
+    group < chart.groups.names.size and shown[at].name == chart.groups.names[group]
+  }
+}
+
+spec fn shows_plan(shown: Go, chart: Chart, plan: Plan) -> Bool {
+  are_names_of(shown.route, plan.route, chart.places.names)
+    and shown.steps.size == plan.steps.size
+    and every at, step in plan.steps {
+      chart.gates.names.get(step.gate) == some(shown.steps[at].gate)
+        and shown.steps[at].position == step.position
+    }
+}
+
+spec fn shows_all_strays(shown: Go, chart: Chart, errand: Errand, plan: Plan) -> Bool {
+  every place, name in chart.places.names {
+    if could_be(errand, errand.group, plan.steps, place) {
+      shown.route.has(name) or shown.could_stray_to.has(name)
+    }
+  }
+}
+
+spec fn shows_obstacles(shown: MoveFirst, chart: Chart, obstacles: Obstacles) -> Bool {
+  are_views_of(shown.groups, obstacles.groups, chart)
+    and are_names_of(shown.route, obstacles.plan.route, chart.places.names)
+    and if obstacles.walk_to is some(place) {
+      place < chart.places.names.size and shown.walk_to == chart.places.names.get(place)
+    } else {
+      shown.walk_to is none
+    }
+}
+
+spec fn is_named(trouble: Trouble, name: Str) -> Bool {
+  any view in trouble.groups { view.name == name }
+}
+
+spec fn is_endangered(state: State, group: Int) -> Bool {
+  not is_clear(state.chart.farm, state.groups.map(known => known.range), group)
+}
+
+spec fn is_right(answer: Answer, state: State, group: Size, to: Size) -> Bool {
+  chart = state.chart
+  if any known in state.groups { known.seen is none } {
+    return answer is :find_first(trouble) and every at, known in state.groups {
+      is_named(trouble, chart.groups.names[at]) == (known.seen is none)
+    }
+  }
+
+  if any at in 0..state.groups.size { is_endangered(state, at) } {
+    return answer is :in_danger(trouble) and every at, name in chart.groups.names {
+      is_named(trouble, name) == is_endangered(state, at)
+    }
+  }
+
+  match answer {
+    :go(shown) => any errand: Errand, plan: Plan {
+      is_errand_of(errand, state, group, to)
+        and keeps_promises(errand, plan)
+        and shows_plan(shown, chart, plan)
+        and shows_all_strays(shown, chart, errand, plan)
+    }
+    :move_first(shown) => any errand: Errand, obstacles: Obstacles {
+      is_errand_of(errand, state, group, to)
+        and would_leave_a_plan(errand, obstacles)
+        and shows_obstacles(shown, chart, obstacles)
+    }
+    :find_first(_) | :in_danger(_) => false
+    :no_way(_) | :too_tangled(_) => true  // These rest on the search, which is only tested.
+  }
+}
+
+spec fn is_wanted(wanted: Wanted, chart: Chart, group: Size, to: Size) -> Bool {
+  group < chart.map.groups.size
+    and chart.map.groups[group] == wanted.group
+    and to < chart.map.places.size
+    and if wanted.to is some(name) {
+      chart.map.places[to].name == name
+    } else {
+      chart.map.places[to].kind == :shed
+    }
+}
+
+// ## Answering
+
 fn show_plan(hand: Hand, request: http.Request, wanted: Wanted) -> Answer {
+  claim before answer(state, _, _) {
+    any records.load(_, _) returned loaded { identical(state, loaded) }
+  }
+
+  claim before answer(state, group, to) { is_wanted(wanted, state.chart, group, to) }
+  claim if succeeds {
+    any answer(_, _, _) returned made { identical(made, result) }
+  }
+
   state = db.snapshot(tx => records.load(edit tx, hand))
   group = state.chart.groups.of_field("group", wanted.group)
   to = destination(state.chart, wanted.to)
@@ -58,6 +172,8 @@ fn destination(chart: Chart, name: Name?) -> Size {
 }
 
 fn answer(state: State, group: Size, to: Size) -> Answer {
+  claim is_right(result, state, group, to)
+
   unseen =
     List.filled_by(state.groups.size, at => Size(at)).filter(at => state.groups[at].seen is none)
   if not unseen.is_empty() {
@@ -89,8 +205,23 @@ fn answer(state: State, group: Size, to: Size) -> Answer {
 }
 
 fn go(chart: Chart, errand: Errand, plan: Plan) -> Go {
+  claim shows_plan(result, chart, plan) and shows_all_strays(result, chart, errand, plan)
+
   range =
     roaming.range_after(errand.farm, errand.positions, errand.ranges[errand.group], plan.steps)
+  prove covers(
+    range,
+    errand.farm,
+    errand.positions,
+    errand.ranges[errand.group],
+    plan.steps[..plan.steps.size],
+  )
+  prove every place, name in chart.places.names {
+    if could_be(errand, errand.group, plan.steps, place) {
+      is_in(range, place) and chart.has_place(range, name)
+    }
+  }
+
   route = plan.route.map(place => chart.place_name(place))
   Go {
     say: if plan.steps.is_empty() {
@@ -122,6 +253,8 @@ fn swing_words(gate: Str, opens: Pair, shuts: Pair) -> Text {
 }
 
 fn in_danger(state: State, groups: [Size]) -> Trouble {
+  claim are_views_of(result.groups, groups, state.chart)
+
   shown = views_of(state, groups)
   var say = ""
   for group in shown {
@@ -141,6 +274,8 @@ fn in_danger(state: State, groups: [Size]) -> Trouble {
 }
 
 fn move_first(state: State, errand: Errand, obstacles: Obstacles) -> MoveFirst {
+  claim shows_obstacles(result, state.chart, obstacles)
+
   chart = state.chart
   route = obstacles.plan.route.map(place => chart.place_name(place))
   walk_to = obstacles.walk_to.map(place => chart.place_name(place))
@@ -167,6 +302,8 @@ fn trip(chart: Chart, errand: Errand) -> Text {
 }
 
 fn views_of(state: State, groups: [Size]) -> List<GroupView> {
+  claim are_views_of(result, groups, state.chart)
+
   groups.map(group => views.group_view(state, group))
 }
 

@@ -1,6 +1,6 @@
 // How a group is shown in a reply.
 import json { Json }
-import ./safety
+import ./safety { are_kept_apart, overlap }
 import ./state { Stamp, State }
 
 pub data GroupView {
@@ -16,12 +16,19 @@ pub data GroupView {
 pub GroupView is Json
 
 pub fn group_view(state: State, number: Size) -> GroupView {
-  (chart, group, ranges) = (state.chart, state.groups[number], state.ranges())
-  var could_meet = List<Text>()
-  for other, name in chart.map.groups {
-    if safety.could_meet(chart.farm, ranges, number, other) { could_meet.push(name) }
+  claim result.name == state.chart.map.groups[number]
+
+  // It shows every place in the group's range and every danger that it's in, and no others.
+  claim every name: Text {
+    result.could_be_in.has(name) == state.chart.has_place(state.groups[number].range, name)
   }
 
+  claim result.could_reach_road == overlap(state.groups[number].range, state.chart.farm.is_road)
+  claim every other in 0..state.groups.size {
+    result.could_meet.has(state.chart.groups.names[other]) == is_threat(state, number, other)
+  }
+
+  (chart, group) = (state.chart, state.groups[number])
   GroupView {
     name: chart.map.groups[number],
     seen_in: group.seen.map(seen => chart.place_name(seen.place)),
@@ -29,8 +36,33 @@ pub fn group_view(state: State, number: Size) -> GroupView {
     could_be_in: chart.places_in(group.range),
     could_pass: passable_gates(state, group.range),
     could_reach_road: safety.could_reach_road(chart.farm, group.range),
-    could_meet,
+    could_meet: could_meet(state, number),
   }
+}
+
+spec fn is_threat(state: State, group: Int, other: Int) -> Bool {
+  0 <= group < state.groups.size
+    and 0 <= other < state.groups.size
+    and are_kept_apart(state.chart.farm, group, other)
+    and overlap(state.groups[group].range, state.groups[other].range)
+}
+
+fn could_meet(state: State, group: Size) -> List<Text> {
+  claim every other in 0..state.groups.size {
+    result.has(state.chart.groups.names[other]) == is_threat(state, group, other)
+  }
+
+  ranges = state.ranges()
+  var names = List<Text>()
+  for at, name in state.chart.groups.names {
+    invariant every other in 0..state.groups.size {
+      names.has(state.chart.groups.names[other]) == (other < at and is_threat(state, group, other))
+    }
+
+    if safety.could_meet(state.chart.farm, ranges, group, at) { names.push(name) }
+  }
+
+  names
 }
 
 fn passable_gates(state: State, range: [Bool]) -> List<Text> {
