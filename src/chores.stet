@@ -9,7 +9,8 @@ import ./farm { Position, Step }
 import ./farm_map { Chart, invalid }
 import ./names { Name }
 import ./records
-import ./state { Sighting, Stamp, State }
+import ./roaming { covers, positions_after }
+import ./state { GroupState, Sighting, Stamp, State, positions_of, suits }
 import ./views { GroupView }
 
 pub fn add_routes(edit router: http.Router<Text>) {
@@ -29,15 +30,104 @@ data GroupReport { group: Name, place: Name, strays: List<Name> = [] }
 // The gates are in the order that they were moved, and the groups were seen after that.
 data Report is Json { gates: GateReports = [], groups: List<GroupReport> = [] }
 
+// ## What a report means
+
+spec fn are_gates_valid(reports: [GateReport], chart: Chart) -> Bool {
+  every report in reports {
+    any gate in chart.map.gates { gate.name() == report.gate and suits(gate, report.position) }
+  }
+}
+
+spec fn is_group_valid(report: GroupReport, chart: Chart) -> Bool {
+  chart.groups.has(report.group)
+    and chart.places.has(report.place)
+    and every stray in report.strays { chart.places.has(stray) }
+}
+
+spec fn are_groups_valid(reports: [GroupReport], chart: Chart) -> Bool {
+  every at, report in reports {
+    is_group_valid(report, chart)
+      and every earlier in 0..at { reports[earlier].group != report.group }
+  }
+}
+
+spec fn are_steps_of(steps: [Step], reports: [GateReport], chart: Chart) -> Bool {
+  steps.size == reports.size and every at, step in steps {
+    step.gate < chart.gates.names.size
+      and chart.gates.names[step.gate] == reports[at].gate
+      and step.position == reports[at].position
+  }
+}
+
+// The group was seen where the report says, and its range has each place that has a stray.
+spec fn is_as_reported(group: GroupState, report: GroupReport, chart: Chart, stamp: Stamp) -> Bool {
+  group.seen is some(seen)
+    and seen.stamp == stamp
+    and seen.place < chart.places.names.size
+    and chart.places.names[seen.place] == report.place
+    and every stray in report.strays { chart.has_place(group.range, stray) }
+}
+
+spec fn has_sightings(state: State, reports: [GroupReport], stamp: Stamp) -> Bool {
+  every report in reports {
+    every at, name in state.chart.groups.names {
+      if name == report.group { is_as_reported(state.groups[at], report, state.chart, stamp) }
+    }
+  }
+}
+
+spec fn is_named_in(reports: [GroupReport], name: Str) -> Bool {
+  any report in reports { report.group == name }
+}
+
+// The gates have moved, and each group that wasn't seen could be wherever that let it go.
+spec fn has_moves(now: State, was: State, report: Report) -> Bool {
+  any steps: [Step] {
+    are_steps_of(steps, report.gates, was.chart)
+      and positions_of(now.gates) == positions_after(positions_of(was.gates), steps)
+      and now.groups.size == was.groups.size
+      and every at, group in was.groups {
+        is_named_in(report.groups, was.chart.groups.names[at])
+          or (now.groups[at].seen == group.seen
+            and covers(
+              now.groups[at].range,
+              was.chart.farm,
+              positions_of(was.gates),
+              group.range,
+              steps,
+            ))
+      }
+  }
+}
+
+// ## Taking a report
+
 fn add_report(hand: Hand, edit tx: Tx, report: Report) {
   stamp = Stamp { at: Clock.now(), by: access.name_of(edit tx, hand) }
-  records.update(edit tx, hand, state => {
-    state.report_gates(steps_of(state.chart, report.gates), stamp)
-    report_groups(edit state, report.groups, stamp)
-  })
+  records.update(edit tx, hand, state => take_report(edit state, report, stamp))
+}
+
+fn take_report(edit state: State, report: Report, stamp: Stamp) {
+  claim identical(state.chart, (old state).chart)
+
+  // Only its names and positions can get a report refused, and never a danger that it shows.
+  claim succeeds
+    == (are_gates_valid(report.gates, state.chart) and are_groups_valid(report.groups, state.chart))
+  claim if succeeds {
+    has_moves(state, old state, report) and has_sightings(state, report.groups, stamp)
+  }
+
+  state.report_gates(steps_of(state.chart, report.gates), stamp)
+  report_groups(edit state, report.groups, stamp)
 }
 
 fn steps_of(chart: Chart, reports: [GateReport]) -> List<Step> {
+  claim succeeds == are_gates_valid(reports, chart)
+  claim if succeeds {
+    are_steps_of(result, reports, chart)
+      and every step in result { suits(chart.map.gates[step.gate], step.position) }
+  }
+
   var steps = List<Step>()
   for at, report in reports {
     gate = chart.gates.of_field("gates[{at}].gate", report.gate)
@@ -55,8 +145,29 @@ fn steps_of(chart: Chart, reports: [GateReport]) -> List<Step> {
 }
 
 fn report_groups(edit state: State, reports: [GroupReport], stamp: Stamp) {
+  claim identical(state.chart, (old state).chart) and state.gates == (old state).gates
+  claim succeeds == are_groups_valid(reports, state.chart)
+  claim if succeeds { has_sightings(state, reports, stamp) }
+  claim every at, was in (old state).groups {
+    is_named_in(reports, state.chart.groups.names[at]) or state.groups[at] == was
+  }
+
   var done = Set<Size>()
   for at, report in reports {
+    invariant identical(state.chart, (old state).chart)
+    invariant has_sightings(state, reports[..at], stamp)
+    invariant every earlier in 0..at {
+      any number in done {
+        number < state.chart.groups.names.size
+          and reports[earlier].group == state.chart.groups.names[number]
+      }
+    }
+
+    invariant every number in done {
+      number < state.chart.groups.names.size
+        and any earlier in 0..at { reports[earlier].group == state.chart.groups.names[number] }
+    }
+
     group = state.chart.groups.of_field("groups[{at}].group", report.group)
     if done.has(group) {
       fail invalid("groups[{at}].group", "That group is in the report twice.")
@@ -69,6 +180,8 @@ fn report_groups(edit state: State, reports: [GroupReport], stamp: Stamp) {
     state.report_group(group, Sighting { place, stamp }, strays)
   }
 }
+
+// ## Showing what's known
 
 data GateView { name: Text, position: Position, reported: Stamp? }
 data GateList is Json { gates: List<GateView> }

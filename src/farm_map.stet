@@ -221,6 +221,10 @@ fn numbered(field: Str, take names: List<Text>) -> Numbers {
   Numbers { names, by_name }
 }
 
+pub spec fn Numbers.has(self, name: Str) -> Bool {
+  any known in @names { known == name }
+}
+
 pub fn Numbers.get(self, name: Str) -> Size? {
   claim if result is some(at) { at < @names.size and @names[at] == name }
   claim every at in 0..@names.size {
@@ -232,6 +236,9 @@ pub fn Numbers.get(self, name: Str) -> Size? {
 
 // The number for a name that came in this field of a request.
 pub fn Numbers.of_field(self, field: Str, name: Str) -> Size {
+  claim succeeds == @has(name)
+  claim if succeeds { result < @names.size and @names[result] == name }
+
   @get(name) else fail invalid(field, "That name isn't on the map.")
 }
 
