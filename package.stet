@@ -8,3 +8,6 @@ limits src/main.stet
   // One file says which rows a statement can reach. Plain SQL can reach any (stet doc POSTGRES).
   only src/access may use server/tables
   nobody may use db.unchecked
+
+  // Everywhere else, a state can only change by the proved steps in src/state.stet.
+  only src/records may use src/state.State.restored

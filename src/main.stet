@@ -14,8 +14,22 @@ import ./database
 import ./mapping
 import ./people
 import ./planning
+import ./records
+
+// Only these write to the database, so every change to the farm takes its turn by the lock.
+claim never uses Db.write except [
+  records.update,
+  records.redraw,
+  people.add_person,
+  people.revoke_token,
+]
 
 fn add_routes(edit router: http.Router<Text>) {
+  // Reporting is the only write that doesn't need a parent.
+  claim before http.Router.adds(_, route, _) {
+    route.entry is :staff or not route.writes or route.text == "POST /reports"
+  }
+
   people.add_routes(edit router)
   mapping.add_routes(edit router)
   chores.add_routes(edit router)

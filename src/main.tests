@@ -7,7 +7,7 @@ import sim
 import tasks
 import server/access_test { Customer }
 import server/db { Schema }
-import server/scenarios { Reply, TestClient, anonymous, as_user, kill, start }
+import server/scenarios { Reply, TestClient, anonymous, as_user, kill, move_clock, start }
 import server/test_db
 import ./drawn
 import ./farm_map { FarmMap }
@@ -142,6 +142,18 @@ test "a gate is unknown until it's reported, and the report outlasts a restart" 
   })
 }
 
+test "a report shows when it was made, and is believed however old it is" {
+  after_evening_round(ann => {
+    move_clock(400 * 24h)
+    _ = report_gate(ann, "top gate", "closed")
+    gates = ann.get("/gates")
+    expect gates.text_at("gates.0.reported.at").starts_with("2028-04-04T09:00")
+    expect gates.text_at("gates.1.reported.at").starts_with("2027-03-01T09:00")
+    expect ann.get("/groups").text_at("groups.0.seen.at").starts_with("2027-03-01T09:00")
+    expect step_words(ann.get("/plan?group=cows")).size == 2
+  })
+}
+
 test "a report that has an impossible position or an unmapped gate is refused whole" {
   on_home_farm(ann => {
     for (gate, position) in [("fork", "closed"), ("fork", "open"), ("top gate", "left_open")] {
@@ -161,6 +173,16 @@ test "the database refuses a swing gate that's shut both ways" {
       expect db.execute(
         "update gate set position = 'closed' where name = 'fork'"
       ) fails error.Error { cause: :constraint("position_suits_gate"), .. }
+    }
+  })
+}
+
+test "the database refuses a group that can't be where it was seen" {
+  after_evening_round(_ => {
+    with db.Pool = db.new_pool(), db.Db = test_db.of_scene() {
+      expect db.execute(
+        "update animal_group set seen_in = 'Lane' where name = 'bull'"
+      ) fails error.Error { cause: :constraint("could_be_where_seen"), .. }
     }
   })
 }
@@ -319,6 +341,23 @@ test "no report is lost when several arrive at once" {
       == [204, 204, 204]
     expect positions(ann) == "closed open open open right_open"
     expect could_be_in(ann, bull) == ["Flat", "Bull pen", "Lane", "Bull lane", "Road"]
+  })
+}
+
+test "no report is lost to a new map that arrives at the same time, in any order" {
+  set_time_limit(5m)
+  after_evening_round(ann => {
+    bo = add_person("Bo")
+    statuses = simulate(only: [], () => tasks.map_index(3, i => match i {
+      0 => report_gate(ann, "bull gate", "open").status()
+      1 => draw(admin(), reordered_home_farm(), 1).status()
+      else => report_gate(bo, "road gate", "open").status()
+    }))
+
+    expect statuses == [204, 200, 204]
+    expect positions(ann) == "right_open open open closed closed"
+    expect texts(ann.get("/groups"), "groups.0.could_be_in")
+      == ["Road", "Bull lane", "Lane", "Bull pen"]
   })
 }
 

@@ -60,6 +60,11 @@ pub fn load(edit tx: Tx, hand: Hand) -> State {
 
 // Changes what's known of the farm, but not its map.
 pub fn update(edit tx: Tx, hand: Hand, change: pure fn(edit State) fails error.Error) {
+  // Nobody else's report can come between the load and the save.
+  claim before load(_, _) { access.lock_farm(_) returned _ }
+  claim before save(_, _, was, _) { last load(_, _) returned loaded and identical(was, loaded) }
+  claim if succeeds { save returned _ }
+
   access.lock_farm(edit tx)
   before = load(edit tx, hand)
   var after = copy before
@@ -69,6 +74,15 @@ pub fn update(edit tx: Tx, hand: Hand, change: pure fn(edit State) fails error.E
 
 // Replaces the map that has this version, and returns the new one's.
 pub fn redraw(edit tx: Tx, parent: Parent, version: Int, take chart: Chart) -> Int {
+  claim before load(_, _) { access.lock_farm(_) returned _ }
+  claim before save(_, _, was, now) {
+    last load(_, _) returned loaded
+      and identical(was, loaded)
+      and identical(now, loaded.redrawn(chart))
+  }
+
+  claim if succeeds { save returned _ }
+
   access.lock_farm(edit tx)
   hand = http.caller_of_staff(parent)
   before = load(edit tx, hand)
