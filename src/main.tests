@@ -1,4 +1,5 @@
 // These tests run the real server beside an empty database, on a simulated network and clock.
+import codec
 import error
 import json { Json }
 import keys { FakeKeys }
@@ -54,6 +55,27 @@ test "a parent can revoke any token but the admin's" {
     expect mum.delete("/people/9/token").status() == 404
     expect admin().delete("/people/2/token").status() == 204
     expect mum.get("/people").status() == 401
+  })
+}
+
+test "a token is shown once, and isn't in the database or in a repeated reply" {
+  with_server(() => {
+    retrying = admin().with_header("idempotency-key", "k")
+    body = `{"name":"Ann","role":"helper"}`
+    token = retrying.post("/people", body).text_at("token")
+    expect with_token("Ann", token).get("/map").status() == 200
+
+    again = retrying.post("/people", body)
+    expect again.status() == 409 and not again.contains(token)
+    expect admin().get("/people").json_at("items.1") == `{"id":2,"name":"Ann","role":"helper"}`
+
+    // Postgres writes bytes in hex.
+    rows =
+      test_db.rows("select person::text from person union all select k::text from acted_once k")
+    saved = rows.map(row => copy row[0] else "").join(" ")
+    for secret in [token, admin_token] {
+      expect not saved.contains(secret) and not saved.contains(codec.hex(secret))
+    }
   })
 }
 
@@ -668,7 +690,8 @@ fn set_up_family(name: Str) -> Customer {
   _ = report_gate(helper, "fork", "left_open")
   _ = helper.get("/plan?group=cows&to=Shed")
   Customer {
-    people: [parent, copy helper],
+    people: [copy parent, copy helper],
+    never_sees: [([parent, copy helper], "select encode(token_hash, 'hex') from person")],
     never_changes: [
       ([copy helper], "select * from farm"),
       ([helper], "select id, name, role, token_hash::text from person"),
