@@ -10,6 +10,7 @@ import server/access_test { Customer }
 import server/db { Schema }
 import server/scenarios { Reply, TestClient, anonymous, as_user, kill, move_clock, start }
 import server/test_db
+import server/two_worlds
 import ./drawn
 import ./farm_map { FarmMap }
 import ./model { Model }
@@ -76,6 +77,39 @@ test "a token is shown once, and isn't in the database or in a repeated reply" {
     for secret in [token, admin_token] {
       expect not saved.contains(secret) and not saved.contains(codec.hex(secret))
     }
+  })
+}
+
+test "no refusal about a person has a token or its hash in it" {
+  with_server(() => {
+    (mum, ann) = (add_person("Mum", :parent), add_person("Ann"))
+    hashes = test_db.rows("select encode(token_hash, 'hex') from person where id > 1")
+      .map(row => copy row[0] else panic("each has a token"))
+    for refusal in [
+      mum.delete("/people/1/token"),
+      mum.delete("/people/9/token"),
+      mum.post("/people", `{"name":"","role":"helper"}`),
+      ann.delete("/people/2/token"),
+      ann.get("/people"),
+      with_token("thief", hashes[0]).get("/map"),
+    ] {
+      expect 400 <= refusal.status() < 500
+      expect not refusal.contains(admin_token) and not hashes.any(hash => refusal.contains(hash))
+    }
+  })
+}
+
+test "only a parent can tell who has been given a token" {
+  set_time_limit(5m)
+  two_worlds.run(with_server, worlds => {
+    ann = add_person("Ann")
+    _ = draw(admin(), home_farm)
+    _ = ann.post("/reports", evening_round)
+    _ = worlds.secretly(
+      owner: admin(),
+      outsiders: [ann, anonymous()],
+      () => admin().post("/people", `{"name":"Cy","role":"helper"}`),
+    )
   })
 }
 
