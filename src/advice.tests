@@ -1,4 +1,5 @@
-import ./sketch { place, places, random_sketch, sketch, steps }
+import ./farm { Position }
+import ./sketch { place, places, random_sketch, range_of, sketch, steps }
 
 // The groups to move, the route that's then possible, and where to walk the herd.
 type Moves = (List<Size>, List<Size>, Size?)
@@ -79,4 +80,19 @@ test "doing what's advised leads to a plan, and every group that's named had to 
   }
 
   expect blocked_count > 500
+}
+
+test "there's no way only if the map has none, or the place itself is open to the road" {
+  var no_way_count = 0
+  for seed in 0..20_000 {
+    errand = random_sketch(seed, 3 + seed % 8)
+    if advise(errand) != :no_way { continue }
+    no_way_count += 1
+
+    all_unknown = List.filled(errand.positions.size, Position.unknown)
+    expect not range_of(errand.farm, all_unknown, [errand.from])[errand.to]
+      or range_of(errand.farm, errand.positions, [errand.to])[place('R')]
+  }
+
+  expect no_way_count > 500
 }

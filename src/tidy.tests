@@ -35,3 +35,31 @@ test "a tidied plan is sound, and isn't once any step is left out" {
     }
   }
 }
+
+test "a plan shuts gates, then swings gates, and then opens gates from the far end back" {
+  var two_opened_count = 0
+  for seed in 0..10_000 {
+    errand = random_sketch(seed, 3 + seed % 8)
+    plan = tidy_plan(errand) else continue
+    expect plan.steps
+      .map(step => match step.position {
+        :closed => 0
+        :left_open | :right_open => 1
+        :open | :unknown => 2
+      })
+      .is_sorted()
+
+    // How far along the route each gate is.
+    distances = plan.steps.filter(step => step.position == :open).map(step => {
+      gate = errand.farm.openings.first_where(opening => opening.barrier == :plain(step.gate))
+        else panic("it's a plain gate")
+      plan.route.find_where(place => place == gate.a or place == gate.b)
+        else panic("it's on the route")
+    })
+
+    expect distances.reversed().is_sorted()
+    if distances.size > 1 { two_opened_count += 1 }
+  }
+
+  expect two_opened_count > 100
+}

@@ -78,8 +78,31 @@ def every_limit_at_once():
     farm_map = set_up(gates, [0] * 64, gaps=[(1, 2)] * 500, may_mix=pairs)
     assert len(plan(298)["steps"]) == 499
 
-    farm_map["places"].append({"name": "one too many", "kind": "lane"})
-    assert call("PUT", "/map", {"version": 1, "map": farm_map}, 400)["field"] == "map.places"
+    one_too_many = {
+        "places": {"name": "extra", "kind": "lane"},
+        "gates": {"name": "extra", "kind": "plain", "between": ends((0, 1))},
+        "gaps": ends((0, 1)),
+        "groups": "extra",
+    }
+    for field, extra in one_too_many.items():
+        too_large = {**farm_map, field: farm_map[field] + [extra]}
+        assert call("PUT", "/map", {"version": 1, "map": too_large}, 400)["field"] == f"map.{field}"
+
+    report = {"gates": [{"gate": name(0), "position": "closed"}] * 501}
+    assert call("POST", "/reports", report, 400)["field"] == "gates"
+
+    # All that's known is carried over to the same map, in the opposite order.
+    backward = {field: items[::-1] for field, items in farm_map.items()}
+    call("PUT", "/map", {"version": 1, "map": backward})
+    assert len(plan(298)["steps"]) == 499
+
+
+def the_longest_plan_behind_an_obstacle():
+    """The plan that moving the last group would leave has to be checked, for all the others."""
+    gates = lane("closed") + [("unknown", (at, 299)) for at in range(96, 298)]
+    pairs = itertools.combinations(range(63), 2)
+    set_up(gates, [0] * 63 + [298], gaps=[(1, 2)] * 500, may_mix=pairs)
+    assert [group["name"] for group in plan(298)["groups"]] == [name(63)]
 
 
 def every_group_loose():
@@ -130,7 +153,10 @@ def too_many_routes_to_try():
         middle = 20 + stretch * 11 + run
         gates += [("closed", (stretch, middle)), ("closed", (middle, stretch + 1))]
     set_up(gates, [0, *range(20, 83)], may_mix=[(0, other) for other in range(1, 64)])
-    assert plan(12)["outcome"] == "too_tangled"
+    assert plan(12) == {
+        "outcome": "too_tangled",
+        "say": "There are too many ways to set the swing gates to try them all. Ask for a nearer place.",
+    }
 
 
 def wait_until_ready():
@@ -149,6 +175,7 @@ try:
     wait_until_ready()
     for farm in [
         every_limit_at_once,
+        the_longest_plan_behind_an_obstacle,
         every_group_loose,
         every_group_in_the_way,
         a_race_of_swing_gates,
