@@ -9,7 +9,7 @@ import ./farm { Position, Step }
 import ./farm_map { Chart, invalid }
 import ./names { Name }
 import ./records
-import ./roaming { covers, positions_after }
+import ./roaming { covers, is_range_after, positions_after }
 import ./state { GroupState, Sighting, Stamp, State, positions_of, suits }
 import ./views { GroupView }
 
@@ -80,7 +80,14 @@ spec fn is_named_in(reports: [GroupReport], name: Str) -> Bool {
   any report in reports { report.group == name }
 }
 
-// The gates have moved, and each group that wasn't seen could be wherever that let it go.
+// The group wasn't seen again, so it could be wherever these steps let it go, and nowhere else.
+spec fn has_wandered(now: GroupState, was: GroupState, before: State, steps: [Step]) -> Bool {
+  (farm, positions) = (before.chart.farm, positions_of(before.gates))
+  now.seen == was.seen
+    and covers(now.range, farm, positions, was.range, steps)
+    and is_range_after(now.range, farm, positions, was.range, steps)
+}
+
 spec fn has_moves(now: State, was: State, report: Report) -> Bool {
   any steps: [Step] {
     are_steps_of(steps, report.gates, was.chart)
@@ -88,14 +95,7 @@ spec fn has_moves(now: State, was: State, report: Report) -> Bool {
       and now.groups.size == was.groups.size
       and every at, group in was.groups {
         is_named_in(report.groups, was.chart.groups.names[at])
-          or (now.groups[at].seen == group.seen
-            and covers(
-              now.groups[at].range,
-              was.chart.farm,
-              positions_of(was.gates),
-              group.range,
-              steps,
-            ))
+          or has_wandered(now.groups[at], group, was, steps)
       }
   }
 }
