@@ -146,8 +146,17 @@ pub fn State.report_group(edit self, group: Size, seen: Sighting, strays: [Size]
 
   var range = List.filled(@chart.farm.is_road.size, false)
   range[seen.place] = true
-  for stray in strays { range[stray] = true }
+  for stray in strays {
+    // Marking a stray's place never unmarks the group's own.
+    invariant is_in(range, seen.place)
+
+    range[stray] = true
+  }
+
   roaming.spread(@chart.farm, @positions(), edit range)
+
+  // Spreading keeps that place and fences the range, which is what a State asks of each group.
+  prove is_whole(GroupState { seen, range }, @chart.farm, positions_of(@gates))
   @groups[group] = GroupState { seen, range }
 }
 
