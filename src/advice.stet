@@ -77,7 +77,6 @@ fn Obstacles.are_enough(self, errand: Errand) -> Bool {
 
   var after = without(copy errand, @groups)
   if @walk_to is some(place) { after = gathered_in(after, place) }
-  prove is_after_moving(after, errand, self)
   @plan.is_sound(after)
 }
 

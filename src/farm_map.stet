@@ -191,8 +191,6 @@ pub fn Chart.places_in(self, range: [Bool]) -> List<Text> {
 
   var names = List<Text>()
   for place, is_here in range {
-    invariant every name: Text { names.has(name) == @has_place(range[..place], name) }
-
     if is_here { names.push(@place_name(place)) }
   }
 

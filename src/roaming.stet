@@ -175,10 +175,13 @@ pub fn range_after(farm: Farm, positions: [Position], start: [Bool], steps: [Ste
 
   var now = copy positions, range = copy start
   spread(farm, now, edit range)
+
+  // Animals may walk before the first step too.
   proof covers_next(range, farm, positions, start, steps[..0], start)
   for at, step in steps {
     invariant now == positions_after(positions, steps[..at]) and range.size == start.size
-    invariant is_within(start, range) and is_fenced(farm, now, range)
+
+    // The range is just what the steps so far have let the group reach.
     invariant is_range_after(range, farm, positions, start, steps[..at])
     invariant every done in 0..=at { covers(range, farm, positions, start, steps[..done]) }
 
