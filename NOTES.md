@@ -9,6 +9,9 @@
   the two may mix. A pair that a parent forgets is then safe.
 - **Does a report go stale?** We believe one until the next, however old it is, and show when it was
   made.
+- **May a herd be walked by hand to a place whose road gate isn't known to be shut?** We don't advise
+  it. If the herd has to be walked all the way to such a place, the answer is `no_way` until somebody
+  shuts that gate and reports it, though the answer doesn't name the gate.
 - **One farm or many?** One. Everyone who can sign in belongs to it.
 
 ## What must always hold
@@ -37,3 +40,5 @@
 - `move_first` doesn't say where to put a group, or how to walk the herd to `walk_to`.
 - Asking for a plan changes nothing, and a plan isn't updated if somebody then reports a gate.
 - A name has 1 to 60 printable characters, and is matched exactly, including its case.
+- If the database is edited by hand so that its gates and groups don't fit together, every request that
+  loads them gets a 500 until the rows are mended.

@@ -86,25 +86,59 @@ that it's safe to send again.
 
 ## What's proved, and what's only tested
 
-**Proved**, for any farm once its places and gates have been numbered:
-- A gate whose position is unknown lets animals through, on both sides if it's a swing gate.
-- A swing gate never shuts both of its ways, and shuts exactly one if its position is known.
-- When gates are reported, a group's places come to include every one that an animal could have walked
-  to, before, between or after those moves. When a group is reported, its places are exactly those that
-  can be walked to from where it and its strays were seen.
-- If the final check passes a plan, then before the first step and after every one, no animal can
-  reach the road or a place where a group that it's kept from could be. Each step puts a real gate in
-  one of its two positions, and the route ends up known to be open.
+**Proved**, for any map and any reports:
+- A gate whose position is unknown lets animals through, on both sides if it's a swing gate. A swing
+  gate never shuts both of its ways, and shuts exactly one if its position is known.
+- The rules work on just the map that was drawn. They have all of its gates, gaps and roads, and no
+  others, and keep two groups apart unless it says that they may mix.
+- Each gate's position always suits its kind. A group's list always has the place where it was seen,
+  or every place if it hasn't been, and no animal can walk out of the places on it.
+- The rules refuse a report only for a name that isn't on the map, a position that doesn't suit its
+  gate, or the same group twice, and they refuse every such report.
+- After a report, each gate is in the last position that was given for it, and the others haven't
+  moved. A group that wasn't named gains exactly the places that an animal could have walked to,
+  before, between or after those moves. One that was named has every place that can be walked to from
+  where it and its strays were seen.
+- On a new map, in any order, a gate keeps its position if it's written just as before, and is
+  otherwise unknown. A group keeps its sighting and its places, and gains just those that it can now
+  walk to. If it's new or one of its places has gone, it could be anywhere.
+- A group is shown with exactly the places on its list, the groups that it's kept from and could meet,
+  and whether it could reach the road.
+- A request for a plan is answered from the state that was loaded, for the group and the place that it
+  names. The answer is `find_first` exactly when a group hasn't been seen, and otherwise `in_danger`
+  exactly when one is. Each names just those groups.
+- Reports and new maps take the farm's lock before they load it. Only they, adding a person and ending
+  a token write to the database, and every route that writes needs a parent, apart from `POST /reports`.
 
-**Checked on every call:** the search isn't proved, so each plan goes through that check, and one that
-failed it would be a 500 and never be shown. The database refuses a position that doesn't suit its
-gate.
+**Checked on every call.** The search isn't proved, so its answer goes through a check, and one that
+failed would be a 500 and never be shown. It's proved that these hold of any answer that's given:
+- For `go`, take the `gate` and `position` of each step as shown. Before the first and after every one,
+  no animal can reach the road or a place where a group that it's kept from could be. Each puts a real
+  gate in one of its two positions, and the `route` ends up known to be open. Anywhere that the herd
+  could end up is in `route` or `could_stray_to`.
+- For `move_first`, there's such a plan along `route` once the `groups` are off the farm, and the herd
+  has been taken to any `walk_to`.
+
+Saved rows are checked each time that they're loaded, against the third rule above. The database also
+refuses a position that doesn't suit its gate, and a group that can't be where it was seen.
+
+**Where the proofs stop.** They begin at a request that has been read and a state that has been loaded,
+and end at a state to save and a reply that's yet to be written as JSON. They know nothing of what SQL
+does. Nor do they say that there's ever a plan: always answering `no_way` or `too_tangled` on a safe
+farm would satisfy them.
 
 **Only tested:**
 - That a plan is found whenever there is one, unless the search says that it gave up. It's compared
   with a model that tries every order of every step, on 30,000 small farms.
-- That no step of a plan can be left out, and that the groups to move are enough and all needed.
-- That reporting a gate adds no place too many to a group's list.
-- Turning names into numbers and back, the wording of replies, and carrying what's known to a new map.
-- Saving and loading, including reports that race, crash or are sent twice, and who may do what.
-- The largest maps, each of whose requests takes well under a second.
+- That `no_way` is right, that each group that's named had to move, that no step of a plan can be left
+  out, and the order of its steps.
+- The words of every `say`. The running service is compared with a plain model (src/model.tests) over
+  drawn maps, reports and restarts, and the model does what each step's words tell it to.
+- By the same model: saving and loading, that a sensible map is accepted, `GET /gates`, `could_pass`,
+  and that no place too many is in `could_stray_to` or on the list of a group that was just reported.
+- That the lock works, including for reports that race with each other or with a new map, and reports
+  that crash or are sent twice.
+- Who counts as a parent, that a token is shown just once and its hash never, and that a helper can't
+  tell who else has been given one.
+- The size limits, and the largest maps. Most of their requests take under 0.4 s, and the slowest plan
+  about 1.4 s.

@@ -48,6 +48,11 @@ test "the cows have to be walked over the road, or past a swing gate that they n
   expect moves_for(sketch("AR:closed RB:closed BS:closed", "AB")) == move_first([1], "BS", 'B')
 }
 
+test "the cows aren't walked to a place until it's known to be shut off from the road" {
+  expect advise(sketch("AR:closed RS:unknown", "A")) == :no_way
+  expect moves_for(sketch("AR:closed RS:closed", "A")) == move_first([], "S", 'S')
+}
+
 test "the cows aren't sent along the road if they can be walked through the farm" {
   expect moves_for(sketch("AL/LM:left_open MS:closed AR:closed RS:open", "A"))
     == move_first([], "LMS", 'L')
