@@ -8,7 +8,7 @@ import sim
 import tasks
 import server/access_test { Customer }
 import server/db { Schema }
-import server/scenarios { Reply, TestClient, anonymous, as_user, kill, move_clock, start }
+import server/scenarios { Reply, TestClient, anonymous, as_user, kill, move_clock, start, wait }
 import server/test_db
 import server/two_worlds
 import ./drawn
@@ -56,6 +56,26 @@ test "a parent can revoke any token but the admin's" {
     expect mum.delete("/people/9/token").status() == 404
     expect admin().delete("/people/2/token").status() == 204
     expect mum.get("/people").status() == 401
+  })
+}
+
+// Ends a new parent's access while their request is still arriving, and returns its reply.
+fn revoked_during(request: fn(TestClient) -> Reply) -> Reply {
+  added = admin().post("/people", `{"name":"Ex","role":"parent"}`)
+  leaver = with_token("Ex", added.text_at("token")).with_slow_body(2s)
+  tasks.map_index(2, i => {
+    if i == 0 { return request(leaver) }
+    wait(1s)
+    revocation = admin().delete("/people/{added.int_at("id")}/token")
+    expect revocation.status() == 204
+    revocation
+  })[0]
+}
+
+test "a parent whose access has ended can't finish adding another parent" {
+  with_server(() => {
+    reply = revoked_during(leaver => leaver.post("/people", `{"name":"Back","role":"parent"}`))
+    expect reply.status() == 401 and not admin().get("/people").contains("Back")
   })
 }
 
