@@ -1,6 +1,7 @@
 // Who is calling, and which rows they may reach. A statement takes each table from one of these
 // functions, so a handler can't forget who may use it.
 
+import error
 import json { Json }
 import keys
 import sql { Row }
@@ -48,6 +49,15 @@ pub fn people(_: Parent) -> sql.Writable<People, sql.Everyone> { People.rows() }
 
 pub fn name_of(edit tx: db.Tx, hand: Hand) -> Text {
   row.required(tx.one<Text>("select name from {People.rows()} where id::text = {hand.id}"))
+}
+
+// Fails if the caller's token has been ended since `sign_in` looked it up.
+pub fn confirm_access(edit tx: db.Tx, hand: Hand) {
+  _ = tx.one<Int>("""
+    select id from {People.rows()}
+    where id::text = {hand.id} and (token_hash is not null or id = {admin_id})
+    """)
+    else fail error.new(401, code: "token_ended")
 }
 
 // Its one row has the map.

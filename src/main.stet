@@ -24,6 +24,10 @@ claim never uses Db.write except [
   people.revoke_token,
 ]
 
+// Ending a token takes the lock too. So nothing is saved for somebody once theirs has been ended.
+claim before access.confirm_access(_, _) inside db.change { access.lock_farm returned _ }
+claim before Db.write inside db.change { access.confirm_access returned _ }
+
 fn add_routes(edit router: http.Router<Text>) {
   // Reporting is the only write that doesn't need a parent.
   claim before http.Router.adds(_, route, _) {

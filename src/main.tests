@@ -79,6 +79,19 @@ test "a parent whose access has ended can't finish adding another parent" {
   })
 }
 
+test "when two parents end each other's access at once, one of them keeps it" {
+  set_time_limit(5m)
+  with_server(() => {
+    parents = [add_person("Mum", :parent), add_person("Dad", :parent)]
+    statuses = simulate(
+      only: [],
+      () => tasks.map_index(2, i => parents[i].delete("/people/{3 - i}/token").status()),
+    )
+    expect statuses.sorted() == [204, 401]
+    expect parents.map(parent => parent.get("/map").status()).sorted() == [200, 401]
+  })
+}
+
 test "a token is shown once, and isn't in the database or in a repeated reply" {
   with_server(() => {
     retrying = admin().with_header("idempotency-key", "k")
@@ -406,6 +419,18 @@ test "on a reordered map, all that's known stays with its name" {
 
     expect texts(groups, "groups.0.could_be_in") == ["Bull lane", "Lane", "Bull pen"]
     expect ann.get("/plan?group=cows").text_at("say").starts_with("Move bull first.")
+  })
+}
+
+test "no report or map is saved once its sender's access has ended" {
+  after_evening_round(ann => {
+    reply = revoked_during(leaver => match each(0..2) {
+      0 => report_gate(leaver, "bull gate", "open")
+      else => draw(leaver, reordered_home_farm(), 1)
+    })
+
+    expect reply.status() == 401
+    expect positions(ann) == "closed closed closed closed right_open"
   })
 }
 
