@@ -23,6 +23,7 @@
 6. A plan ends with the way to the shed known to be open. If there's no plan, we're told why, and
    there is one once the groups that are named are out of the way.
 7. Only a parent changes the map, and nobody's report is lost.
+8. Nothing is saved for somebody once their token has been ended, even by a request that's under way.
 
 ## Other rules
 - A report is never refused for showing a danger. It's saved whole, or refused whole if it has a name

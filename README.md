@@ -109,6 +109,7 @@ that it's safe to send again.
   exactly when one is. Each names just those groups.
 - Reports and new maps take the farm's lock before they load it. Only they, adding a person and ending
   a token write to the database, and every route that writes needs a parent, apart from `POST /reports`.
+  Every write follows the lock and then a second check of its sender's token, in the same transaction.
 
 **Checked on every call.** The search isn't proved, so its answer goes through a check, and one that
 failed would be a 500 and never be shown. It's proved that these hold of any answer that's given:
@@ -138,7 +139,7 @@ farm would satisfy them.
   and that no place too many is in `could_stray_to` or on the list of a group that was just reported.
 - That the lock works, including for reports that race with each other or with a new map, and reports
   that crash or are sent twice.
-- Who counts as a parent, that a token is shown just once and its hash never, and that a helper can't
-  tell who else has been given one.
+- Who counts as a parent, that the second check refuses a token that has been ended, that a token is
+  shown just once and its hash never, and that a helper can't tell who else has been given one.
 - The size limits, and the largest maps. Most of their requests take under 0.4 s, and the slowest plan
   about 1.4 s.

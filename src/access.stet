@@ -68,7 +68,12 @@ pub fn farm(_: Hand) -> sql.Rows<Farms> { Farms.rows().read_only() }
 
 pub fn farm_to_redraw(_: Parent) -> sql.Writable<Farms, sql.Everyone> { Farms.rows() }
 
-// Every change to the farm does this before it reads anything, so that changes take turns.
+// Every change does this before it reads anything, so that changes take turns.
+pub fn take_turn(edit tx: db.Tx, hand: Hand) {
+  lock_farm(edit tx)
+  confirm_access(edit tx, hand)
+}
+
 pub fn lock_farm(edit tx: db.Tx) { _ = tx.one<Int>("select id from {Farms.rows()} for update") }
 
 pub type Gates {}

@@ -57,7 +57,7 @@ fn main() {
   // Check the settings first, since a migration can't be undone.
   http_config.validate(host)
 
-  // Changes to the farm all touch the same rows, so they take turns by `access.lock_farm`.
+  // Most changes touch the same rows, so they all take turns by `access.take_turn`.
   var opened = db.open_from_settings(db.all_read_committed())
   opened.migrate<database.Migrations>()
 

@@ -26,6 +26,7 @@ fn list_people(parent: Parent, paging: owned.Wanted<100>) -> Page<Person> {
 data NewPerson is Json { name: Name, role: Role }
 
 fn add_person(parent: Parent, edit tx: Tx, new: NewPerson) -> http.Response {
+  access.take_turn(edit tx, http.caller_of_staff(parent))
   token = auth.new_token()
   id = row.required(tx.execute_one<Int>("""
     insert into {access.people(parent)} (name, role, token_hash)
@@ -39,5 +40,6 @@ fn revoke_token(parent: Parent, edit tx: Tx, id: Int) {
     fail error.conflict("The admin's token is a setting, so change it there.", code: "is_admin")
   }
 
+  access.take_turn(edit tx, http.caller_of_staff(parent))
   tx.must_change("update {access.people(parent)} set token_hash = null where id = {id}")
 }

@@ -65,7 +65,7 @@ pub fn update(edit tx: Tx, hand: Hand, change: pure fn(edit State) fails error.E
   claim before save(_, _, was, _) { last load(_, _) returned loaded and identical(was, loaded) }
   claim if succeeds { save returned _ }
 
-  access.lock_farm(edit tx)
+  access.take_turn(edit tx, hand)
   before = load(edit tx, hand)
   var after = copy before
   change(edit after)
@@ -83,8 +83,8 @@ pub fn redraw(edit tx: Tx, parent: Parent, version: Int, take chart: Chart) -> I
 
   claim if succeeds { save returned _ }
 
-  access.lock_farm(edit tx)
   hand = http.caller_of_staff(parent)
+  access.take_turn(edit tx, hand)
   before = load(edit tx, hand)
   new_version = tx.execute_one<Int>("""
     update {access.farm_to_redraw(parent)} set version = version + 1, map = {json.AsText(chart.map)}
