@@ -58,6 +58,19 @@ test "the cows aren't sent along the road if they can be walked through the farm
     == move_first([], "LMS", 'L')
 }
 
+test "a block of paddocks doesn't hide that the calves can't be brought to the heifers" {
+  block = "AB BC CD EF FG GH IJ JK KL MN NO OS AE BF CG DH EI FJ GK HL IM JN KO LS"
+  ways = block.words().map(way => "{way}:closed").join(" ")
+  expect moves_for(sketch(ways, "AAS", may_mix: [(0, 1), (0, 2)]))?.0 == some([2])
+}
+
+test "a lane with a dozen swing gates beside it, each with one safe side, has a plan" {
+  sections = "BCDEFGHIJKLS"
+  lane = List.filled_by(11, at => "{sections[at..at + 2]}:closed").join(" ")
+  beside = sections.chars.map(section => "{section}R/{section}Q:unknown").join(" ")
+  expect advise(sketch("AB:closed {lane} {beside}", "A")) is :go(_)
+}
+
 test "the check refuses obstacles that leave a group in the way, or name the herd itself" {
   errand = sketch("AB:closed BC:closed CS:closed", "ABC")
   plan = Plan { steps: steps("2:open 1:open 0:open"), route: places("ABCS") }
