@@ -1,3 +1,4 @@
+import ./dairy { random_dairy }
 import ./farm { Position }
 import ./sketch { place, places, random_sketch, range_of, sketch, steps }
 
@@ -113,4 +114,20 @@ test "there's no way only if the map has none, or the place itself is open to th
   }
 
   expect no_way_count > 500
+}
+
+test "the search doesn't give up on a working dairy of up to 120 paddocks" {
+  set_time_limit(5m)
+  var given_up = List<Int>(), go_count = 0, blocked_count = 0
+  for seed in 0..1_000 {
+    match advise(random_dairy(seed, 5 + seed % 36)) {
+      :too_tangled => given_up.push(seed)
+      :go(_) => go_count += 1
+      :move_first(_) => blocked_count += 1
+      else => {}
+    }
+  }
+
+  expect given_up.size == 0
+  expect go_count > 200 and blocked_count > 200
 }

@@ -1,0 +1,82 @@
+// Draws farms that are laid out as a working dairy is, and are too large for a slow model.
+import random { Rng }
+import ./drawn { one_of }
+import ./farm { Farm, Opening, Position }
+import ./plan { Errand }
+import ./sketch { range_of }
+
+const road = 0
+const shed = 1
+const first_lane = 2
+
+type Way = (Size, Size)
+
+// A branching lane leads from the shed, with three paddocks on each of its sections. Group 0 is the
+// cows, who may mix with some of the others.
+pub fn random_dairy(seed: Int, section_count: Size) -> Errand {
+  var rng = random.new(seed)
+  place_count = first_lane + 4 * section_count
+  paddocks = List.filled_by(3 * section_count, at => Size(first_lane + section_count + at))
+
+  // Calves run with the cows, and one group is often waiting in the yard.
+  var seen_in = rng.sample(paddocks, Size(rng.between(3, 8)))
+  if rng.chance(0.5) { seen_in[1] = seen_in[0] }
+  if rng.chance(0.5) { seen_in[2] = one_of<Size>(edit rng, [shed, first_lane]) }
+  may_mix = List
+    .filled_by(seen_in.size - 1, at => (Size(0), Size(at + 1)))
+    .filter(pair => pair.1 == 1 or rng.chance(0.6))
+
+  (openings, positions) = hang_gates(edit rng, ways_between(edit rng, paddocks), seen_in)
+  farm = Farm { is_road: List.filled_by(place_count, at => at == road), openings, may_mix }
+  ranges = seen_in.map(place => range_of(farm, positions, [place]))
+  Errand { farm, positions, ranges, group: 0, from: seen_in[0], to: shed }
+}
+
+fn ways_between(edit rng: Rng, paddocks: [Size]) -> List<Way> {
+  var ways: List<Way> = [(first_lane, road)]
+  for lane in first_lane..paddocks[0] {
+    ways.push((Size(lane), Size(rng.between(max(lane - 3, shed), lane - 1))))
+  }
+
+  for at, paddock in paddocks {
+    ways.push((paddock, Size(first_lane + at / 3)))
+    if at > 0 and rng.chance(0.5) { ways.push((paddock, paddocks[at - 1])) }
+    if at > 2 and rng.chance(0.2) { ways.push((paddock, paddocks[at - 3])) }
+    if rng.chance(0.1) { ways.push((paddock, road)) }
+  }
+
+  ways
+}
+
+// About a fifth of the gates swing between two ways that meet. A gate is seldom open or unknown,
+// and never where it would let a group straight out.
+fn hang_gates(
+  edit rng: Rng,
+  take ways: List<Way>,
+  seen_in: [Size],
+) -> (List<Opening>, List<Position>) {
+  var openings = List<Opening>(), positions = List<Position>()
+  rng.shuffle(edit ways)
+  while ways.pop() is some((a, b)) {
+    gate = positions.size
+    is_quiet = not seen_in.has(a) and not seen_in.has(b)
+    neighbor = ways.find_where(way => way.0 == b or way.1 == b)
+    if is_quiet and b != road and rng.chance(0.25) and neighbor is some(at) {
+      (c, d) = ways.remove(at)
+      openings.push(Opening { a, b, barrier: :left(gate) })
+      openings.push(Opening { a: c, b: d, barrier: :right(gate) })
+      positions.push(one_of<Position>(edit rng, [:left_open, :right_open, :unknown]))
+    } else {
+      openings.push(Opening { a, b, barrier: :plain(gate) })
+      positions.push(
+        if is_quiet and rng.chance(0.1) {
+          one_of<Position>(edit rng, [:open, :unknown])
+        } else {
+          :closed
+        }
+      )
+    }
+  }
+
+  (openings, positions)
+}
