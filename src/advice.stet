@@ -102,11 +102,7 @@ fn propose(errand: Errand, edit budget: Budget) -> Advice {
 
 // It takes to the road only if there's no other way.
 fn way_by_hand(errand: Errand) -> search.Route? {
-  var onto_road = Set<Size>()
-  for at, opening in errand.farm.openings {
-    if errand.farm.is_road[opening.a] or errand.farm.is_road[opening.b] { onto_road.add(at) }
-  }
-
+  onto_road = search.openings_into(errand.farm, errand.farm.is_road)
   search.cheapest_route(errand, onto_road) else search.cheapest_route(errand, Set())
 }
 

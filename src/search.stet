@@ -31,6 +31,15 @@ pub fn find_plan(errand: Errand, edit budget: Budget) -> Plan? {
       continue
     }
 
+    // An open route lets all the groups along it meet. If two of them mustn't, it has to avoid one.
+    if ground.clash(all_shut, route.places) is some((group, other)) {
+      for shunned in [group, other] {
+        to_try.push(avoided.union(openings_into(errand.farm, errand.ranges[shunned])))
+      }
+
+      continue
+    }
+
     way = openings_at(errand.farm, route.openings)
     if swings.find(ground, all_shut, way, edit budget) is some(swings_needed) {
       return Plan { steps: closes + swings_needed + opening_steps(way), route: route.places }
@@ -60,6 +69,16 @@ fn opening_steps(way: [Opening]) -> List<Step> {
 
 fn openings_at(farm: Farm, numbers: [Size]) -> List<Opening> {
   numbers.map(at => farm.openings[at])
+}
+
+// The numbers of the openings that have an end in the range.
+pub fn openings_into(farm: Farm, range: [Bool]) -> Set<Size> {
+  var numbers = Set<Size>()
+  for at, opening in farm.openings {
+    if range[opening.a] or range[opening.b] { numbers.add(at) }
+  }
+
+  numbers
 }
 
 fn can_open(ground: Ground, all_shut: Trial, numbers: [Size], edit budget: Budget) -> Bool {

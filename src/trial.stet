@@ -65,6 +65,19 @@ fn Ground.can_hold(self, place: Size, groups: u64) -> Bool {
   true
 }
 
+// Two groups that must be kept apart, and could each be in one of these places.
+pub fn Ground.clash(self, trial: Trial, places: [Size]) -> (Size, Size)? {
+  var groups: u64 = 0
+  for place in places { groups |= trial.groups_at[place] }
+  for group, kept_from in @kept_from {
+    if (groups & bit(group)) != 0 and (groups & kept_from) != 0 {
+      return (group, Size((groups & kept_from).trailing_zeros()))
+    }
+  }
+
+  none
+}
+
 // Each of these returns false at the first danger, and the trial is then of no more use. They treat
 // each gate that's flagged in `is_walled` as a wall, on both sides if it's a swing gate.
 
