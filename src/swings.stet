@@ -53,12 +53,12 @@ fn leak(opening: Opening, start: Trial, end: Trial, is_walled: [Bool]) -> Size? 
 data Attempt {
   trial: Trial,
   swings: List<Step>,
-  shut_count: Int,  // how many of the way's swing gates have yet to be opened
+  left_to_do: Int,  // how many gates aren't yet where the search hopes to leave them
   moves_tried: Size = 0,
 }
 
 fn is_more_promising(a: Attempt, b: Attempt) -> Bool {
-  (a.shut_count, a.swings.size) < (b.shut_count, b.swings.size)
+  (a.left_to_do, a.swings.size) < (b.left_to_do, b.swings.size)
 }
 
 // This is high because an attempt is kept in memory.
@@ -77,20 +77,23 @@ fn search(
   others = ground.errand.farm.openings
     .filter_map(opening => swing_to_open(opening.barrier))
     .filter(move => not is_walled[move.gate] and not needed.has(move))
-  moves = needed + others
   most_walls = walls_beside(way, start)
 
   // Animals don't go back, so if the way is unsafe however the gates end up, no order will help.
   budget.spend(1)
   at_best = try driven(ground, start, most_walls, way)
   side_gates = Set.of(others.map(move => move.gate)).keys().filter(gate => most_walls[gate])
-  if not can_end_safely(ground, at_best, most_walls, side_gates, edit budget) { return none }
+  ending = try safe_ending(ground, at_best, most_walls, side_gates, edit budget)
+
+  // It heads for that ending first, though it may have to settle for another.
+  aims = ending + needed
+  moves = aims + others.filter(move => not ending.has(move))
 
   var queue = Heap<Attempt>(), seen = Set<Trial>()
-  queue.push(attempt_of(start, [], needed), is_more_promising)
+  queue.push(attempt_of(start, [], aims), is_more_promising)
   while queue.pop(is_more_promising) is some(popped) {
     var attempt = popped
-    if attempt.moves_tried == 0 and attempt.shut_count == 0 {
+    if attempt.moves_tried == 0 and undone_count(attempt.trial, needed) == 0 {
       if driven(ground, attempt.trial, is_walled, way) is some(trial) {
         return Attempt { ..attempt, trial }
       }
@@ -108,7 +111,7 @@ fn search(
           and driven(ground, next, most_walls, way) is not none {
         budget.spend(attempt_work)
         seen.add(next)
-        queue.push(attempt_of(next, attempt.swings + [move], needed), is_more_promising)
+        queue.push(attempt_of(next, attempt.swings + [move], aims), is_more_promising)
       }
     }
 
@@ -118,36 +121,44 @@ fn search(
   none
 }
 
-// Whether each of these walled gates has a position in which it could be left.
-fn can_end_safely(
+// A position for each of these walled gates in which they could all be left. It prefers the one
+// that a gate is in already.
+fn safe_ending(
   ground: Ground,
   trial: Trial,
   is_walled: [Bool],
   gates: [Size],
   edit budget: Budget,
-) -> Bool {
+) -> List<Step>? {
   decreases gates.size
 
-  gate = gates.first() else return true
+  gate = gates.first() else return List<Step>()
   var fewer_walls = copy is_walled
   fewer_walls[gate] = false
-  for position in [Position.left_open, Position.right_open] {
+  for position in [Position.left_open, Position.right_open].sorted_by(
+    side => side != trial.positions[gate]
+  ) {
     budget.spend(1)
+    step = Step { gate, position }
     var next = copy trial
+    if not next.take_step(ground, fewer_walls, step) { continue }
 
     // allow(deep-input): it goes one level down for each gate, and a map has at most 500.
-    if next.take_step(ground, fewer_walls, Step { gate, position })
-        and can_end_safely(ground, next, fewer_walls, gates[1..], edit budget) {
-      return true
+    if safe_ending(ground, next, fewer_walls, gates[1..], edit budget) is some(rest) {
+      return [step] + rest
     }
   }
 
-  false
+  none
 }
 
-fn attempt_of(take trial: Trial, take swings: List<Step>, needed: [Step]) -> Attempt {
-  shut_count = needed.count(step => trial.positions[step.gate] != step.position)
-  Attempt { trial, swings, shut_count }
+fn attempt_of(take trial: Trial, take swings: List<Step>, aims: [Step]) -> Attempt {
+  left_to_do = undone_count(trial, aims)
+  Attempt { trial, swings, left_to_do }
+}
+
+fn undone_count(trial: Trial, steps: [Step]) -> Int {
+  steps.count(step => trial.positions[step.gate] != step.position)
 }
 
 // The trial once the group has gone through the way, or none if that isn't safe.
