@@ -155,7 +155,7 @@ def too_many_routes_to_try():
     set_up(gates, [0, *range(20, 83)], may_mix=[(0, other) for other in range(1, 64)])
     assert plan(12) == {
         "outcome": "too_tangled",
-        "say": "There are too many ways to set the swing gates to try them all. Ask for a nearer place.",
+        "say": "There are too many routes and settings of the gates to try them all. Ask for a nearer place.",
     }
 
 
