@@ -1,5 +1,5 @@
-// Finding a route among swing gates is NP-hard, so a search is given only so much work. If that
-// runs out, it says so. It never takes that to mean that there's no plan.
+// Finding a safe route is NP-hard, so a search is given only so much work. If that runs out, it
+// says so. It never takes that to mean that there's no plan.
 
 pub data TooTangled {}
 

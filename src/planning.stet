@@ -199,7 +199,7 @@ fn answer(state: State, group: Size, to: Size) -> Answer {
       say: "The map has no safe way for {trip(state.chart, errand)}, even if every other group is moved.",
     })
     :too_tangled => :too_tangled(NoPlan {
-      say: "There are too many ways to set the swing gates to try them all. Ask for a nearer place.",
+      say: "There are too many routes and settings of the gates to try them all. Ask for a nearer place.",
     })
   }
 }
