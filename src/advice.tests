@@ -59,6 +59,12 @@ test "the cows aren't sent along the road if they can be walked through the farm
     == move_first([], "LMS", 'L')
 }
 
+test "the bull has to move if the cows can only be walked through his paddock" {
+  expect moves_for(sketch("AB:closed BR:closed RS:closed", "AB")) == move_first([1], "S", 'S')
+  expect moves_for(sketch("AB:closed BL:closed LM/MS:left_open", "AB"))
+    == move_first([1], "MS", 'M')
+}
+
 test "a block of paddocks doesn't hide that the calves can't be brought to the heifers" {
   block = "AB BC CD EF FG GH IJ JK KL MN NO OS AE BF CG DH EI FJ GK HL IM JN KO LS"
   ways = block.words().map(way => "{way}:closed").join(" ")
