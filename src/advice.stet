@@ -2,7 +2,7 @@
 import ./budget { Budget, TooTangled }
 import ./plan { Errand, Plan, keeps_promises }
 import ./roaming { is_in }
-import ./safety { is_clear }
+import ./safety { are_kept_apart, is_clear }
 import ./search
 import ./tidy
 
@@ -39,9 +39,32 @@ pub spec fn would_leave_a_plan(errand: Errand, obstacles: Obstacles) -> Bool {
   }
 }
 
+// The walk follows the map from where the herd was seen, and never comes to a place where a group
+// that it's kept from could be, apart from those that are to be moved.
+pub spec fn is_clear_walk(errand: Errand, moved: [Size], walk: [Size]) -> Bool {
+  walk.first() == some(errand.from)
+    and (every i in 1..walk.size {
+      any opening in errand.farm.openings {
+        (opening.a == walk[i - 1] and opening.b == walk[i])
+          or (opening.b == walk[i - 1] and opening.a == walk[i])
+      }
+    })
+    and every group, range in errand.ranges {
+      if are_kept_apart(errand.farm, errand.group, group)
+          and not any named in moved { named == group } {
+        every place in walk { not is_in(range, place) }
+      }
+    }
+}
+
 pub fn advise(errand: Errand, allowed: Budget = Budget {}) -> Advice {
   claim if result is :go(plan) { keeps_promises(errand, plan) }
   claim if result is :move_first(obstacles) { would_leave_a_plan(errand, obstacles) }
+  claim if result is :move_first(obstacles) and obstacles.walk_to is some(place) {
+    any walk: [Size] {
+      is_clear_walk(errand, obstacles.groups, walk) and walk.last() == some(place)
+    }
+  }
 
   // A danger is always the answer if there is one, and exactly the groups that are in it are named.
   claim (result is :in_danger(_))
