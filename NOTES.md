@@ -38,7 +38,9 @@
   No step can be left out, but another plan may be shorter. It leaves a harmless side gate open.
 - An unknown gate on the route gets a step to open it.
 - If any of several groups could be the one to move, the one that's last on the map is named.
-- `move_first` doesn't say where to put a group, or how to walk the herd to `walk_to`.
+- `move_first` doesn't say where to put a group, or which gates to open along `walk_route`.
+- `walk_to` is the first place on the shortest way from which the gates can do the rest. `walk_route`
+  takes to the road only if the map has no other way there, even if that means moving a group.
 - Asking for a plan changes nothing, and a plan isn't updated if somebody then reports a gate.
 - A name has 1 to 60 printable characters, and is matched exactly, including its case.
 - If the database is edited by hand so that its gates and groups don't fit together, every request that

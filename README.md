@@ -78,7 +78,7 @@ that it's safe to send again.
 | A plan's `outcome` | Means |
 |-|-|
 | `go` | Do the `steps` in order. Afterward, look for stragglers in `could_stray_to` |
-| `move_first` | The `groups` have to be moved before `route` can be opened. If there's a `walk_to`, the herd itself has to be taken that far by hand, as when it has to cross the road |
+| `move_first` | The `groups` have to be moved before `route` can be opened. If there's a `walk_to`, the herd itself has to be taken that far by hand along `walk_route`, as when it has to cross the road |
 | `in_danger` | The `groups` could reach the road or each other already |
 | `find_first` | Nobody has reported where the `groups` are |
 | `no_way` | Moving animals won't help. The map has no way there, or the place itself isn't safe |
@@ -118,7 +118,8 @@ failed would be a 500 and never be shown. It's proved that these hold of any ans
   gate in one of its two positions, and the `route` ends up known to be open. Anywhere that the herd
   could end up is in `route` or `could_stray_to`.
 - For `move_first`, there's such a plan along `route` once the `groups` are off the farm, and the herd
-  has been taken to any `walk_to`.
+  has been taken to any `walk_to`. `walk_route` follows the map there from where the herd was seen, and
+  has no place where a group that it's kept from could be, apart from those `groups`. It may cross the road.
 
 Saved rows are checked each time that they're loaded, against the third rule above. The database also
 refuses a position that doesn't suit its gate, and a group that can't be where it was seen.

@@ -6,9 +6,11 @@ import ./safety { are_kept_apart, is_clear }
 import ./search
 import ./tidy
 
-// `plan` works once all of `groups` are out of the way, and none of them can stay. If `walk_to` is
-// set, the errand's own group also has to be taken that far by hand.
-pub data Obstacles { groups: List<Size>, walk_to: Size?, plan: Plan }
+// `plan` works once all of `groups` are out of the way, and none of them can stay. Unless `walk` is
+// empty, the errand's own group first has to be taken through those places by hand.
+pub data Obstacles { groups: List<Size>, walk: List<Size>, plan: Plan }
+
+pub fn Obstacles.walk_to(self) -> Size? { @walk.last() }
 
 pub type Advice =
   | go(Plan)
@@ -21,10 +23,10 @@ pub type Advice =
 // group that wasn't named.
 pub spec fn is_after_moving(after: Errand, errand: Errand, obstacles: Obstacles) -> Bool {
   (after.farm, after.positions, after.to) == (errand.farm, errand.positions, errand.to)
-    and after.from == (obstacles.walk_to else errand.from)
+    and after.from == (obstacles.walk.last() else errand.from)
     and after.ranges.size == errand.ranges.size
     and every group, range in errand.ranges {
-      if group == errand.group and obstacles.walk_to is some(place) {
+      if group == errand.group and obstacles.walk.last() is some(place) {
         is_in(after.ranges[group], place)
       } else {
         after.ranges[group] == range
@@ -33,15 +35,9 @@ pub spec fn is_after_moving(after: Errand, errand: Errand, obstacles: Obstacles)
     }
 }
 
-pub spec fn would_leave_a_plan(errand: Errand, obstacles: Obstacles) -> Bool {
-  any after: Errand {
-    is_after_moving(after, errand, obstacles) and keeps_promises(after, obstacles.plan)
-  }
-}
-
 // The walk follows the map from where the herd was seen, and never comes to a place where a group
 // that it's kept from could be, apart from those that are to be moved.
-pub spec fn is_clear_walk(errand: Errand, moved: [Size], walk: [Size]) -> Bool {
+spec fn is_clear_walk(errand: Errand, moved: [Size], walk: [Size]) -> Bool {
   walk.first() == some(errand.from)
     and (every i in 1..walk.size {
       any opening in errand.farm.openings {
@@ -57,14 +53,16 @@ pub spec fn is_clear_walk(errand: Errand, moved: [Size], walk: [Size]) -> Bool {
     }
 }
 
+pub spec fn would_leave_a_plan(errand: Errand, obstacles: Obstacles) -> Bool {
+  (obstacles.walk.size == 0 or is_clear_walk(errand, obstacles.groups, obstacles.walk))
+    and any after: Errand {
+      is_after_moving(after, errand, obstacles) and keeps_promises(after, obstacles.plan)
+    }
+}
+
 pub fn advise(errand: Errand, allowed: Budget = Budget {}) -> Advice {
   claim if result is :go(plan) { keeps_promises(errand, plan) }
   claim if result is :move_first(obstacles) { would_leave_a_plan(errand, obstacles) }
-  claim if result is :move_first(obstacles) and obstacles.walk_to is some(place) {
-    any walk: [Size] {
-      is_clear_walk(errand, obstacles.groups, walk) and walk.last() == some(place)
-    }
-  }
 
   // A danger is always the answer if there is one, and exactly the groups that are in it are named.
   claim (result is :in_danger(_))
@@ -97,10 +95,29 @@ fn Obstacles.are_enough(self, errand: Errand) -> Bool {
   claim if result { would_leave_a_plan(errand, self) }
 
   if @groups.has(errand.group) { return false }
+  if not @walk.is_empty() and not @leave_walk_clear(errand) { return false }
 
   var after = without(copy errand, @groups)
-  if @walk_to is some(place) { after = gathered_in(after, place) }
+  if @walk_to() is some(place) { after = gathered_in(after, place) }
   @plan.is_sound(after)
+}
+
+fn Obstacles.leave_walk_clear(self, errand: Errand) -> Bool {
+  claim if result { is_clear_walk(errand, @groups, @walk) }
+
+  if @walk.first() != some(errand.from) { return false }
+  for i in 1..@walk.size {
+    if not errand.farm.openings.any(opening => opening.joins(@walk[i - 1], @walk[i])) {
+      return false
+    }
+  }
+
+  for group, range in errand.ranges {
+    stays_apart = safety.must_be_apart(errand.farm, errand.group, group) and not @groups.has(group)
+    if stays_apart and @walk.any(place => range[place]) { return false }
+  }
+
+  true
 }
 
 // No group is in danger yet.
@@ -109,43 +126,60 @@ fn propose(errand: Errand, edit budget: Budget) -> Advice {
     return :go(tidy.without_needless_steps(errand, plan))
   }
 
-  if obstacles(errand, edit budget) is some(found) { return :move_first(found) }
+  if obstacles(errand, none, edit budget) is some(found) { return :move_first(found) }
 
   // The gates alone won't do it even on an empty farm, as when the way crosses the road or needs
   // both sides of one swing gate. So look for the first place along it from which they would.
-  way = way_by_hand(errand) else return :no_way
-  for place in way.places {
-    if obstacles(gathered_in(copy errand, place), edit budget) is some(found) {
-      return :move_first(Obstacles { ..found, walk_to: place })
-    }
+  way = way_by_hand(without(copy errand, other_groups(errand))) else return :no_way
+  for place in way {
+    if obstacles(errand, place, edit budget) is some(found) { return :move_first(found) }
   }
 
   :no_way
 }
 
-// It takes to the road only if there's no other way.
-fn way_by_hand(errand: Errand) -> search.Route? {
-  onto_road = search.openings_into(errand.farm, errand.farm.is_road)
-  search.cheapest_route(errand, onto_road) else search.cheapest_route(errand, Set())
+// It keeps clear of the groups that the herd is kept from, and takes to the road only if the map
+// has no other way.
+fn way_by_hand(errand: Errand) -> List<Size>? {
+  var avoided = search.openings_into(errand.farm, errand.farm.is_road)
+  if search.cheapest_route(errand, avoided) is none { avoided = Set() }
+  for group, range in errand.ranges {
+    if safety.must_be_apart(errand.farm, errand.group, group) {
+      avoided.add_all(search.openings_into(errand.farm, range))
+    }
+  }
+
+  search.cheapest_route(errand, avoided)?.places
 }
 
 fn all_groups(errand: Errand) -> List<Size> {
   List.filled_by(errand.ranges.size, group => Size(group))
 }
 
+fn other_groups(errand: Errand) -> List<Size> {
+  all_groups(errand).filter(group => group != errand.group)
+}
+
 // Takes every other group off the farm, and then puts back each one that leaves a plan. Returns
 // none if there's no plan even with them all gone.
-fn obstacles(errand: Errand, edit budget: Budget) -> Obstacles? {
-  others = all_groups(errand).filter(group => group != errand.group)
-  var groups = copy others
-  var plan = try search.find_plan(without(errand, groups), edit budget)
+fn obstacles(errand: Errand, walk_to: Size?, edit budget: Budget) -> Obstacles? {
+  others = other_groups(errand)
+  var found = try plan_without(errand, others, walk_to, edit budget)
   for other in others {
-    fewer = groups.filter(group => group != other)
-    plan = search.find_plan(without(copy errand, fewer), edit budget) else continue
-    groups = fewer
+    fewer = found.groups.filter(group => group != other)
+    found = plan_without(errand, fewer, walk_to, edit budget) else continue
   }
 
-  Obstacles { groups, walk_to: none, plan }
+  found
+}
+
+fn plan_without(errand: Errand, groups: [Size], walk_to: Size?, edit budget: Budget) -> Obstacles? {
+  rest = without(copy errand, groups)
+  place = walk_to
+    else return Obstacles { groups, walk: [], plan: try search.find_plan(rest, edit budget) }
+
+  plan = try search.find_plan(gathered_in(copy rest, place), edit budget)
+  Obstacles { groups, walk: try way_by_hand(Errand { ..rest, to: place }), plan }
 }
 
 fn without(take errand: Errand, groups: [Size]) -> Errand {

@@ -1,5 +1,5 @@
 import ./dairy { random_dairy }
-import ./farm { Position }
+import ./farm { Farm, Position }
 import ./sketch { place, places, random_sketch, range_of, sketch, steps }
 
 // The groups to move, the route that's then possible, and where to walk the herd.
@@ -11,7 +11,7 @@ fn move_first(groups: [Size], route: Str, walk_to: u8? = none) -> Moves {
 
 fn moves_for(errand: Errand) -> Moves? {
   :move_first(found) = advise(errand) else return none
-  (found.groups, found.plan.route, found.walk_to)
+  (found.groups, found.plan.route, found.walk_to())
 }
 
 expect advise(sketch("AL:closed LS LR:unknown", "A"))
@@ -65,6 +65,15 @@ test "the bull has to move if the cows can only be walked through his paddock" {
     == move_first([1], "MS", 'M')
 }
 
+test "the cows are walked around the bull if they can be, but not by the road" {
+  :move_first(found) = advise(
+    sketch("AB:closed BR:closed AL:closed LM:closed MR:closed RS:closed", "AB")
+  ) else panic("they have to cross the road")
+  expect (found.groups, found.walk) == ([], places("ALMRS"))
+  expect moves_for(sketch("AB:closed BL:closed LM/MS:left_open AR:closed RL:closed", "AB"))?.0
+    == some([1])
+}
+
 test "a block of paddocks doesn't hide that the calves can't be brought to the heifers" {
   block = "AB BC CD EF FG GH IJ JK KL MN NO OS AE BF CG DH EI FJ GK HL IM JN KO LS"
   ways = block.words().map(way => "{way}:closed").join(" ")
@@ -81,10 +90,37 @@ test "a lane with a dozen swing gates beside it, each with one safe side, has a 
 test "the check refuses obstacles that leave a group in the way, or name the herd itself" {
   errand = sketch("AB:closed BC:closed CS:closed", "ABC")
   plan = Plan { steps: steps("2:open 1:open 0:open"), route: places("ABCS") }
-  expect Obstacles { groups: [1, 2], walk_to: none, plan }.are_enough(errand)
+  expect Obstacles { groups: [1, 2], walk: [], plan }.are_enough(errand)
   groups = each<List<Size>>([], [1], [2], [0, 1, 2])
-  expect not Obstacles { groups, walk_to: none, plan }.are_enough(errand)
-  expect not Obstacles { groups: [1, 2], walk_to: place('B'), plan }.are_enough(errand)
+  expect not Obstacles { groups, walk: [], plan }.are_enough(errand)
+  expect not Obstacles { groups: [1, 2], walk: places("AB"), plan }.are_enough(errand)
+}
+
+test "the check refuses a walk that leaves the map, or passes a group that stays" {
+  errand = sketch("AB:closed BR:closed AL:closed LR:closed RS:closed", "AB")
+  plan = Plan { steps: [], route: places("S") }
+  expect Obstacles { groups: [], walk: places("ALRS"), plan }.are_enough(errand)
+  expect Obstacles { groups: [1], walk: places("ABRS"), plan }.are_enough(errand)
+  walk = places(each("ABRS", "ARS", "LRS"))
+  expect not Obstacles { groups: [], walk, plan }.are_enough(errand)
+}
+
+// Whether the herd could get there if every gate that doesn't lead into `barred` were open.
+fn has_way(errand: Errand, to: Size, barred: fn(Size) -> Bool) -> Bool {
+  openings = errand.farm.openings.filter(opening => not barred(opening.a) and not barred(opening.b))
+  all_unknown = List.filled(errand.positions.size, Position.unknown)
+  range_of(Farm { ..errand.farm, openings }, all_unknown, [errand.from])[to]
+}
+
+fn can_walk(errand: Errand, to: Size) -> Bool {
+  needs_road = not has_way(errand, to, at => errand.farm.is_road[at])
+  rivals = other_groups(errand).filter(group => not errand.farm.may_mix.has((0, group)))
+  has_way(
+    errand,
+    to,
+    at => (errand.farm.is_road[at] and not needs_road)
+      or rivals.any(group => errand.ranges[group][at]),
+  )
 }
 
 test "doing what's advised leads to a plan, and every group that's named had to move" {
@@ -96,11 +132,13 @@ test "doing what's advised leads to a plan, and every group that's named had to 
     :move_first(found) = advice else continue
     blocked_count += 1
 
-    errand = if found.walk_to is some(to) { gathered_in(asked, to) } else { copy asked }
-    expect found.walk_to is not none or not found.groups.is_empty()
+    errand = if found.walk_to() is some(to) { gathered_in(asked, to) } else { copy asked }
+    expect found.walk_to() is not none or not found.groups.is_empty()
     expect advise(without(errand, found.groups)) is :go(_)
     for stays in found.groups {
-      expect advise(without(errand, found.groups.filter(group => group != stays))) is not :go(_)
+      rest = found.groups.filter(group => group != stays)
+      blocks_walk = found.walk_to() is some(to) and not can_walk(without(asked, rest), to)
+      expect blocks_walk or advise(without(errand, rest)) is not :go(_)
     }
   }
 

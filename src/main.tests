@@ -550,9 +550,10 @@ test "when there's no plan, the words say who has to do what" {
   after_evening_round(ann => {
     _ = report_group(ann, "heifers", "Race")
     expect ann.get("/plan?group=bull").text_at("say")
-      == "Move heifers first. Otherwise the way through Lane, Race and Shed can't be opened "
-        + "without letting them reach the road or a group that they must be kept from. "
-        + "Take bull to Lane by hand, since no setting of the gates is safe for the whole way. "
+      == "Move heifers first. Otherwise the way through Bull pen, Bull lane, Lane, Race and Shed "
+        + "can't be opened without letting them reach the road or a group that they must be kept "
+        + "from. Take bull to Lane by hand through Bull lane, since no setting of the gates is "
+        + "safe for the whole way. "
         + "Then report where the animals are, and ask again."
 
     _ = report_group(ann, "bull", "Shed")
@@ -664,6 +665,7 @@ data ShownPlan is Json {
   could_stray_to: List<Text> = [],
   groups: List<model.ShownGroup> = [],
   walk_to: Text? = none,
+  walk_route: List<Text> = [],
 }
 
 // Asks for a plan and judges the answer by the model. Returns the outcome.
@@ -718,7 +720,19 @@ fn expect_right_obstacles(answer: ShownPlan, farm: Model, group: Str, to: Str) {
   expect answer.route.first() == ready.seen_in(group) and answer.route.last() == to
   expect ready.without(named).has_plan(group, to)
   for stays in named {
-    expect not ready.without(named.filter(other => other != stays)).has_plan(group, to)
+    rest = named.filter(other => other != stays)
+    blocks_walk = answer.walk_to is some(place) and not farm.without(rest).can_walk(group, place)
+    expect blocks_walk or not ready.without(rest).has_plan(group, to)
+  }
+
+  walk = answer.walk_route
+  expect walk.last() == answer.walk_to
+  if answer.walk_to is some(place) {
+    ways = farm.without(named).ways_by_hand(group, place)
+    expect walk[0] == farm.seen_in(group)
+    for at in 1..walk.size {
+      expect ways.has((walk[at - 1], walk[at])) or ways.has((walk[at], walk[at - 1]))
+    }
   }
 }
 

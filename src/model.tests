@@ -253,6 +253,21 @@ pub fn Model.after_walking(self, group: Str, place: Str) -> Model {
   after
 }
 
+// The ways that the group may be led along to this place. They keep clear of the groups that it's
+// kept from, and of the road unless the map has no other way there.
+pub fn Model.ways_by_hand(self, group: Str, to: Str) -> List<Way> {
+  every_way = @map.gaps + @map.gates.flat_map(gate => gate.open_ways("unknown"))
+  off_road = every_way.filter(way => not @has_road([way.0, way.1]))
+  ways = if @map.reached([@seen_in(group)], off_road).has(to) { off_road } else { every_way }
+  ways.filter(
+    way => @could_meet(KnownGroup { name: group, could_be_in: [way.0, way.1] }).is_empty()
+  )
+}
+
+pub fn Model.can_walk(self, group: Str, to: Str) -> Bool {
+  @map.reached([@seen_in(group)], @ways_by_hand(group, to)).has(to)
+}
+
 // Whether the map has no way there, or animals that were put there could reach the road.
 pub fn Model.is_hopeless(self, group: Str, to: Str) -> Bool {
   every_way = @map.gaps + @map.gates.flat_map(gate => gate.open_ways("unknown"))

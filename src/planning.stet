@@ -26,7 +26,16 @@ data StepView { gate: Text, position: Position, say: Text }
 // `could_stray_to` has the places off the route where the group's animals might end up.
 data Go { say: Text, steps: List<StepView>, route: List<Text>, could_stray_to: List<Text> }
 data Trouble { say: Text, groups: List<GroupView> }
-data MoveFirst { say: Text, groups: List<GroupView>, walk_to: Text?, route: List<Text> }
+
+// `walk_route` is the way to take the herd to `walk_to` by hand, and is empty if there's no need.
+data MoveFirst {
+  say: Text,
+  groups: List<GroupView>,
+  walk_to: Text?,
+  walk_route: List<Text>,
+  route: List<Text>,
+}
+
 data NoPlan { say: Text }
 
 type Answer =
@@ -84,11 +93,8 @@ spec fn shows_all_strays(shown: Go, chart: Chart, errand: Errand, plan: Plan) ->
 spec fn shows_obstacles(shown: MoveFirst, chart: Chart, obstacles: Obstacles) -> Bool {
   are_views_of(shown.groups, obstacles.groups, chart)
     and are_names_of(shown.route, obstacles.plan.route, chart.places.names)
-    and if obstacles.walk_to is some(place) {
-      place < chart.places.names.size and shown.walk_to == chart.places.names.get(place)
-    } else {
-      shown.walk_to is none
-    }
+    and are_names_of(shown.walk_route, obstacles.walk, chart.places.names)
+    and shown.walk_to == shown.walk_route.last()
 }
 
 spec fn is_named(trouble: Trouble, name: Str) -> Bool {
@@ -278,23 +284,36 @@ fn move_first(state: State, errand: Errand, obstacles: Obstacles) -> MoveFirst {
 
   chart = state.chart
   route = obstacles.plan.route.map(place => chart.place_name(place))
-  walk_to = obstacles.walk_to.map(place => chart.place_name(place))
+  walk_route = obstacles.walk.map(place => chart.place_name(place))
 
   var say = ""
   if not obstacles.groups.is_empty() {
+    whole_way = if walk_route.is_empty() { copy route } else { walk_route + route[1..] }
     say.add(
-      "Move {names_of(state, obstacles.groups)} first. Otherwise the way through {listed(route)} can't be opened without letting them reach the road or a group that they must be kept from. "
+      "Move {names_of(state, obstacles.groups)} first. Otherwise the way through {listed(whole_way)} can't be opened without letting them reach the road or a group that they must be kept from. "
     )
   }
 
-  if walk_to is some(place) {
+  if walk_route.last() is some(place) {
+    via = if walk_route.size > 2 {
+      " through {listed(walk_route[1..walk_route.size - 1])}"
+    } else {
+      ""
+    }
+
     say.add(
-      "Take {chart.map.groups[errand.group]} to {place} by hand, since no setting of the gates is safe for the whole way. "
+      "Take {chart.map.groups[errand.group]} to {place} by hand{via}, since no setting of the gates is safe for the whole way. "
     )
   }
 
   say.add("Then report where the animals are, and ask again.")
-  MoveFirst { say, groups: views_of(state, obstacles.groups), walk_to, route }
+  MoveFirst {
+    say,
+    groups: views_of(state, obstacles.groups),
+    walk_to: copy walk_route.last(),
+    walk_route,
+    route,
+  }
 }
 
 fn trip(chart: Chart, errand: Errand) -> Text {
