@@ -622,6 +622,22 @@ test "a map needs one shed for it to go unnamed, and a way to get there" {
   })
 }
 
+test "if the cows have to cross the road to a shed that may be open to it, the gate is named" {
+  after_evening_round(ann => {
+    over_the_road = home_farm
+      .replace(`["Race", "Shed"]`, "")
+      .replace(
+        `"gates": [`,
+        `"gates": [{"kind": "plain", "name": "yard gate", "between": ["Shed", "Road"]},`,
+      )
+    expect draw(admin(), over_the_road, 1).status() == 200
+    expect ann.get("/plan?group=cows").body.contains("Shut yard gate.")
+
+    _ = report_gate(ann, "yard gate", "closed")
+    expect texts(ann.get("/plan?group=cows"), "walk_route") == ["Top", "Lane", "Road", "Shed"]
+  })
+}
+
 // ## Against a model
 
 // Makes one drawn change, in both the service and the model.
