@@ -145,7 +145,7 @@ test "doing what's advised leads to a plan, and every group that's named had to 
   expect blocked_count > 500
 }
 
-test "there's no way only if the map has none, or the place itself is open to the road" {
+test "there's no way only if the map has none, or shutting gates leaves the place open to the road" {
   var no_way_count = 0
   for seed in 0..20_000 {
     errand = random_sketch(seed, 3 + seed % 8)
@@ -153,8 +153,13 @@ test "there's no way only if the map has none, or the place itself is open to th
     no_way_count += 1
 
     all_unknown = List.filled(errand.positions.size, Position.unknown)
+    var all_shut = copy errand.positions
+    for opening in errand.farm.openings {
+      if opening.barrier is :plain(gate) { all_shut[gate] = :closed }
+    }
+
     expect not range_of(errand.farm, all_unknown, [errand.from])[errand.to]
-      or range_of(errand.farm, errand.positions, [errand.to])[place('R')]
+      or range_of(errand.farm, all_shut, [errand.to])[place('R')]
   }
 
   expect no_way_count > 500

@@ -223,13 +223,27 @@ pub fn Model.is_open_route(self, route: [Text]) -> Bool {
   true
 }
 
-// Tries every order of every step.
 pub fn Model.has_plan(self, group: Str, to: Str) -> Bool {
+  @can_safely_get(now => @map.reached([@seen_in(group)], now.known_open_ways()).has(to))
+}
+
+// Whether the group could be left in this place, with the gates as they are.
+pub fn Model.would_be_safe_in(self, group: Str, place: Str) -> Bool {
+  could_be_in = @map.reached([place], @open_ways())
+  not @has_road(could_be_in) and @could_meet(KnownGroup { name: group, could_be_in }).is_empty()
+}
+
+pub fn Model.can_be_made_safe(self, group: Str, place: Str) -> Bool {
+  @can_safely_get(now => now.would_be_safe_in(group, place))
+}
+
+// Tries every order of every step.
+fn Model.can_safely_get(self, is_wanted: fn(Model) -> Bool) -> Bool {
   var pending: List<Model> = [copy self], tried = Set<(List<KnownGate>, List<KnownGroup>)>()
   while pending.pop() is some(now) {
     if tried.has((now.gates, now.groups)) or not now.endangered().is_empty() { continue }
     tried.add((now.gates, now.groups))
-    if @map.reached([@seen_in(group)], now.known_open_ways()).has(to) { return true }
+    if is_wanted(now) { return true }
 
     for gate in @map.gates {
       for position in gate.positions().filter(position => position != now.position_of(gate)) {
@@ -268,11 +282,11 @@ pub fn Model.can_walk(self, group: Str, to: Str) -> Bool {
   @map.reached([@seen_in(group)], @ways_by_hand(group, to)).has(to)
 }
 
-// Whether the map has no way there, or animals that were put there could reach the road.
+// Whether the map has no way there, or no steps make it safe even on an otherwise empty farm.
 pub fn Model.is_hopeless(self, group: Str, to: Str) -> Bool {
   every_way = @map.gaps + @map.gates.flat_map(gate => gate.open_ways("unknown"))
   not @map.reached([@seen_in(group)], every_way).has(to)
-    or @has_road(@map.reached([to], @open_ways()))
+    or not @without(@map.groups.filter(other => other != group)).can_be_made_safe(group, to)
 }
 
 // What somebody in the lane would do on being told this.
