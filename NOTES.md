@@ -10,8 +10,8 @@
 - **Does a report go stale?** We believe one until the next, however old it is, and show when it was
   made.
 - **May a herd be walked by hand to a place whose road gate isn't known to be shut?** We don't advise
-  it. If the herd has to be walked all the way to such a place, the answer is `no_way` until somebody
-  shuts that gate and reports it, though the answer doesn't name the gate.
+  it. If the herd has to be walked all the way to such a place, the answer is `shut_first`, with the
+  steps that shut it off. The alternative is to leave the gate open for them to come in by.
 - **One farm or many?** One. Everyone who can sign in belongs to it.
 
 ## What must always hold

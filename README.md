@@ -79,9 +79,10 @@ that it's safe to send again.
 |-|-|
 | `go` | Do the `steps` in order. Afterward, look for stragglers in `could_stray_to` |
 | `move_first` | The `groups` have to be moved before `route` can be opened. If there's a `walk_to`, the herd itself has to be taken that far by hand along `walk_route`, as when it has to cross the road |
+| `shut_first` | The herd has to be taken by hand, but the place may be open to the road. Do the `steps` and ask again. If there are `groups` instead, move them first |
 | `in_danger` | The `groups` could reach the road or each other already |
 | `find_first` | Nobody has reported where the `groups` are |
-| `no_way` | Moving animals won't help. The map has no way there, or the place itself isn't safe |
+| `no_way` | Moving other groups won't help. The map has no way there, or no safe steps shut the place off from the road |
 | `too_tangled` | The search gave up, so there may or may not be a plan |
 
 ## What's proved, and what's only tested
@@ -120,6 +121,7 @@ failed would be a 500 and never be shown. It's proved that these hold of any ans
 - For `move_first`, there's such a plan along `route` once the `groups` are off the farm, and the herd
   has been taken to any `walk_to`. `walk_route` follows the map there from where the herd was seen, and
   has no place where a group that it's kept from could be, apart from those `groups`. It may cross the road.
+- For `shut_first`, the `steps` are as safe as those of `go`.
 
 Saved rows are checked each time that they're loaded, against the third rule above. The database also
 refuses a position that doesn't suit its gate, and a group that can't be where it was seen.
@@ -132,8 +134,10 @@ farm would satisfy them.
 **Only tested:**
 - That a plan is found whenever there is one, unless the search says that it gave up. It's compared
   with a model that tries every order of every step, on 30,000 small farms.
-- That `no_way` is right, that each group that's named had to move, that no step of a plan can be left
-  out, and the order of its steps.
+- That the search doesn't give up on an ordinary farm. It's tried on 1,000 drawn dairies of up to 120
+  paddocks and 8 groups.
+- That `no_way` is right, that `shut_first` does shut the place off, that each group that's named had to
+  move, that no step of a plan can be left out, and the order of its steps.
 - The words of every `say`. The running service is compared with a plain model (src/model.tests) over
   drawn maps, reports and restarts, and the model does what each step's words tell it to.
 - By the same model: saving and loading, that a sensible map is accepted, `GET /gates`, `could_pass`,

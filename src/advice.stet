@@ -1,6 +1,7 @@
 // What to tell somebody who wants to bring a group somewhere: a plan, or why there isn't one.
 import ./budget { Budget, TooTangled }
-import ./plan { Errand, Plan, keeps_promises }
+import ./farm { Opening, Step }
+import ./plan { Errand, Plan, are_sound, can_be_done_safely, keeps_promises }
 import ./roaming { is_in }
 import ./safety { are_kept_apart, is_clear }
 import ./search
@@ -12,10 +13,16 @@ pub data Obstacles { groups: List<Size>, walk: List<Size>, plan: Plan }
 
 pub fn Obstacles.walk_to(self) -> Size? { @walk.last() }
 
+// The herd has to be taken by hand, but animals could get from its destination to the road. The
+// `steps` put a stop to that. If `groups` have to be moved before that's safe, there are no steps
+// yet.
+pub data ShutOff { groups: List<Size>, steps: List<Step> }
+
 pub type Advice =
   | go(Plan)
   | in_danger(List<Size>)  // These groups are, before any gate has moved.
   | move_first(Obstacles)
+  | shut_first(ShutOff)
   | no_way
   | too_tangled
 
@@ -63,6 +70,7 @@ pub spec fn would_leave_a_plan(errand: Errand, obstacles: Obstacles) -> Bool {
 pub fn advise(errand: Errand, allowed: Budget = Budget {}) -> Advice {
   claim if result is :go(plan) { keeps_promises(errand, plan) }
   claim if result is :move_first(obstacles) { would_leave_a_plan(errand, obstacles) }
+  claim if result is :shut_first(shut_off) { can_be_done_safely(errand, shut_off.steps) }
 
   // A danger is always the answer if there is one, and exactly the groups that are in it are named.
   claim (result is :in_danger(_))
@@ -83,6 +91,7 @@ pub fn advise(errand: Errand, allowed: Budget = Budget {}) -> Advice {
   is_sound = match advice {
     :go(plan) => plan.is_sound(errand)
     :move_first(obstacles) => obstacles.are_enough(errand)
+    :shut_first(shut_off) => are_sound(errand, shut_off.steps)
     :in_danger(_) => false
     :no_way | :too_tangled => true
   }
@@ -135,7 +144,25 @@ fn propose(errand: Errand, edit budget: Budget) -> Advice {
     if obstacles(errand, place, edit budget) is some(found) { return :move_first(found) }
   }
 
-  :no_way
+  :shut_first(shutting_off(errand, edit budget) else return :no_way)
+}
+
+// The destination is safe for the herd if they could be let into it from a pen that leads nowhere
+// else. So this adds such a pen, and looks for a plan from there.
+fn shutting_off(errand: Errand, edit budget: Budget) -> ShutOff? {
+  pen = errand.farm.is_road.size
+  pen_gate = errand.positions.size
+  var penned = Errand { ..errand, from: pen }
+  penned.farm.is_road.push(false)
+  penned.farm.openings.push(Opening { a: errand.to, b: pen, barrier: :plain(pen_gate) })
+  penned.positions.push(:closed)
+  for group, edit range in penned.ranges { range.push(group == errand.group) }
+
+  found = try obstacles(penned, none, edit budget)
+  if not found.groups.is_empty() { return ShutOff { groups: found.groups, steps: [] } }
+
+  steps = tidy.without_needless_steps(penned, found.plan).steps
+  ShutOff { groups: [], steps: steps.filter(step => step.gate != pen_gate) }
 }
 
 // It keeps clear of the groups that the herd is kept from, and takes to the road only if the map

@@ -50,8 +50,17 @@ test "the cows have to be walked over the road, or past a swing gate that they n
 }
 
 test "the cows aren't walked to a place until it's known to be shut off from the road" {
-  expect advise(sketch("AR:closed RS:unknown", "A")) == :no_way
+  expect advise(sketch("AR:closed RS:unknown", "A"))
+    == :shut_first(ShutOff { groups: [], steps: steps("1:closed") })
   expect moves_for(sketch("AR:closed RS:closed", "A")) == move_first([], "S", 'S')
+}
+
+test "a swing gate shuts the shed off from the road only once that lets nobody else onto it" {
+  ways = "AR:closed SR/BR:left_open"
+  expect advise(sketch(ways, "A"))
+    == :shut_first(ShutOff { groups: [], steps: steps("1:right_open") })
+  expect advise(sketch(ways, "AB")) == :shut_first(ShutOff { groups: [1], steps: [] })
+  expect advise(sketch("AS:closed SR", "A")) == :no_way
 }
 
 test "the cows aren't sent along the road if they can be walked through the farm" {
@@ -143,6 +152,28 @@ test "doing what's advised leads to a plan, and every group that's named had to 
   }
 
   expect blocked_count > 500
+}
+
+test "once the place has been shut off as advised, the herd can be taken there" {
+  var shut_count = 0
+  for seed in 0..20_000 {
+    asked = random_sketch(seed, 3 + seed % 8)
+    :shut_first(first) = advise(asked) else continue
+    shut_count += 1
+    expect first.groups.is_empty() != first.steps.is_empty()
+
+    var errand = without(asked, first.groups)
+    :shut_first(next) = advise(errand) else panic("the place is still open to the road")
+    expect next.groups == []
+    for step in next.steps {
+      errand.positions[step.gate] = step.position
+      for edit range in errand.ranges { roaming.spread(errand.farm, errand.positions, edit range) }
+    }
+
+    expect advise(errand) is :move_first(_)
+  }
+
+  expect shut_count > 200
 }
 
 test "there's no way only if the map has none, or shutting gates leaves the place open to the road" {

@@ -631,7 +631,11 @@ test "if the cows have to cross the road to a shed that may be open to it, the g
         `"gates": [{"kind": "plain", "name": "yard gate", "between": ["Shed", "Road"]},`,
       )
     expect draw(admin(), over_the_road, 1).status() == 200
-    expect ann.get("/plan?group=cows").body.contains("Shut yard gate.")
+    answer = ann.get("/plan?group=cows")
+    expect step_words(answer) == ["Shut yard gate."]
+    expect answer.text_at("say")
+      == "The gates alone can't take cows from Top to Shed, and animals that were walked there "
+        + "could get to the road. Do these in order, report the gates, and ask again."
 
     _ = report_gate(ann, "yard gate", "closed")
     expect texts(ann.get("/plan?group=cows"), "walk_route") == ["Top", "Lane", "Road", "Shed"]
@@ -701,6 +705,8 @@ fn expect_right_answer(client: TestClient, expected: Model, group: Str, to: Str)
     expect_safe_plan(answer, expected, group, to)
   } else if answer.outcome == "no_way" {
     expect expected.is_hopeless(group, to)
+  } else if answer.outcome == "shut_first" {
+    expect_right_shutting(answer, expected, group, to)
   } else {
     expect_right_obstacles(answer, expected, group, to)
   }
@@ -709,14 +715,31 @@ fn expect_right_answer(client: TestClient, expected: Model, group: Str, to: Str)
 }
 
 // Does what each step's words say, and looks for a danger after each.
-fn expect_safe_plan(plan: ShownPlan, take farm: Model, group: Str, to: Str) {
-  expect plan.outcome == "go"
-  for step in plan.steps {
+fn follow(steps: [ShownStep], edit farm: Model) {
+  for step in steps {
     expect farm.obeying(step.say) == model.GateReport { gate: step.gate, position: step.position }
     farm.move_gate(step.gate, step.position)
     expect farm.endangered() == []
   }
+}
 
+fn expect_right_shutting(answer: ShownPlan, take farm: Model, group: Str, to: Str) {
+  alone = farm.without(farm.map.groups.filter(other => other != group))
+  expect not alone.has_plan(group, to) and not alone.would_be_safe_in(group, to)
+
+  named = answer.groups.map(shown => copy shown.name)
+  expect not named.has(group) and farm.without(named).can_be_made_safe(group, to)
+  for stays in named {
+    expect not farm.without(named.filter(other => other != stays)).can_be_made_safe(group, to)
+  }
+
+  follow(answer.steps, edit farm)
+  expect farm.would_be_safe_in(group, to) == named.is_empty()
+}
+
+fn expect_safe_plan(plan: ShownPlan, take farm: Model, group: Str, to: Str) {
+  expect plan.outcome == "go"
+  follow(plan.steps, edit farm)
   expect plan.route.first() == farm.seen_in(group) and plan.route.last() == to
   expect farm.is_open_route(plan.route)
   expect plan.could_stray_to == farm.group(group).could_be_in.filter(at => not plan.route.has(at))
@@ -784,7 +807,9 @@ test "the service agrees with a plain model over drawn maps, reports and plans" 
 test "the service agrees with the model through a long season, which has every outcome" {
   set_time_limit(5m)
   outcomes = compare_with_model(1, 300)
-  for outcome in ["go", "move_first", "walk_to", "in_danger", "find_first", "no_way", "refused"] {
+  for outcome in [
+    "go", "move_first", "walk_to", "shut_first", "in_danger", "find_first", "no_way", "refused",
+  ] {
     expect (outcomes.get(outcome) else 0) >= 10
   }
 }

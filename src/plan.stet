@@ -84,11 +84,14 @@ pub spec fn opens_the_way(errand: Errand, plan: Plan) -> Bool {
     }
 }
 
+pub spec fn can_be_done_safely(errand: Errand, steps: [Step]) -> Bool {
+  keeps_all_off_the_road(errand, steps)
+    and keeps_groups_apart(errand, steps)
+    and can_be_done(errand.farm, steps)
+}
+
 pub spec fn keeps_promises(errand: Errand, plan: Plan) -> Bool {
-  keeps_all_off_the_road(errand, plan.steps)
-    and keeps_groups_apart(errand, plan.steps)
-    and can_be_done(errand.farm, plan.steps)
-    and opens_the_way(errand, plan)
+  can_be_done_safely(errand, plan.steps) and opens_the_way(errand, plan)
 }
 
 // ## The check
@@ -96,9 +99,14 @@ pub spec fn keeps_promises(errand: Errand, plan: Plan) -> Bool {
 pub fn Plan.is_sound(self, errand: Errand) -> Bool {
   claim if result { keeps_promises(errand, self) }
 
-  @steps.all(step => errand.farm.openings.any(opening => opening.barrier.can_take(step)))
-    and leaves_route_open(errand, self)
-    and is_safe(errand, @steps)
+  are_sound(errand, @steps) and leaves_route_open(errand, self)
+}
+
+pub fn are_sound(errand: Errand, steps: [Step]) -> Bool {
+  claim if result { can_be_done_safely(errand, steps) }
+
+  steps.all(step => errand.farm.openings.any(opening => opening.barrier.can_take(step)))
+    and is_safe(errand, steps)
 }
 
 // Ranges only grow, so a danger after any step is still there after the last.

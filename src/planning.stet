@@ -5,11 +5,11 @@ import server/db
 import server/http
 import server/verbs { Verbs }
 import ./access { Hand }
-import ./advice { Obstacles, would_leave_a_plan }
+import ./advice { Obstacles, ShutOff, would_leave_a_plan }
 import ./farm { Position, Step }
 import ./farm_map { Chart, Pair, invalid }
 import ./names { Name }
-import ./plan { Errand, Plan, could_be, keeps_promises }
+import ./plan { Errand, Plan, can_be_done_safely, could_be, keeps_promises }
 import ./records
 import ./roaming { covers, is_in }
 import ./safety { is_clear }
@@ -36,6 +36,7 @@ data MoveFirst {
   route: List<Text>,
 }
 
+data ShutFirst { say: Text, groups: List<GroupView>, steps: List<StepView> }
 data NoPlan { say: Text }
 
 type Answer =
@@ -43,6 +44,7 @@ type Answer =
   | find_first(Trouble)
   | in_danger(Trouble)
   | move_first(MoveFirst)
+  | shut_first(ShutFirst)
   | no_way(NoPlan)
   | too_tangled(NoPlan)
 
@@ -73,13 +75,15 @@ spec fn are_views_of(shown: [GroupView], groups: [Size], chart: Chart) -> Bool {
   }
 }
 
+spec fn shows_steps(shown: [StepView], chart: Chart, steps: [Step]) -> Bool {
+  shown.size == steps.size and every at, step in steps {
+    chart.gates.names.get(step.gate) == some(shown[at].gate) and shown[at].position == step.position
+  }
+}
+
 spec fn shows_plan(shown: Go, chart: Chart, plan: Plan) -> Bool {
   are_names_of(shown.route, plan.route, chart.places.names)
-    and shown.steps.size == plan.steps.size
-    and every at, step in plan.steps {
-      chart.gates.names.get(step.gate) == some(shown.steps[at].gate)
-        and shown.steps[at].position == step.position
-    }
+    and shows_steps(shown.steps, chart, plan.steps)
 }
 
 spec fn shows_all_strays(shown: Go, chart: Chart, errand: Errand, plan: Plan) -> Bool {
@@ -130,6 +134,11 @@ spec fn is_right(answer: Answer, state: State, group: Size, to: Size) -> Bool {
       is_errand_of(errand, state, group, to)
         and would_leave_a_plan(errand, obstacles)
         and shows_obstacles(shown, chart, obstacles)
+    }
+    :shut_first(shown) => any errand: Errand, steps: [Step] {
+      is_errand_of(errand, state, group, to)
+        and can_be_done_safely(errand, steps)
+        and shows_steps(shown.steps, chart, steps)
     }
     :find_first(_) | :in_danger(_) => false
     :no_way(_) | :too_tangled(_) => true  // These rest on the search, which is only tested.
@@ -201,6 +210,7 @@ fn answer(state: State, group: Size, to: Size) -> Answer {
     :go(plan) => :go(go(state.chart, errand, plan))
     :in_danger(groups) => :in_danger(in_danger(state, groups))
     :move_first(obstacles) => :move_first(move_first(state, errand, obstacles))
+    :shut_first(shut_off) => :shut_first(shut_first(state, errand, shut_off))
     :no_way => :no_way(NoPlan {
       say: "The map has no safe way for {trip(state.chart, errand)}, even if every other group is moved.",
     })
@@ -313,6 +323,24 @@ fn move_first(state: State, errand: Errand, obstacles: Obstacles) -> MoveFirst {
     walk_to: copy walk_route.last(),
     walk_route,
     route,
+  }
+}
+
+fn shut_first(state: State, errand: Errand, shut_off: ShutOff) -> ShutFirst {
+  claim shows_steps(result.steps, state.chart, shut_off.steps)
+
+  chart = state.chart
+  trouble = "The gates alone can't take {trip(chart, errand)}, and animals that were walked there could get to the road."
+  remedy = if shut_off.groups.is_empty() {
+    "Do these in order, report the gates"
+  } else {
+    "Move {names_of(state, shut_off.groups)} first, so that it can be shut off. Then report where the animals are"
+  }
+
+  ShutFirst {
+    say: "{trouble} {remedy}, and ask again.",
+    groups: views_of(state, shut_off.groups),
+    steps: shut_off.steps.map(step => step_view(chart, step)),
   }
 }
 
