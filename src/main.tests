@@ -642,6 +642,21 @@ test "if the cows have to cross the road to a shed that may be open to it, the g
   })
 }
 
+test "if shutting the shed off from the road would let the bull onto it, he's named" {
+  after_evening_round(ann => {
+    swing = `{"kind": "swing", "name": "yard gate", "left": ["Shed", "Road"], "right": ["Bull pen", "Road"]},`
+    map = home_farm.replace(`["Race", "Shed"]`, "").replace(`"gates": [`, `"gates": [` + swing)
+    expect draw(admin(), map, 1).status() == 200
+    _ = report_gate(ann, "yard gate", "left_open")
+    _ = report_group(ann, "bull", "Bull pen")
+    answer = ann.get("/plan?group=cows")
+    expect step_words(answer) == [] and answer.text_at("groups.0.name") == "bull"
+    expect answer.text_at("say").ends_with(
+      "Move bull first, so that it can be shut off. Then report where the animals are, and ask again."
+    )
+  })
+}
+
 // ## Against a model
 
 // Makes one drawn change, in both the service and the model.
