@@ -12,6 +12,12 @@
 - **May a herd be walked by hand to a place whose road gate isn't known to be shut?** We don't advise
   it. If the herd has to be walked all the way to such a place, the answer is `shut_first`, with the
   steps that shut it off. The alternative is to leave the gate open for them to come in by.
+- **Should a report say which map it was made from?** It doesn't, so it's read by the map that's there
+  when it arrives. If a parent has just swapped a swing gate's `left` and `right`, it's read the wrong
+  way around. The alternative is to send the map's `version`, and refuse a report from an older one.
+- **When a parent's access ends, what of the tokens that they handed out?** Those still work, though
+  that parent has seen them, and `GET /people` doesn't show who added whom or who still has a token.
+  The alternative is to end them too, which would lock out honest helpers.
 - **One farm or many?** One. Everyone who can sign in belongs to it.
 
 ## What must always hold
@@ -44,4 +50,5 @@
 - Asking for a plan changes nothing, and a plan isn't updated if somebody then reports a gate.
 - A name has 1 to 60 printable characters, and is matched exactly, including its case.
 - If the database is edited by hand so that its gates and groups don't fit together, every request that
-  loads them gets a 500 until the rows are mended.
+  loads them gets a 500 until the rows are mended. That includes `PUT /map`.
+- `GET /healthz` says that the server is up, and doesn't ask the database.

@@ -127,9 +127,10 @@ Saved rows are checked each time that they're loaded, against the third rule abo
 refuses a position that doesn't suit its gate, and a group that can't be where it was seen.
 
 **Where the proofs stop.** They begin at a request that has been read and a state that has been loaded,
-and end at a state to save and a reply that's yet to be written as JSON. They know nothing of what SQL
-does. Nor do they say that there's ever a plan: always answering `no_way` or `too_tangled` on a safe
-farm would satisfy them.
+and end at a new state and a reply that's yet to be written as JSON. They don't say that a report's new
+state is the one that's saved, and of the `groups` in an answer they cover only the names. They know
+nothing of what SQL does. Nor do they say that there's ever a plan: always answering `no_way`,
+`too_tangled` or an empty `shut_first` on a safe farm would satisfy them.
 
 **Only tested:**
 - That a plan is found whenever there is one, unless the search says that it gave up. It's compared
@@ -141,10 +142,12 @@ farm would satisfy them.
 - The words of every `say`. The running service is compared with a plain model (src/model.tests) over
   drawn maps, reports and restarts, and the model does what each step's words tell it to.
 - By the same model: saving and loading, that a sensible map is accepted, `GET /gates`, `could_pass`,
-  and that no place too many is in `could_stray_to` or on the list of a group that was just reported.
+  that `GET /groups` and each answer show the right details, that `walk_route` takes to the road only
+  if it must, and that no place too many is in `could_stray_to` or on the list of a group that was just reported.
 - That the lock works, including for reports that race with each other or with a new map, and reports
   that crash or are sent twice.
 - Who counts as a parent, that the second check refuses a token that has been ended, that a token is
   shown just once and its hash never, and that a helper can't tell who else has been given one.
-- The size limits, and the largest maps. Most of their requests take under 0.4 s, and the slowest plan
-  about 1.4 s.
+- The size limits, and the largest maps. Most of their requests take under 0.4 s, and their slowest plan
+  about 1.4 s. The search's limit counts tries and not time, and a map that was made to defeat it took
+  4 s to get `too_tangled`.
