@@ -119,8 +119,9 @@ failed would be a 500 and never be shown. It's proved that these hold of any ans
   gate in one of its two positions, and the `route` ends up known to be open. Anywhere that the herd
   could end up is in `route` or `could_stray_to`.
 - For `move_first`, there's such a plan along `route` once the `groups` are off the farm, and the herd
-  has been taken to any `walk_to`. `walk_route` follows the map there from where the herd was seen, and
-  has no place where a group that it's kept from could be, apart from those `groups`. It may cross the road.
+  has been taken to any `walk_to`. `walk_route` follows the map there from where the herd was seen,
+  and has no place where a group that it's kept from could be, apart from those `groups`. It may cross
+  the road.
 - For `shut_first`, the `steps` are as safe as those of `go`.
 
 Saved rows are checked each time that they're loaded, against the third rule above. The database also
@@ -143,7 +144,8 @@ nothing of what SQL does. Nor do they say that there's ever a plan: always answe
   drawn maps, reports and restarts, and the model does what each step's words tell it to.
 - By the same model: saving and loading, that a sensible map is accepted, `GET /gates`, `could_pass`,
   that `GET /groups` and each answer show the right details, that `walk_route` takes to the road only
-  if it must, and that no place too many is in `could_stray_to` or on the list of a group that was just reported.
+  if it must, and that no place too many is in `could_stray_to` or on the list of a group that was
+  just reported.
 - That the lock works, including for reports that race with each other or with a new map, and reports
   that crash or are sent twice.
 - Who counts as a parent, that the second check refuses a token that has been ended, that a token is
