@@ -1,24 +1,11 @@
 # Notes
 
 ## Open questions
-- **Does shutting a gate bring the animals back?** SPEC.md doesn't say, and we take the safe reading:
-  it doesn't. A group could be anywhere that it has been able to reach since it was last seen, until
-  somebody reports where it is. So if the bull can reach the road already, there's no plan that
-  begins by shutting his gate. The service says to shut it, find him and ask again.
-- **Which groups must be kept apart?** We keep every group from every other, unless the map says that
-  the two may mix. A pair that a parent forgets is then safe.
-- **Does a report go stale?** We believe one until the next, however old it is, and show when it was
-  made.
-- **May a herd be walked by hand to a place whose road gate isn't known to be shut?** We don't advise
-  it. If the herd has to be walked all the way to such a place, the answer is `shut_first`, with the
-  steps that shut it off. The alternative is to leave the gate open for them to come in by.
-- **Should a report say which map it was made from?** It doesn't, so it's read by the map that's there
-  when it arrives. If a parent has just swapped a swing gate's `left` and `right`, it's read the wrong
-  way around. The alternative is to send the map's `version`, and refuse a report from an older one.
-- **When a parent's access ends, what of the tokens that they handed out?** Those still work, though
-  that parent has seen them, and `GET /people` doesn't show who added whom or who still has a token.
-  The alternative is to end them too, which would lock out honest helpers.
-- **One farm or many?** One. Everyone who can sign in belongs to it.
+- **What if the better place for a group takes another leg?** We move as few groups as we can, even if
+  more have to be shut in where they are. Then we take the fewest legs, and only then the best holding
+  paddocks. So nobody gets a leg just to free a better paddock, when a worse one is ready.
+- **Is a pen smaller if it has fewer places, but some new ones?** We say so, and turn the swing gate.
+  The alternative is to turn it only if the new pen lies inside the old one.
 
 ## What must always hold
 1. After every single step of a plan, no group can reach the road.
@@ -30,8 +17,23 @@
    there is one once the groups that are named are out of the way.
 7. Only a parent changes the map, and nobody's report is lost.
 8. Nothing is saved for somebody once their token has been ended, even by a request that's under way.
+9. After every single step of every leg, shutting behind included, no group can reach the road or a
+   group that it must be kept from.
+10. Once a leg's `report` is sent, its group could be in exactly its `pen`. Anywhere else that one of
+    its animals could be is in `sweep`.
+11. An earlier leg never sends a group anywhere but where it was seen or a holding paddock.
 
 ## Other rules
+- Shutting a gate doesn't bring animals back. A group could be anywhere that it has been able to reach
+  since it was last seen, until somebody reports where it is. So if the bull can reach the road already,
+  no plan begins by shutting his gate. We say to shut it, find him and ask again.
+- Every group is kept from every other, unless the map says that the two may mix.
+- A report is believed until the next, however old it is, and we show when it was made.
+- A herd is never sent by hand to a place that isn't known to be shut off from the road. If it has to be
+  walked all the way to such a place, the answer is `shut_first`.
+- A report doesn't say which map it was made from. It's read by the map that's there when it arrives.
+- When a parent's access ends, the tokens that they handed out still work.
+- There's one farm, and everyone who can sign in belongs to it.
 - A report is never refused for showing a danger. It's saved whole, or refused whole if it has a name
   that isn't on the map, a position that doesn't suit its gate, or the same group twice.
 - Reports count in the order that they arrive. A swing gate moves in an instant.
@@ -47,7 +49,15 @@
 - `move_first` doesn't say where to put a group, or which gates to open along `walk_route`.
 - `walk_to` is the first place on the shortest way from which the gates can do the rest. `walk_route`
   takes to the road only if the map has no other way there, even if that means moving a group.
-- Asking for a plan changes nothing, and a plan isn't updated if somebody then reports a gate.
+- Asking for a plan or for legs changes nothing, and neither is updated if somebody then reports a gate.
+- A map's `holding` lists only paddocks, each once. Changing it loses no position or sighting.
+- A leg has the steps and the route that `GET /plan` would give once the earlier legs had been reported.
+- A group counts as gone from its `sweep` only when its whole leg is done.
+- `shut_behind` shuts every plain gate by which the group could leave, and then turns each swing gate
+  that can safely make the pen smaller by itself. No step can be left out.
+- Any group may have one earlier leg, and no more, and no leg can be left out. A group stays where it was
+  seen if that serves, and otherwise goes to the first holding paddock that does.
+- The same farm always gets the same legs. `no_room` means that there are none, and not that we gave up.
 - A name has 1 to 60 printable characters, and is matched exactly, including its case.
 - If the database is edited by hand so that its gates and groups don't fit together, every request that
   loads them gets a 500 until the rows are mended. That includes `PUT /map`.
