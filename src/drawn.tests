@@ -45,7 +45,10 @@ pub fn next_map(edit rng: Rng, last: Drawing) -> Drawing {
   rng.shuffle(edit groups)
   gaps = List.filled_by(Size(rng.below(2)), _ => two_of(edit rng, ends))
   may_mix = List.filled_by(Size(rng.below(3) / 2), _ => two_of(edit rng, groups))
-  Drawing { places, gates, gaps, groups, may_mix }
+
+  // These take no random numbers, since the places have just been shuffled.
+  holding = places.filter(place => place.kind == "paddock").map(place => copy place.name).reversed()
+  Drawing { places, gates, gaps, groups, may_mix, holding: holding.first_items(2) }
 }
 
 // Enough unused names to make `wanted` in all, or one more.

@@ -37,6 +37,7 @@ pub data FarmMap {
   gaps: Gaps = [],  // places that meet with no gate between them
   groups: Groups,
   may_mix: List<Pair> = [],  // Any two groups that aren't listed here are kept apart.
+  holding: List<Name> = [],  // the paddocks where a group may be put for a while, best first
 }
 
 pub FarmMap is Json { is_saved = true }
@@ -96,6 +97,12 @@ spec fn has_gap(map: FarmMap, openings: [Opening], gap: Pair) -> Bool {
   }
 }
 
+spec fn are_paddocks_named(numbers: [Size], names: [Name], map: FarmMap) -> Bool {
+  numbers.size == names.size and every at, number in numbers {
+    map.places.get(number) is some(place) and place.name == names[at] and place.kind == :paddock
+  }
+}
+
 // ## Numbering it
 
 // A map that makes sense. Each place, gate and group is numbered by its position in the map's list.
@@ -105,6 +112,7 @@ pub type Chart {
   pub readonly places: Numbers,
   pub readonly gates: Numbers,
   pub readonly groups: Numbers,
+  pub readonly holding: List<Size>,
 }
   claim @places.names == @map.places.map(place => copy place.name)
   claim @gates.names == @map.gates.map(gate => copy gate.name())
@@ -115,6 +123,8 @@ pub type Chart {
   claim every at, gate in @map.gates { has_gate(@farm.openings, at, gate) }
   claim every gap in @map.gaps { has_gap(@map, @farm.openings, gap) }
   claim every opening in @farm.openings { is_on_map(@map, opening) }
+
+  claim are_paddocks_named(@holding, @map.holding, @map)
 
   // Two groups are kept apart unless the map says that they may mix.
   claim every a, first in @map.groups {
@@ -153,7 +163,21 @@ pub fn Chart.new(take map: FarmMap) -> Chart {
 
   may_mix = mixing_pairs(groups, map.may_mix)
   is_road = map.places.map(place => place.kind == :road)
-  Chart { map, farm: Farm { is_road, openings, may_mix }, places, gates, groups }
+  holding = holding_paddocks(map, places)
+  Chart { map, farm: Farm { is_road, openings, may_mix }, places, gates, groups, holding }
+}
+
+fn holding_paddocks(map: FarmMap, places: Numbers) -> List<Size> {
+  var paddocks = List<Size>()
+  for at, name in map.holding {
+    field = "holding[{at}]"
+    place = places.of_field(field, name)
+    if map.places[place].kind != :paddock { fail invalid(field, "That place isn't a paddock.") }
+    if paddocks.has(place) { fail invalid(field, "That paddock is listed twice.") }
+    paddocks.push(place)
+  }
+
+  paddocks
 }
 
 // It lists each pair once.

@@ -657,6 +657,83 @@ test "if shutting the shed off from the road would let the bull onto it, he's na
   })
 }
 
+// ## A morning in legs
+
+//   Top, Far, Pen -- Upper --lane-- Lower --yard-- Yard --gap-- Shed
+//                        Mid, Spare --/              \--road-- Road
+const race_farm: Str = `
+  {"places": [
+     {"name": "Top", "kind": "paddock"}, {"name": "Mid", "kind": "paddock"},
+     {"name": "Spare", "kind": "paddock"}, {"name": "Far", "kind": "paddock"},
+     {"name": "Pen", "kind": "paddock"}, {"name": "Upper", "kind": "lane"},
+     {"name": "Lower", "kind": "lane"}, {"name": "Yard", "kind": "lane"},
+     {"name": "Shed", "kind": "shed"}, {"name": "Road", "kind": "road"}],
+   "gates": [
+     {"kind": "plain", "name": "top", "between": ["Top", "Upper"]},
+     {"kind": "plain", "name": "far", "between": ["Far", "Upper"]},
+     {"kind": "plain", "name": "pen", "between": ["Pen", "Upper"]},
+     {"kind": "plain", "name": "lane", "between": ["Upper", "Lower"]},
+     {"kind": "plain", "name": "mid", "between": ["Mid", "Lower"]},
+     {"kind": "plain", "name": "spare", "between": ["Spare", "Lower"]},
+     {"kind": "plain", "name": "yard", "between": ["Lower", "Yard"]},
+     {"kind": "plain", "name": "road", "between": ["Yard", "Road"]}],
+   "gaps": [["Yard", "Shed"]],
+   "groups": ["cows", "heifers", "bull"],
+   "holding": ["Spare", "Far"]}
+  `
+
+fn with_holding(names: Str) -> Text { race_farm.replace(`["Spare", "Far"]`, names) }
+
+// Runs a scene in which every plain gate is shut, and each group is in its own paddock.
+fn on_race_farm(scene: fn(TestClient), map: Str = race_farm) {
+  with_server(() => {
+    expect draw(admin(), map).status() == 200
+    gates = json.decode<model.Drawing>(map).gates.map(gate => model.GateReport {
+      gate: gate.name,
+      position: if gate.kind == "plain" { "closed" } else { "right_open" },
+    })
+
+    groups = [("cows", "Top"), ("heifers", "Mid"), ("bull", "Pen")].map(
+      ((group, place)) => model.GroupReport { group, place }
+    )
+    ann = add_person("Ann")
+    expect ann.post("/reports", json.encode(model.Report { gates, groups })).status() == 204
+    scene(ann)
+  })
+}
+
+test "a holding paddock has to be a paddock on the map, and be listed once" {
+  on_race_farm(ann => {
+    before = ann.get("/map")
+    expect texts(before, "map.holding") == ["Spare", "Far"]
+    for second in ["Upper", "Shed", "Road", "Nowhere", "Spare"] {
+      reply = draw(admin(), with_holding("[\"Spare\", \"{second}\"]"), 1)
+      expect reply.status() == 400 and reply.text_at("field") == "holding[1]"
+      expect ann.get("/map").body == before.body
+    }
+  })
+}
+
+test "changing the holding paddocks loses no position or sighting" {
+  on_race_farm(ann => {
+    (gates, groups) = (ann.get("/gates"), ann.get("/groups"))
+    expect draw(admin(), with_holding(each("[]", `["Mid", "Spare"]`)), 1).status() == 200
+    expect ann.get("/gates").body == gates.body and ann.get("/groups").body == groups.body
+  })
+}
+
+test "a map has no holding paddocks if it leaves them out, or was saved before there were any" {
+  after_evening_round(ann => {
+    expect texts(ann.get("/map"), "map.holding") == []
+    with db.Pool = db.new_pool(), db.Db = test_db.of_scene() {
+      _ = db.execute("update farm set map = map - 'holding'")
+    }
+
+    expect texts(ann.get("/map"), "map.holding") == []
+    expect ann.get("/plan?group=cows").text_at("outcome") == "go"
+  })
+}
+
 // ## Against a model
 
 // Makes one drawn change, in both the service and the model.
@@ -833,7 +910,8 @@ test "the service agrees with the model through a long season, which has every o
 
 fn set_up_family(name: Str) -> Customer {
   (parent, helper) = (add_person(name, :parent), add_person("{name}'s helper"))
-  map = home_farm.replace(`"groups"`, `"may_mix": [["cows", "heifers"]], "groups"`)
+  extras = `"may_mix": [["cows", "heifers"]], "holding": ["Flat"], "groups"`
+  map = home_farm.replace(`"groups"`, extras)
   _ = draw(parent, map, parent.get("/map").int_at("version"))
   _ = helper.post("/reports", evening_round)
   _ = report_gate(helper, "fork", "left_open")

@@ -21,6 +21,7 @@ pub data Drawing {
   gaps: List<Way> = [],
   groups: List<Text> = [],
   may_mix: List<(Text, Text)> = [],
+  holding: List<Text> = [],
 }
 
 pub Drawing is Json
