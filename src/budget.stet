@@ -10,3 +10,6 @@ pub fn Budget.spend(edit self, work: Int) {
   if work > @left { fail TooTangled {} }
   @left -= work
 }
+
+// Steps cost much less when they're all taken in one trial.
+pub fn Budget.spend_on_steps(edit self, count: Int) { @spend(1 + count / 32) }
