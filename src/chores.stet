@@ -19,16 +19,18 @@ pub fn add_routes(edit router: http.Router<Text>) {
   router.query("GET /groups", list_groups)
 }
 
-data GateReport { gate: Name, position: Position }
+pub data GateReport { gate: Name, position: Position }
 
 type GateReports = List<GateReport>
   where it.size <= farm_map.max_gates, "can have at most 500 gates"
 
 // All of the group is in `place`, apart from any animals in the places that `strays` lists.
-data GroupReport { group: Name, place: Name, strays: List<Name> = [] }
+pub data GroupReport { group: Name, place: Name, strays: List<Name> = [] }
+pub GroupReport is Json { omits_defaults = true }
 
 // The gates are in the order that they were moved, and the groups were seen after that.
-data Report is Json { gates: GateReports = [], groups: List<GroupReport> = [] }
+pub data Report { gates: GateReports = [], groups: List<GroupReport> = [] }
+pub Report is Json
 
 // ## What a report means
 
@@ -107,7 +109,7 @@ fn add_report(hand: Hand, edit tx: Tx, report: Report) {
   records.update(edit tx, hand, state => take_report(edit state, report, stamp))
 }
 
-fn take_report(edit state: State, report: Report, stamp: Stamp) {
+pub fn take_report(edit state: State, report: Report, stamp: Stamp) {
   claim identical(state.chart, (old state).chart)
 
   // Only its names and positions can get a report refused, and never a danger that it shows.

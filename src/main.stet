@@ -12,6 +12,7 @@ import ./access { Role }
 import ./chores
 import ./database
 import ./mapping
+import ./moves
 import ./people
 import ./planning
 import ./records
@@ -38,6 +39,7 @@ fn add_routes(edit router: http.Router<Text>) {
   mapping.add_routes(edit router)
   chores.add_routes(edit router)
   planning.add_routes(edit router)
+  moves.add_routes(edit router)
   router.health("/healthz", () => true)
 }
 

@@ -734,6 +734,74 @@ test "a map has no holding paddocks if it leaves them out, or was saved before t
   })
 }
 
+data ShownLeg is Json {
+  group: Text,
+  say: Text,
+  steps: List<ShownStep>,
+  route: List<Text>,
+  shut_behind: List<ShownStep>,
+  pen: List<Text>,
+  sweep: List<Text>,
+  report: model.Report,
+}
+
+fn in_brief(steps: [ShownStep]) -> Text {
+  steps.map(step => "{step.gate}:{step.position}").join(" ")
+}
+
+// Each leg's group, steps, route, steps behind, pen and sweep.
+fn legs_in(reply: Reply) -> List<Text> {
+  expect reply.text_at("outcome") == "go"
+  json.decode<List<ShownLeg>>(reply.json_at("legs")).map(leg => {
+    (route, pen, sweep) = (leg.route.join(" "), leg.pen.join(" "), leg.sweep.join(" "))
+    "{leg.group} | {in_brief(leg.steps)} | {route} | {in_brief(leg.shut_behind)} | {pen} | {sweep}"
+  })
+}
+
+const cows_to_shed: Text = "cows | yard:open lane:open top:open | Top Upper Lower Yard Shed | yard:closed | Yard Shed | Top Upper Lower"
+
+test "if the way is clear there's one leg, and its report leaves the group in just its pen" {
+  on_race_farm(ann => {
+    morning = ann.get("/moves?group=cows")
+    expect legs_in(morning) == [cows_to_shed]
+    expect morning.text_at("say")
+      == "Do this leg and send its report, and that brings cows from Top to Shed."
+    expect morning.text_at("legs.0.say")
+      == "Take cows from Top to Shed. Shut them in, so that they have just Yard and Shed. "
+        + "Then look for stragglers in Top, Upper and Lower, and put any with the rest."
+    expect morning.json_at("legs.0.report.groups") == `[{"group":"cows","place":"Shed"}]`
+    expect could_be_in(ann, cows) == ["Top"]
+
+    expect ann.post("/reports", morning.json_at("legs.0.report")).status() == 204
+    expect could_be_in(ann, cows) == ["Yard", "Shed"]
+    expect legs_in(ann.get("/moves?group=cows&to=Far")) == [
+      "cows | far:open yard:open | Shed Yard Lower Upper Far | far:closed | Far | Top Upper Lower Yard Shed",
+    ]
+  })
+}
+
+test "a leg's words don't send anybody to shut a gate or to look around when there's no need" {
+  on_race_farm(ann => {
+    expect ann.get("/moves?group=cows&to=Top").text_at("legs.0.say")
+      == "Leave cows in Top. There's no gate to shut behind them, and they have just Top. "
+        + "There's nowhere else to look for stragglers."
+  })
+}
+
+test "a request for legs is refused as one for a plan is, and gets the same warning" {
+  on_race_farm(ann => {
+    _ = report_gate(ann, "road", "unknown")
+    _ = report_group(ann, "heifers", "Yard")
+    expect ann.get("/moves?group=cows").text_at("outcome") == "in_danger"
+    expect anonymous().get("/moves?group=cows").status() == 401
+    expect ann.get("/moves?group=cows&to=Road").status() == 400
+    for query in ["group=cows", "group=cows&to=Road", "group=cows&to=Moon", "group=goats", ""] {
+      (legs, plan) = (ann.get("/moves?{query}"), ann.get("/plan?{query}"))
+      expect legs.status() == plan.status() and legs.body == plan.body
+    }
+  })
+}
+
 // ## Against a model
 
 // Makes one drawn change, in both the service and the model.
@@ -916,6 +984,7 @@ fn set_up_family(name: Str) -> Customer {
   _ = helper.post("/reports", evening_round)
   _ = report_gate(helper, "fork", "left_open")
   _ = helper.get("/plan?group=cows&to=Shed")
+  _ = helper.get("/moves?group=cows&to=Shed")
   Customer {
     people: [copy parent, copy helper],
     never_sees: [([parent, copy helper], "select encode(token_hash, 'hex') from person")],

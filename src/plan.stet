@@ -124,7 +124,7 @@ fn is_safe(errand: Errand, steps: [Step]) -> Bool {
   true
 }
 
-fn leaves_route_open(errand: Errand, plan: Plan) -> Bool {
+pub fn leaves_route_open(errand: Errand, plan: Plan) -> Bool {
   claim result == opens_the_way(errand, plan)
 
   var positions = copy errand.positions

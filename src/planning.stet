@@ -5,7 +5,7 @@ import server/db
 import server/http
 import server/verbs { Verbs }
 import ./access { Hand }
-import ./advice { Obstacles, ShutOff, would_leave_a_plan }
+import ./advice { Advice, Obstacles, ShutOff, would_leave_a_plan }
 import ./farm { Position, Step }
 import ./farm_map { Chart, Pair, invalid }
 import ./names { Name }
@@ -19,16 +19,16 @@ import ./views { GroupView }
 pub fn add_routes(edit router: http.Router<Text>) { router.read("GET /plan", show_plan) }
 
 // `to` can be left out if the map has just one shed.
-data Wanted is http.Query { group: Name, to: Name? = none }
+pub data Wanted is http.Query { group: Name, to: Name? = none }
 
-data StepView { gate: Text, position: Position, say: Text }
+pub data StepView { gate: Text, position: Position, say: Text }
 
 // `could_stray_to` has the places off the route where the group's animals might end up.
-data Go { say: Text, steps: List<StepView>, route: List<Text>, could_stray_to: List<Text> }
-data Trouble { say: Text, groups: List<GroupView> }
+pub data Go { say: Text, steps: List<StepView>, route: List<Text>, could_stray_to: List<Text> }
+pub data Trouble { say: Text, groups: List<GroupView> }
 
 // `walk_route` is the way to take the herd to `walk_to` by hand, and is empty if there's no need.
-data MoveFirst {
+pub data MoveFirst {
   say: Text,
   groups: List<GroupView>,
   walk_to: Text?,
@@ -36,10 +36,10 @@ data MoveFirst {
   route: List<Text>,
 }
 
-data ShutFirst { say: Text, groups: List<GroupView>, steps: List<StepView> }
-data NoPlan { say: Text }
+pub data ShutFirst { say: Text, groups: List<GroupView>, steps: List<StepView> }
+pub data NoPlan { say: Text }
 
-type Answer =
+pub type Answer =
   | go(Go)
   | find_first(Trouble)
   | in_danger(Trouble)
@@ -48,7 +48,7 @@ type Answer =
   | no_way(NoPlan)
   | too_tangled(NoPlan)
 
-Answer is Json { tag = :member("outcome") }
+pub Answer is Json { tag = :member("outcome") }
 
 // ## What an answer promises
 
@@ -174,7 +174,7 @@ fn show_plan(hand: Hand, request: http.Request, wanted: Wanted) -> Answer {
   request.compute(() => answer(state, group, to))
 }
 
-fn destination(chart: Chart, name: Name?) -> Size {
+pub fn destination(chart: Chart, name: Name?) -> Size {
   if name is some(given) {
     place = chart.places.of_field("to", given)
     if chart.farm.is_road[place] { fail invalid("to", "No plan leads to the road.") }
@@ -186,7 +186,7 @@ fn destination(chart: Chart, name: Name?) -> Size {
   chart.places.of_field("to", shed.name)
 }
 
-fn answer(state: State, group: Size, to: Size) -> Answer {
+pub fn answer(state: State, group: Size, to: Size) -> Answer {
   claim is_right(result, state, group, to)
 
   unseen =
@@ -196,8 +196,13 @@ fn answer(state: State, group: Size, to: Size) -> Answer {
     return :find_first(Trouble { say, groups: views_of(state, unseen) })
   }
 
+  errand = errand_for(state, group, to)
+  explained(state, errand, advice.advise(errand))
+}
+
+pub fn errand_for(state: State, group: Size, to: Size) -> Errand {
   seen = state.groups[group].seen else panic("every group has been seen")
-  errand = Errand {
+  Errand {
     farm: state.chart.farm,
     positions: state.positions(),
     ranges: state.ranges(),
@@ -205,8 +210,10 @@ fn answer(state: State, group: Size, to: Size) -> Answer {
     from: seen.place,
     to,
   }
+}
 
-  match advice.advise(errand) {
+pub fn explained(state: State, errand: Errand, advised: Advice) -> Answer {
+  match advised {
     :go(plan) => :go(go(state.chart, errand, plan))
     :in_danger(groups) => :in_danger(in_danger(state, groups))
     :move_first(obstacles) => :move_first(move_first(state, errand, obstacles))
@@ -251,7 +258,7 @@ fn go(chart: Chart, errand: Errand, plan: Plan) -> Go {
   }
 }
 
-fn step_view(chart: Chart, step: Step) -> StepView {
+pub fn step_view(chart: Chart, step: Step) -> StepView {
   gate = chart.map.gates[step.gate]
   say = match (gate, step.position) {
     (:plain(_), :open) => "Open {gate.name()}."
@@ -344,21 +351,21 @@ fn shut_first(state: State, errand: Errand, shut_off: ShutOff) -> ShutFirst {
   }
 }
 
-fn trip(chart: Chart, errand: Errand) -> Text {
+pub fn trip(chart: Chart, errand: Errand) -> Text {
   "{chart.map.groups[errand.group]} from {chart.place_name(errand.from)} to {chart.place_name(errand.to)}"
 }
 
-fn views_of(state: State, groups: [Size]) -> List<GroupView> {
+pub fn views_of(state: State, groups: [Size]) -> List<GroupView> {
   claim are_views_of(result, groups, state.chart)
 
   groups.map(group => views.group_view(state, group))
 }
 
-fn names_of(state: State, groups: [Size]) -> Text {
+pub fn names_of(state: State, groups: [Size]) -> Text {
   listed(groups.map(group => copy state.chart.map.groups[group]))
 }
 
-fn listed(names: [Text]) -> Text {
+pub fn listed(names: [Text]) -> Text {
   if names.size <= 1 { return names.join("") }
   "{names[..names.size - 1].join(", ")} and {names[names.size - 1]}"
 }
