@@ -5,15 +5,16 @@ import ./budget { Budget }
 import ./farm { Farm, Opening, Step }
 import ./plan { Errand, Plan }
 import ./swings
-import ./trial { Ground, Trial }
+import ./trial { Ground, Latecomer, Trial }
 
 // Returns none only if there's no plan, in any order of any steps.
-pub fn find_plan(errand: Errand, edit budget: Budget) -> Plan? {
+pub fn find_plan(errand: Errand, edit budget: Budget, latecomers: [Latecomer] = []) -> Plan? {
   budget.spend(route_work)
-  ground = Ground(errand)
+  ground = Ground(errand, latecomers)
   start = try ground.start()
   closes = closing_steps(errand)
   all_shut = start.after(ground, closes) else panic("shutting a gate let an animal through")
+  if not latecomers.is_empty() and not can_open(ground, all_shut, [], edit budget) { return none }
 
   var to_try: List<Set<Size>> = [Set()]  // Each item is the openings that a route has to avoid.
   var cleared = Set<Size>()              // openings that can be made safe, taken alone

@@ -1,5 +1,6 @@
+import random
 import ./farm { Position }
-import ./sketch { places, random_sketch, sketch }
+import ./sketch { place, places, random_sketch, sketch }
 
 fn plan_for(errand: Errand) -> Plan? {
   var budget = Budget {}
@@ -78,16 +79,33 @@ fn is_harmless(farm: Farm, ranges: [List<Bool>]) -> Bool {
   true
 }
 
-fn has_plan(errand: Errand) -> Bool {
+fn is_harmless_with(farm: Farm, take world: World, latecomers: [Latecomer]) -> Bool {
+  for late in latecomers {
+    turns_up = List.filled_by(farm.is_road.size, place => place == late.place)
+    world.ranges[late.group] = wander(farm, world.positions, turns_up, false)
+  }
+
+  is_harmless(farm, world.ranges)
+}
+
+fn has_plan(errand: Errand, latecomers: [Latecomer] = []) -> Bool {
   farm = errand.farm
   var pending = List<World>(), seen = Set<World>()
-  pending.push(World { positions: errand.positions, ranges: errand.ranges })
+  var first = World { positions: errand.positions, ranges: errand.ranges }
+  for late in latecomers {
+    first.ranges[late.group] = List.filled(farm.is_road.size, false)
+  }
+
+  pending.push(first)
   while pending.pop() is some(world) {
     if seen.has(world) or not is_harmless(farm, world.ranges) { continue }
     seen.add(world)
 
     from = List.filled_by(farm.is_road.size, place => place == errand.from)
-    if wander(farm, world.positions, from, true)[errand.to] { return true }
+    if wander(farm, world.positions, from, true)[errand.to]
+        and is_harmless_with(farm, world, latecomers) {
+      return true
+    }
 
     for opening in farm.openings {
       (gate, choices) = match opening.barrier {
@@ -122,4 +140,27 @@ test "a sound plan is found exactly when the slow model has one" {
   }
 
   expect 5_000 < plan_count < 25_000
+}
+
+test "with latecomers too, a plan is found exactly when the slow model has one" {
+  set_time_limit(5m)
+  var plan_count = 0
+  for seed in 0..20_000 {
+    var errand = random_sketch(seed, 3 + seed % 5), rng = random.new(seed + 1)
+    var latecomers = List<Latecomer>()
+    for group, edit range in errand.ranges {
+      if rng.chance(0.4) { continue }
+      late = Latecomer { group, place: place("ABCDEFS"[rng.below(7)]) }
+      range = List.filled_by(range.size, at => at == late.place)
+      if group == errand.group { errand.from = late.place }
+      latecomers.push(late)
+    }
+
+    var budget = Budget {}
+    is_found = find_plan(errand, edit budget, latecomers) is not none
+    expect (seed, is_found) == (seed, has_plan(errand, latecomers))
+    if is_found { plan_count += 1 }
+  }
+
+  expect 4_000 < plan_count < 16_000
 }

@@ -10,13 +10,18 @@ pub data Ground {
   exits: List<List<Opening>>,          // for each place
   gate_openings: List<List<Opening>>,  // for each gate
   kept_from: List<u64>,                // for each group
+  latecomers: List<Latecomer>,
 }
+
+// A group that's off the farm while the gates are moved, and turns up in this place once the way is
+// open. The errand's range for it is just that place.
+pub data Latecomer { group: Size, place: Size }
 
 pub data Trial { positions: List<Position>, groups_at: List<u64> }
 
 fn bit(group: Size) -> u64 { u64(1) << group }
 
-pub fn Ground.new(take errand: Errand) -> Ground {
+pub fn Ground.new(take errand: Errand, take latecomers: List<Latecomer> = []) -> Ground {
   require errand.ranges.size <= 64
 
   var exits = List.filled(errand.farm.is_road.size, List<Opening>())
@@ -34,7 +39,7 @@ pub fn Ground.new(take errand: Errand) -> Ground {
     kept_from[b] &= ~bit(a)
   }
 
-  Ground { errand, exits, gate_openings, kept_from }
+  Ground { errand, exits, gate_openings, kept_from, latecomers }
 }
 
 // How things stand before the first step, or none if that isn't safe.
@@ -45,6 +50,8 @@ pub fn Ground.start(self) -> Trial? {
       if is_here { groups_at[place] |= bit(group) }
     }
   }
+
+  for late in @latecomers { groups_at[late.place] &= ~bit(late.group) }
 
   for place, groups in groups_at {
     if not @can_hold(place, groups) { return none }
@@ -69,6 +76,10 @@ fn Ground.can_hold(self, place: Size, groups: u64) -> Bool {
 pub fn Ground.clash(self, trial: Trial, places: [Size]) -> (Size, Size)? {
   var groups: u64 = 0
   for place in places { groups |= trial.groups_at[place] }
+  for late in @latecomers {
+    if places.has(late.place) { groups |= bit(late.group) }
+  }
+
   for group, kept_from in @kept_from {
     if (groups & bit(group)) != 0 and (groups & kept_from) != 0 {
       return (group, Size((groups & kept_from).trailing_zeros()))
@@ -103,6 +114,11 @@ pub fn Trial.drive_through(edit self, ground: Ground, is_walled: [Bool], way: [O
   if not way.all(opening => opening.barrier.is_known_open(@positions)) { return false }
 
   for place in ends { @groups_at[place] |= bit(ground.errand.group) }
+  for late in ground.latecomers {
+    @groups_at[late.place] |= bit(late.group)
+    ends.push(late.place)
+  }
+
   @flood(ground, is_walled, ends)
 }
 
