@@ -2,8 +2,11 @@
 import random { Rng }
 import ./drawn { one_of }
 import ./farm { Farm, Opening, Position }
+import ./legs { Job }
 import ./plan { Errand }
+import ./safety
 import ./sketch { range_of }
+import ./roaming
 
 const road = 0
 const shed = 1
@@ -30,6 +33,47 @@ pub fn random_dairy(seed: Int, section_count: Size) -> Errand {
   farm = Farm { is_road: List.filled_by(place_count, at => at == road), openings, may_mix }
   ranges = seen_in.map(place => range_of(farm, positions, [place]))
   Errand { farm, positions, ranges, group: 0, from: seen_in[0], to: shed }
+}
+
+// The same dairy on a bad morning, with more groups and up to four holding paddocks. Some groups
+// are standing in a lane or a holding paddock, and some may have got out.
+pub fn random_morning(seed: Int, section_count: Size, group_count: Size) -> Job {
+  var errand = random_dairy(seed, section_count), rng = random.new(seed + 1)
+  lanes = List.filled_by(section_count, at => Size(first_lane + at))
+  paddocks = List.filled_by(3 * section_count, at => Size(first_lane + section_count + at))
+  holding = rng.sample(paddocks, Size(min(rng.between(1, 6), 4)))
+
+  var seen_in: List<Size> =
+    errand.ranges.map(range => range.find(true) else panic("it's somewhere"))
+  seen_in[0] = errand.from
+  for _ in 0..50 {
+    if seen_in.size >= group_count { break }
+    place = one_of(edit rng, match rng.below(4) {
+      0 => holding
+      1 => paddocks
+      else => lanes
+    })
+
+    errand.ranges.push(range_of(errand.farm, errand.positions, [place]))
+    if is_safe(errand) { seen_in.push(place) } else { _ = errand.ranges.pop() }
+  }
+
+  for place in seen_in {
+    exit = errand.farm.openings.first_where(way => way.a == place or way.b == place) else continue
+    gate = exit.barrier.gate() else continue
+    var leaky = copy errand
+    leaky.positions[gate] = :unknown
+    for edit range in leaky.ranges { roaming.spread(leaky.farm, leaky.positions, edit range) }
+    if rng.chance(0.4) and is_safe(leaky) { errand = leaky }
+  }
+
+  Job { errand, seen_in, holding }
+}
+
+fn is_safe(errand: Errand) -> Bool {
+  not List
+    .filled_by(errand.ranges.size, group => Size(group))
+    .any(group => safety.is_in_danger(errand.farm, errand.ranges, group))
 }
 
 fn ways_between(edit rng: Rng, paddocks: [Size]) -> List<Way> {

@@ -5,6 +5,20 @@ import ./penning
 import ./plan { Errand, Plan, are_sound }
 import ./trial { Ground }
 
+// An errand for which other groups may be shut in first. `seen_in` has a place for each group.
+pub data Job { errand: Errand, seen_in: List<Size>, holding: List<Size> }
+
+pub data Move { group: Size, to: Size }
+
+// Where a group is when a move is made. To count it as `gone` is to assume nothing about it.
+pub type Spot = unmoved | put_in(Size) | gone
+
+// The gates and the ranges are as they were before any leg.
+pub fn Job.errand_for(self, move: Move, spots: [Spot]) -> Errand {
+  from = if spots[move.group] is :put_in(place) { place } else { @seen_in[move.group] }
+  Errand { ..@errand, group: move.group, from, to: move.to }
+}
+
 // Takes a group to a place by `plan`, and shuts it in once it has arrived.
 pub data Leg { group: Size, to: Size, plan: Plan, shut_behind: List<Step> }
 

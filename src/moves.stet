@@ -58,7 +58,7 @@ fn answer(state: State, group: Size, to: Size) -> Answer {
   advised = advice.advise(errand)
   :go(plan) = advised else return :as_plan(planning.explained(state, errand, advised))
 
-  var budget = Budget {}
+  var budget = Budget.for_morning(errand)
   leg = Leg.along(errand, plan, edit budget) catch TooTangled(_) {
     return :as_plan(planning.explained(state, errand, :too_tangled))
   }

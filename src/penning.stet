@@ -23,7 +23,6 @@ pub fn shut_behind(ground: Ground, arrived: Trial, edit budget: Budget) -> List<
 data Pen { size: Size, shuts: List<Step>, turns: List<Step> }
 
 fn pen_of(ground: Ground, positions: [Position], edit budget: Budget) -> Pen {
-  budget.spend(1)
   var is_inside = List.filled(ground.exits.size, false), pending: List<Size> = [ground.errand.to]
   var unshut = Set<Size>(), swings = Set<Size>()
   while pending.pop() is some(place) {
@@ -44,6 +43,7 @@ fn pen_of(ground: Ground, positions: [Position], edit budget: Budget) -> Pen {
     }
   }
 
+  budget.exert_lightly(unshut.size + swings.size)
   ways_out = unshut.keys()
     .sorted()
     .filter(gate => ground.gate_openings[gate].any(way => is_inside[way.a] != is_inside[way.b]))
@@ -110,7 +110,7 @@ fn without_needless(
 
 // The pen's size, if the steps are safe and no plain gate then leads out of it.
 fn shut_size(ground: Ground, arrived: Trial, steps: [Step], edit budget: Budget) -> Size? {
-  budget.spend_on_steps(steps.size)
+  budget.exert_lightly(steps.size)
   end = try arrived.after(ground, steps)
   pen = pen_of(ground, end.positions, edit budget)
   if pen.shuts.is_empty() { pen.size } else { none }

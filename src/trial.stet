@@ -89,6 +89,10 @@ pub fn Ground.clash(self, trial: Trial, places: [Size]) -> (Size, Size)? {
   none
 }
 
+pub fn Trial.range_of(self, group: Size) -> List<Bool> {
+  @groups_at.map(groups => (groups & bit(group)) != 0)
+}
+
 // Each of these returns false at the first danger, and the trial is then of no more use. They treat
 // each gate that's flagged in `is_walled` as a wall, on both sides if it's a swing gate.
 

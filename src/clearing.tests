@@ -1,0 +1,192 @@
+import random
+import ./advice { advise }
+import ./budget { TooTangled }
+import ./dairy { random_morning }
+import ./plan { Errand }
+import ./roaming { range_after }
+import ./sketch { place, places, random_sketch, range_of, sketch }
+
+fn legs_for(job: Job) -> List<Leg>? {
+  var budget = Budget.for_morning(job.errand)
+  find_legs(job, edit budget)
+}
+
+// Each earlier leg, as the letter where its group was seen and the one where it's put.
+fn earlier(ways: Str, groups: Str, holding: Str, may_mix: [(Size, Size)] = []) -> Text? {
+  job = Job {
+    errand: sketch(ways, groups, may_mix),
+    seen_in: places(groups),
+    holding: places(holding),
+  }
+
+  legs = try legs_for(job)
+  legs[..legs.size - 1]
+    .map(leg => "{Char(groups[leg.group])}{Char(u8(Int('A') + leg.to))}")
+    .join(" ")
+}
+
+const lane: Str = "AL:closed LM:closed MS:closed"
+
+test "a group is left where it was seen if that serves" {
+  expect earlier("{lane} BL:open HL:closed", "AB", "H") == "BB"
+}
+
+test "a group in the way goes to the first holding paddock that serves" {
+  ways = "{lane} HM:closed IM:closed JM:closed"
+  expect earlier(ways, "AM", "IH") == "MI"
+  expect earlier(ways, "AMI", "LKIJH") == "MJ"
+  expect earlier(ways, "AM", each("", "L", "K")) is none
+}
+
+test "a group that only blocks a blocker has a leg, unless another paddock is ready" {
+  ways = "{lane} HM:closed HI:closed JM:closed"
+  expect earlier(ways, "AMH", "HI") == "HI MH"
+  expect earlier(ways, "AMH", "HIJ") == "MJ"
+}
+
+test "of two groups that could have either paddock, the one that moves first has the better" {
+  expect earlier("{lane} HM:closed IM:closed", "ALM", "HI") == "MH LI"
+  expect earlier("{lane} HL:closed IL:closed", "ALM", "HI") == "LH MI"
+}
+
+test "the cows step aside if they're in the way of the group that's in theirs" {
+  expect earlier("{lane} AH:closed AI:closed", "AM", "HI") == "AH MI"
+}
+
+test "no group has a second earlier leg" {
+  // The bull could wait in H while the heifers pass, but would then have to leave it for the cows.
+  expect earlier("AH:closed HL:closed LM:closed MS:closed LI:closed", "AML", "HI") is none
+}
+
+test "the calves are taken from the cows if only the cows may meet the group in the shed" {
+  expect earlier("{lane} HM:closed", "AAS", "H", [(0, 1), (0, 2)]) == "AH"
+}
+
+test "a group that only keeps a swing gate from being turned behind another is shut in first" {
+  expect earlier("AD:open SB/SD:left_open", "AB", "") == "AA BB"
+}
+
+test "however early the search gives up, it never says that there are no legs" {
+  errand = sketch("{lane} HM:closed HI:closed", "AMH")
+  job = Job { errand, seen_in: places("AMH"), holding: places("HI") }
+  for effort_left in 0..3_000 by 7 {
+    var budget = Budget { effort_left }
+    found = find_legs(job, edit budget) catch TooTangled(_) { continue }
+    expect effort_left > 0 and found == legs_for(job)
+  }
+}
+
+// ## A slow model
+// It tries every order of every leg. It asks `advise` for each, as `GET /plan` does.
+
+fn Job.after(self, move: Move) -> (Leg, Job)? {
+  errand = Errand { ..@errand, group: move.group, from: @seen_in[move.group], to: move.to }
+  :go(plan) = advise(errand) else return none
+  var budget = Budget {}, next = copy self
+  leg = Leg.along(errand, plan, edit budget)
+  for edit range in next.errand.ranges {
+    range = range_after(errand.farm, errand.positions, range, leg.all_steps())
+  }
+
+  for step in leg.all_steps() { next.errand.positions[step.gate] = step.position }
+  next.errand.ranges[move.group] = range_of(errand.farm, next.errand.positions, [move.to])
+  next.seen_in[move.group] = move.to
+  (leg, next)
+}
+
+// The earlier moves of each morning that works, apart from those that go on once the way is clear.
+fn mornings(job: Job, done: [Move]) -> List<List<Move>> {
+  if job.after(Move { group: job.errand.group, to: job.errand.to }) is not none {
+    return [copy done]
+  }
+
+  var found = List<List<Move>>()
+  for group, seen_in in job.seen_in {
+    if done.any(move => move.group == group) { continue }
+    for to in [seen_in] + job.holding.filter(paddock => paddock != seen_in) {
+      (_, next) = job.after(Move { group, to }) else continue
+      found.append(mornings(next, done + [Move { group, to }]))
+    }
+  }
+
+  found
+}
+
+fn demerits(job: Job, moves: [Move]) -> (Int, Int, Int) {
+  moved = moves.filter(move => move.to != job.seen_in[move.group])
+  (
+    moved.size,
+    moves.size,
+    moved.sum(move => job.holding.find(move.to) else panic("it's not for holding")),
+  )
+}
+
+fn needs_clearing(job: Job) -> Bool {
+  advise(job.errand) is :move_first(found) and found.walk_to() is none
+}
+
+// Returns how many earlier legs there were, or 0 if none would do.
+fn compare_with_model(seed: Int, job: Job) -> Int {
+  all = mornings(job, [])
+  legs = legs_for(job) else {
+    expect (seed, all) == (seed, [])
+    return 0
+  }
+
+  var now = copy job
+  for leg in legs {
+    (expected, next) = now.after(Move { group: leg.group, to: leg.to }) else panic("it has no plan")
+    expect (seed, leg) == (seed, expected)
+    now = next
+  }
+
+  moves = legs.map(leg => Move { group: leg.group, to: leg.to })
+  expect moves.last() == Move { group: job.errand.group, to: job.errand.to }
+  chosen = moves[..moves.size - 1]
+  expect all.has(chosen)
+  expect all.all(other => demerits(job, other) >= demerits(job, chosen))
+  chosen.size
+}
+
+test "on small, tangled farms, the best legs are found exactly when the slow model has any" {
+  set_time_limit(5m)
+  var counts = [0; 4]
+  for seed in 0..100_000 {
+    var rng = random.new(seed + 1)
+    errand = random_sketch(seed, 5 + seed % 8)
+    holding = rng.sample(places("ABCDEFS"), Size(rng.between(1, 4)))
+    job = Job { seen_in: places("ABC"[..errand.ranges.size]), errand, holding }
+    if needs_clearing(job) { counts[compare_with_model(seed, job)] += 1 }
+  }
+
+  expect counts[0] > 500 and counts[1] > 500 and counts[2] > 50 and counts[3] > 5
+}
+
+test "on small dairies, the best legs are found exactly when the slow model has any" {
+  set_time_limit(5m)
+  var counts = [0; 5]
+  for seed in 0..1_000 {
+    job = random_morning(seed, 3 + seed % 3, 4)
+    if job.seen_in.size == 4 and needs_clearing(job) { counts[compare_with_model(seed, job)] += 1 }
+  }
+
+  expect counts[1] > 50 and counts[2] > 5
+}
+
+test "the search doesn't give up on a working dairy of up to 120 paddocks and 8 groups" {
+  set_time_limit(5m)
+  var given_up = List<Int>(), counts = [0; 10]
+  for seed in 0..1_500 {
+    job = random_morning(seed, 5 + seed % 36, 8)
+    if not needs_clearing(job) { continue }
+    legs = legs_for(job) catch TooTangled(_) {
+      given_up.push(seed)
+      continue
+    }
+
+    counts[legs?.size else 0] += 1
+  }
+
+  expect given_up == []
+  expect counts[0] > 50 and counts[2] > 200 and counts[4..].sum() > 50
+}

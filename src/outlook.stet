@@ -1,0 +1,108 @@
+// Says when a move can't be made, whatever the legs before it did to the gates, and who is to
+// blame.
+//
+// To a group that has had no leg, the earlier legs are just safe steps, which one plan could take
+// too. A group that has had one is at least in the place where it was put. So if there's no plan
+// from the farm as it is now, with those groups as latecomers, there's none after any such legs.
+import ./budget { Budget, TooTangled }
+import ./legs { Job, Move, Spot }
+import ./search
+import ./trial { Latecomer }
+
+// A move can't be made while each of these groups is in its spot, wherever the others are.
+pub data Block { culprits: List<(Size, Spot)> }
+
+// What has been found out about one job. A few blocks explain most of its failures.
+pub data Outlook {
+  blocks: Map<Move, List<Block>> = Map(),
+  unblocked: Set<(Move, List<Spot>)> = Set(),
+}
+
+// `spots` has one for each group.
+pub fn Outlook.known_blocks(
+  self,
+  job: Job,
+  move: Move,
+  spots: [Spot],
+  edit budget: Budget,
+) -> List<Block> {
+  known = @blocks.get(move) else return []
+  budget.exert_lightly(known.size)
+  known.filter(block => block.holds(job, spots))
+}
+
+// If this finds no block, the move may still turn out to be unsafe.
+pub fn Outlook.block(
+  edit self,
+  job: Job,
+  move: Move,
+  spots: [Spot],
+  edit budget: Budget,
+) -> Block? {
+  if @known_blocks(job, move, spots, edit budget).first() is some(block) { return block }
+  if @unblocked.has((move, copy spots)) { return none }
+
+  if might_work(job, move, spots, edit budget) {
+    @unblocked.add((move, copy spots))
+    return none
+  }
+
+  block = narrowed(job, move, spots, edit budget)
+  @blocks.get_or_insert(move, []).push(block)
+  block
+}
+
+// A group that hasn't moved is at least where it was seen.
+fn Block.holds(self, job: Job, spots: [Spot]) -> Bool {
+  @culprits.all(
+    ((group, spot)) => spots[group] == spot
+      or (spots[group] == :unmoved and spot == :put_in(job.seen_in[group]))
+  )
+}
+
+// Lets off each group that isn't part of the reason. Few are, so it begins with long runs of them.
+fn narrowed(job: Job, move: Move, take spots: List<Spot>, edit budget: Budget) -> Block {
+  var run = spots.size
+  while run > 1 {
+    run = run.ceil_div(2)
+    for first in 0..spots.size by run {
+      fewer = List.filled_by(spots.size, group => {
+        if first <= group < first + run and group != move.group { Spot.gone } else { spots[group] }
+      })
+
+      if fewer != spots and not might_work(job, move, fewer, edit budget) { spots = fewer }
+    }
+  }
+
+  // If a group would be in the way even once it was shut in, the block says so.
+  var culprits = List<(Size, Spot)>()
+  for group in 0..spots.size {
+    if spots[group] == :unmoved {
+      spots[group] = :put_in(job.seen_in[group])
+      if might_work(job, move, spots, edit budget) { spots[group] = :unmoved }
+    }
+
+    if spots[group] != :gone { culprits.push((group, spots[group])) }
+  }
+
+  Block { culprits }
+}
+
+// A missed block only costs time, so it's not worth a long search.
+const glance_work = 10_000
+
+fn might_work(job: Job, move: Move, spots: [Spot], edit budget: Budget) -> Bool {
+  budget.exert_lightly(spots.size)
+  var errand = job.errand_for(move, spots), latecomers = List<Latecomer>()
+  for group, spot in spots {
+    if spot == :unmoved { continue }
+    errand.ranges[group] = List.filled(errand.farm.is_road.size, false)
+    if spot is :put_in(place) {
+      errand.ranges[group][place] = true
+      latecomers.push(Latecomer { group, place })
+    }
+  }
+
+  budget.left = glance_work
+  (search.find_plan(errand, edit budget, latecomers) is not none) catch TooTangled(_) { true }
+}
