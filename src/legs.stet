@@ -35,3 +35,18 @@ pub fn Leg.all_steps(self) -> List<Step> { @plan.steps + @shut_behind }
 pub fn Leg.is_sound(self, errand: Errand) -> Bool {
   are_sound(errand, @all_steps()) and plan.leaves_route_open(errand, @plan)
 }
+
+// Whether the last leg is the errand's, and each of the others shuts a different group in where it
+// was seen or in a holding paddock.
+pub fn Job.allows(self, legs: [Leg]) -> Bool {
+  last = legs.last() else return false
+  for at in 0..legs.size - 1 {
+    leg = legs[at]
+    if leg.to != @seen_in[leg.group] and not @holding.has(leg.to) { return false }
+    for before in 0..at {
+      if legs[before].group == leg.group { return false }
+    }
+  }
+
+  last.group == @errand.group and last.to == @errand.to
+}

@@ -765,7 +765,7 @@ test "if the way is clear there's one leg, and its report leaves the group in ju
     morning = ann.get("/moves?group=cows")
     expect legs_in(morning) == [cows_to_shed]
     expect morning.text_at("say")
-      == "Do this leg and send its report, and that brings cows from Top to Shed."
+      == "Do this leg and send its report. That brings cows from Top to Shed."
     expect morning.text_at("legs.0.say")
       == "Take cows from Top to Shed. Shut them in, so that they have just Yard and Shed. "
         + "Then look for stragglers in Top, Upper and Lower, and put any with the rest."
@@ -785,6 +785,68 @@ test "a leg's words don't send anybody to shut a gate or to look around when the
     expect ann.get("/moves?group=cows&to=Top").text_at("legs.0.say")
       == "Leave cows in Top. There's no gate to shut behind them, and they have just Top. "
         + "There's nowhere else to look for stragglers."
+  })
+}
+
+test "a group that may have got into the lane is shut in where it was seen" {
+  on_race_farm(ann => {
+    _ = report_gate(ann, "mid", "unknown")
+    morning = ann.get("/moves?group=cows")
+    expect legs_in(morning) == ["heifers |  | Mid | mid:closed | Mid | Lower", cows_to_shed]
+    expect morning.text_at("say")
+      == "Do these 2 legs in order, and send each one's report before the next. "
+        + "That brings cows from Top to Shed."
+    expect morning.text_at("legs.0.say")
+      == "Leave heifers in Mid. Shut them in, so that they have just Mid. "
+        + "Then look for stragglers in Lower, and put any with the rest."
+  })
+}
+
+test "a group in the lane goes to the first holding paddock, and without one there's no room" {
+  on_race_farm(ann => {
+    _ = report_group(ann, "heifers", "Lower")
+    expect legs_in(ann.get("/moves?group=cows"))
+      == ["heifers | spare:open | Lower Spare | spare:closed | Spare | Lower", cows_to_shed]
+
+    expect draw(admin(), with_holding("[]"), 1).status() == 200
+    answer = ann.get("/moves?group=cows")
+    expect answer.text_at("outcome") == "no_room" and answer.text_at("groups.0.name") == "heifers"
+    expect answer.json_at("groups") == ann.get("/plan?group=cows").json_at("groups")
+    expect answer.text_at("say")
+      == "There's nowhere to shut heifers in that clears the way for cows from Top to Shed. "
+        + "List another holding paddock on the map, or move them by hand and report where they are. "
+        + "Then ask again."
+  })
+}
+
+test "if the first holding paddock is taken the next is used, and the cows may be shut in first" {
+  on_race_farm(ann => {
+    _ = report_group(ann, "heifers", "Lower")
+    _ = report_group(ann, "bull", "Spare")
+    two_legs: List<Text> = [
+      "heifers | far:open lane:open | Lower Upper Far | far:closed | Far | Upper Lower",
+      cows_to_shed.replace(" lane:open", ""),
+    ]
+    expect legs_in(ann.get("/moves?group=cows")) == two_legs
+
+    _ = report_gate(ann, "top", "open")
+    expect legs_in(ann.get("/moves?group=cows"))
+      == ["cows |  | Top | top:closed | Top | Upper"] + two_legs
+  })
+}
+
+test "a swing gate is turned behind the heifers, but not if a cow could then get in with them" {
+  fork =
+    `{"kind": "swing", "name": "fork", "left": ["Lower", "Spare"], "right": ["Lower", "Yard"]},`
+  map = race_farm
+    .replace(`{"kind": "plain", "name": "spare", "between": ["Spare", "Lower"]},`, fork)
+    .replace(`{"kind": "plain", "name": "yard", "between": ["Lower", "Yard"]},`, "")
+  on_race_farm(map: map, scene: ann => {
+    _ = report_group(ann, "heifers", "Lower")
+    expect legs_in(ann.get("/moves?group=cows")) == [
+      "heifers | fork:left_open | Lower Spare | fork:right_open | Spare | Lower Yard Shed",
+      "cows | lane:open top:open | Top Upper Lower Yard Shed | lane:closed | Lower Yard Shed | Top Upper",
+    ]
   })
 }
 

@@ -4,13 +4,16 @@ import server/db
 import server/http
 import server/verbs { Verbs }
 import ./access { Hand }
-import ./advice
+import ./advice { Advice }
 import ./budget { Budget, TooTangled }
 import ./chores { GateReport, GroupReport, Report }
+import ./clearing
 import ./farm_map { Chart }
-import ./legs { Leg }
+import ./legs { Job, Leg }
 import ./plan { Errand }
-import ./planning { StepView, Wanted, errand_for, listed, step_view, trip }
+import ./planning {
+  StepView, Trouble, Wanted, errand_for, listed, names_of, step_view, trip, views_of,
+}
 import ./records
 import ./roaming
 import ./state { Stamp, State }
@@ -30,7 +33,7 @@ data LegView {
 
 data Go { say: Text, legs: List<LegView> }
 
-type Morning = go(Go)
+type Morning = go(Go) | no_room(Trouble)
 Morning is Json { tag = :member("outcome") }
 
 type Answer = own(Morning) | as_plan(planning.Answer)
@@ -56,24 +59,47 @@ fn answer(state: State, group: Size, to: Size) -> Answer {
 
   errand = errand_for(state, group, to)
   advised = advice.advise(errand)
-  :go(plan) = advised else return :as_plan(planning.explained(state, errand, advised))
-
-  var budget = Budget.for_morning(errand)
-  leg = Leg.along(errand, plan, edit budget) catch TooTangled(_) {
+  morning = morning_for(state, errand, advised) catch TooTangled(_) {
     return :as_plan(planning.explained(state, errand, :too_tangled))
   }
 
-  :own(:go(go(state, errand, [leg])))
+  :own(morning else return :as_plan(planning.explained(state, errand, advised)))
 }
 
-fn go(take state: State, errand: Errand, legs: [Leg]) -> Go {
-  var shown = List<LegView>()
-  for leg in legs { shown.push(rehearse(edit state, leg)) }
-
-  Go {
-    say: "Do this leg and send its report, and that brings {trip(state.chart, errand)}.",
-    legs: shown,
+// Returns none if the advice isn't something that legs can help with.
+fn morning_for(state: State, errand: Errand, advised: Advice) -> Morning? {
+  seen_in = state.groups.map(known => (known.seen else panic("every group has been seen")).place)
+  job = Job { errand, seen_in, holding: state.chart.holding }
+  var budget = Budget.for_morning(errand)
+  legs: List<Leg> = match advised {
+    :go(plan) => [Leg.along(errand, plan, edit budget)]
+    :move_first(obstacles) if obstacles.walk_to() is none => clearing.find_legs(job, edit budget)
+      else return :no_room(no_room(state, errand, obstacles.groups))
+    else => return none
   }
+
+  if not job.allows(legs) { panic("the search sent a group where it may not go") }
+  :go(go(state, errand, legs))
+}
+
+fn no_room(state: State, errand: Errand, groups: [Size]) -> Trouble {
+  Trouble {
+    say: "There's nowhere to shut {names_of(state, groups)} in that clears the way for {trip(state.chart, errand)}. List another holding paddock on the map, or move them by hand and report where they are. Then ask again.",
+    groups: views_of(state, groups),
+  }
+}
+
+fn go(state: State, errand: Errand, legs: [Leg]) -> Go {
+  var now = copy state, shown = List<LegView>()
+  for leg in legs { shown.push(rehearse(edit now, leg)) }
+
+  doing = if legs.size == 1 {
+    "Do this leg and send its report"
+  } else {
+    "Do these {legs.size} legs in order, and send each one's report before the next"
+  }
+
+  Go { say: "{doing}. That brings {trip(state.chart, errand)}.", legs: shown }
 }
 
 // Checks the leg, and takes its report just as `POST /reports` would. So the pen that's shown is
