@@ -912,7 +912,7 @@ data ShownPlan is Json {
 
 // Asks for a plan and judges the answer by the model. Returns the outcome.
 fn expect_right_answer(client: TestClient, expected: Model, group: Str, to: Str) -> Text {
-  reply = client.get("/plan?group={group.percent_encode()}&to={to.percent_encode()}")
+  reply = client.get("/plan?{query_for(group, to)}")
   if expected.map.places.has(model.Place { name: to, kind: "road" }) {
     expect reply.status() == 400
     return "refused"
@@ -1032,6 +1032,93 @@ test "the service agrees with the model through a long season, which has every o
   for outcome in [
     "go", "move_first", "walk_to", "shut_first", "in_danger", "find_first", "no_way", "refused",
   ] {
+    expect (outcomes.get(outcome) else 0) >= 10
+  }
+}
+
+fn query_for(group: Str, to: Str) -> Text {
+  "group={group.percent_encode()}&to={to.percent_encode()}"
+}
+
+// Asks for legs, and does them in both the service and the model. Returns what kind of answer it
+// was.
+fn expect_right_morning(hand: TestClient, edit farm: Model, group: Str, to: Str) -> Text {
+  (reply, plan) =
+    (hand.get("/moves?{query_for(group, to)}"), hand.get("/plan?{query_for(group, to)}"))
+  expect_same_farm(hand, farm)
+  planned = json.try_decode<ShownPlan>(plan.body) else ShownPlan { outcome: "refused" }
+  if planned.outcome is not "go" | "move_first" or planned.walk_to is not none {
+    expect reply.status() == plan.status() and reply.body == plan.body
+    return "unchanged"
+  }
+
+  if reply.text_at("outcome") == "no_room" {
+    expect planned.outcome == "move_first" and reply.json_at("groups") == plan.json_at("groups")
+    return "no_room"
+  }
+
+  legs = json.decode<List<ShownLeg>>(reply.json_at("legs"))
+  (earlier, last) = (legs[..legs.size - 1], legs[legs.size - 1])
+  expect earlier.is_empty() == (planned.outcome == "go")
+  expect last.group == group and last.route.last() == to
+  for leg in earlier {
+    place = leg.route[leg.route.size - 1]
+    expect place == farm.seen_in(leg.group) or farm.map.holding.has(place)
+    expect earlier.count(other => other.group == leg.group) == 1
+  }
+
+  for leg in legs { do_leg(leg, hand, edit farm) }
+  if earlier.is_empty() { "one leg" } else { "more legs" }
+}
+
+fn do_leg(leg: ShownLeg, hand: TestClient, edit farm: Model) {
+  to = leg.route[leg.route.size - 1]
+  plan = json.decode<ShownPlan>(hand.get("/plan?{query_for(leg.group, to)}").body)
+  expect plan.outcome == "go" and plan.steps == leg.steps and plan.route == leg.route
+
+  var walked = copy farm
+  follow(leg.steps + leg.shut_behind, edit walked)
+  expect leg.sweep == walked.group(leg.group).could_be_in.filter(place => not leg.pen.has(place))
+  expect leg.report == model.Report {
+    gates: (leg.steps + leg.shut_behind).map(step => model.GateReport {
+      gate: step.gate,
+      position: step.position,
+    }),
+    groups: [model.GroupReport { group: leg.group, place: to }],
+  }
+
+  expect hand.post("/reports", json.encode(leg.report)).status() == 204
+  farm.take_report(leg.report, by: hand.name)
+  expect_same_farm(hand, farm)
+  shown =
+    farm.shown_groups().first_where(shown => shown.name == leg.group) else panic("no such group")
+  expect shown.could_be_in == leg.pen
+
+  // Shutting every plain gate on the farm wouldn't make the pen any smaller.
+  for gate in farm.map.gates.filter(gate => gate.kind == "plain") {
+    walked.move_gate(gate.name, "closed")
+  }
+
+  expect walked.after_walking(leg.group, to).group(leg.group).could_be_in == leg.pen
+}
+
+test "mornings in legs agree with the model, and with the plans that are given along the way" {
+  set_time_limit(5m)
+  var outcomes = Map<Text, Int>()
+  with_server(() => {
+    hands = [add_person("Ann"), add_person("Bo")]
+    var rng = random.new(2), expected = Model {}
+    for _ in 0..300 {
+      change_both(edit rng, edit expected, hands)
+      for _ in 0..if expected.endangered().is_empty() { 4 } else { 1 } {
+        group = drawn.one_of(edit rng, expected.map.groups)
+        to = drawn.one_of(edit rng, expected.map.place_names())
+        outcomes.increment(expect_right_morning(hands[0], edit expected, group, to))
+      }
+    }
+  })
+
+  for outcome in ["one leg", "more legs", "no_room", "unchanged"] {
     expect (outcomes.get(outcome) else 0) >= 10
   }
 }
