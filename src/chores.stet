@@ -21,8 +21,24 @@ pub fn add_routes(edit router: http.Router<Text>) {
 
 pub data GateReport { gate: Name, position: Position }
 
+// A leg may shut a gate, open it and shut it again, and its report has to say so.
+pub const max_moves = 3 * farm_map.max_gates
+
 type GateReports = List<GateReport>
-  where it.size <= farm_map.max_gates, "can have at most 500 gates"
+  where it.size <= max_moves, "can have at most 500 gates, and 1,500 moves of them",
+    gate_count(it) <= farm_map.max_gates, "can have at most 500 gates"
+
+// It counts every entry but those that move an earlier entry's gate again.
+fn gate_count(reports: [GateReport]) -> Int {
+  var latest = Map<Text, Position>(), count = 0
+  for report in reports {
+    is_moved_again = latest.get(report.gate) is some(was) and was != report.position
+    if not is_moved_again { count += 1 }
+    latest[report.gate] = report.position
+  }
+
+  count
+}
 
 // All of the group is in `place`, apart from any animals in the places that `strays` lists.
 pub data GroupReport { group: Name, place: Name, strays: List<Name> = [] }

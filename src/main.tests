@@ -256,6 +256,19 @@ test "a report that has an impossible position or an unmapped gate is refused wh
   })
 }
 
+test "a report has at most 500 gates, but may move them again, up to 1,500 moves in all" {
+  on_home_farm(ann => {
+    for (count, cycle, status) in [(500, 1, 204), (501, 1, 400), (1_500, 2, 204), (1_501, 2, 400)] {
+      gates = List.filled_by(Size(count), at => model.GateReport {
+        gate: "top gate",
+        position: ["closed", "open"][at % cycle],
+      })
+
+      expect ann.post("/reports", json.encode(model.Report { gates })).status() == status
+    }
+  })
+}
+
 test "the database refuses a swing gate that's shut both ways" {
   on_home_farm(_ => {
     with db.Pool = db.new_pool(), db.Db = test_db.of_scene() {

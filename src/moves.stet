@@ -79,6 +79,9 @@ fn morning_for(state: State, errand: Errand, advised: Advice) -> Morning? {
   }
 
   if not job.allows(legs) { panic("the search sent a group where it may not go") }
+
+  // Only a puzzle made of swing gates could take more steps than a report holds.
+  if legs.any(leg => leg.all_steps().size > chores.max_moves) { fail TooTangled {} }
   :go(go(state, errand, legs))
 }
 
