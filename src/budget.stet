@@ -11,7 +11,11 @@ pub const plan_work = 500_000
 // A morning takes many searches. Each starts `left` again, and `effort_left` limits them all.
 // Effort follows time more closely than work does, which also stands for memory that a search soon
 // frees.
-pub data Budget { left: Int = plan_work, effort_left: Int = Int.max_value() }
+pub data Budget {
+  left: Int = plan_work,
+  effort_left: Int = Int.max_value(),
+  bytes_left: Int = 100_000_000,
+}
 
 // A step costs more on a larger farm, so this is a few seconds' worth on any.
 pub fn Budget.for_morning(errand: Errand) -> Budget {
@@ -33,3 +37,9 @@ pub fn Budget.exert(edit self, effort: Int) {
 
 // For a run of cheap things, such as steps that are all taken in one trial.
 pub fn Budget.exert_lightly(edit self, count: Int) { @exert(1 + count / 32) }
+
+// For what a morning's search keeps until it ends. It's an estimate, well under a request's limit.
+pub fn Budget.keep(edit self, bytes: Int) {
+  @bytes_left -= bytes
+  if @bytes_left < 0 { fail TooTangled {} }
+}

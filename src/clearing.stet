@@ -24,11 +24,11 @@ pub fn find_legs(job: Job, edit budget: Budget) -> List<Leg>? {
     }
 
     for move in attempt.remedies(job) {
-      budget.exert(1)
+      budget.exert_lightly(choice.moves.size)
       next = choice_of(job, choice.moves + [move])
       if queued.has(next.moves) { continue }
 
-      budget.exert(choice_effort + next.moves.size)
+      budget.keep(200 + 32 * next.moves.size)
       queued.add(next.moves)
       queue.push(next, is_better)
     }
@@ -45,9 +45,6 @@ pub fn find_legs(job: Job, edit budget: Budget) -> List<Leg>? {
 type Cost = (Int, Int, Int)
 
 data Choice { moves: List<Move>, cost: Cost }
-
-// This is high because each is kept in memory.
-const choice_effort = 12
 
 fn is_better(a: Choice, b: Choice) -> Bool { a.cost < b.cost }
 
@@ -140,7 +137,7 @@ fn Attempt.finish(
   for move in left {
     (leg, next) = @make(job, stage, move, edit memory, edit budget) else continue
 
-    // allow(deep-input): it goes one level down for each group, and a map has at most 64.
+    // allow(may-not-terminate): it goes one level down for each group, and a map has at most 64.
     if @finish(job, next, edit memory, edit budget) is some(rest) { return [leg] + rest }
   }
 

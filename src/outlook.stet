@@ -43,6 +43,7 @@ pub fn Outlook.block(
   if @unblocked.has((move, copy spots)) { return none }
 
   if might_work(job, move, spots, edit budget) {
+    budget.keep(100 + 16 * spots.size)
     @unblocked.add((move, copy spots))
     return none
   }

@@ -19,9 +19,6 @@ pub fn Stage.first(job: Job) -> Stage {
 // The legs that have been worked out for one job, since many mornings begin in the same way.
 pub data Stages { known: Map<(Stage, Move), (Leg, Stage)?> = Map() }
 
-// This is high because each is kept in memory.
-const leg_effort = 150
-
 // Returns none if there's no plan for the move.
 pub fn Stages.after(
   edit self,
@@ -34,7 +31,9 @@ pub fn Stages.after(
   key = (copy stage, move)
   if @known.get(key) is some(known) { return copy known }
 
-  budget.exert(leg_effort)
+  // Both stages are kept here, and the caller keeps one more for a while.
+  budget.keep(3 * (stage.positions.size + stage.ranges.sum(range => 60 + range.size)))
+  budget.exert(20)
   made = make(job, stage, move, edit budget)
   @known[key] = made
   made

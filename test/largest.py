@@ -37,7 +37,7 @@ def ends(way):
     return [name(place) for place in way]
 
 
-def set_up(gates, seen_in, gaps=(), may_mix=()):
+def set_up(gates, seen_in, gaps=(), may_mix=(), holding=()):
     """Place 299 is the road. A gate is (position, way), or (position, left way, right way)."""
     drawn = [
         {"kind": "plain", "between": ends(ways[0])}
@@ -46,11 +46,12 @@ def set_up(gates, seen_in, gaps=(), may_mix=()):
         for _, *ways in gates
     ]
     farm_map = {
-        "places": [{"name": name(at), "kind": "road" if at == 299 else "lane"} for at in range(300)],
+        "places": [{"name": name(at), "kind": "road" if at == 299 else "paddock"} for at in range(300)],
         "gates": [{"name": name(at), **gate} for at, gate in enumerate(drawn)],
         "gaps": [ends(gap) for gap in gaps],
         "groups": [name(at) for at in range(len(seen_in))],
         "may_mix": [ends(pair) for pair in may_mix],
+        "holding": ends(holding),
     }
     call("PUT", "/map", {"version": call("GET", "/map")["version"], "map": farm_map})
     report = {
@@ -65,6 +66,22 @@ def set_up(gates, seen_in, gaps=(), may_mix=()):
 
 def plan(to):
     return call("GET", "/plan?" + urllib.parse.urlencode({"group": name(0), "to": name(to)}))
+
+
+def moves(to):
+    began = time.monotonic()
+    answer = call("GET", "/moves?" + urllib.parse.urlencode({"group": name(0), "to": name(to)}))
+    assert time.monotonic() - began < 10
+    print("   ", answer["outcome"], len(answer.get("legs", [])))
+    return answer
+
+
+def do_legs(morning):
+    for leg in morning["legs"]:
+        call("POST", "/reports", leg["report"], 204)
+    groups = {group["name"]: group for group in call("GET", "/groups")["groups"]}
+    assert groups[leg["group"]]["could_be_in"] == leg["pen"]
+    assert not any(group["could_reach_road"] or group["could_meet"] for group in groups.values())
 
 
 def lane(position):
@@ -95,6 +112,21 @@ def every_limit_at_once():
     backward = {field: items[::-1] for field, items in farm_map.items()}
     call("PUT", "/map", {"version": 1, "map": backward})
     assert len(plan(298)["steps"]) == 499
+    do_legs(moves(298))
+
+
+def a_leg_with_more_steps_than_there_are_gates():
+    gates = lane("closed") + [("unknown", (at, 299)) for at in range(97, 299)]
+    set_up(gates, [0] * 64, may_mix=itertools.combinations(range(64), 2))
+    morning = moves(298)
+    assert len(morning["legs"][0]["report"]["gates"]) == 501
+    do_legs(morning)
+
+
+def the_longest_report():
+    set_up(lane("closed"), [0] * 64, gaps=[(1, 2)] * 500, may_mix=itertools.combinations(range(64), 2))
+    gates = [{"gate": name(at % 298), "position": ["open", "closed"][at // 298 % 2]} for at in range(1500)]
+    call("POST", "/reports", {"gates": gates}, 204)
 
 
 def the_longest_plan_behind_an_obstacle():
@@ -103,30 +135,77 @@ def the_longest_plan_behind_an_obstacle():
     pairs = itertools.combinations(range(63), 2)
     set_up(gates, [0] * 63 + [298], gaps=[(1, 2)] * 500, may_mix=pairs)
     assert [group["name"] for group in plan(298)["groups"]] == [name(63)]
+    assert moves(298)["outcome"] == "no_room"
 
 
 def every_group_loose():
     set_up(lane("unknown") + [("open", (at, 299)) for at in range(202)], range(64))
     assert len(plan(298)["groups"]) == 64
+    assert moves(298) == plan(298)
 
 
 def every_group_in_the_way():
     set_up(lane("closed"), range(0, 256, 4))
     assert len(plan(298)["groups"]) == 63
+    assert moves(298)["outcome"] == "no_room"
+
+
+def beside_a_lane(position):
+    """Places 0 to 129 are in a row, and each has a paddock beside it, numbered from 150."""
+    return lane("closed")[-129:] + [(position(at), (at, at + 150)) for at in range(130)]
+
+
+def every_group_to_be_shut_in():
+    gates = beside_a_lane(lambda at: "unknown" if at % 2 else "closed")
+    set_up(gates, [0, *range(151, 277, 2)], holding=range(299))
+    morning = moves(129)
+    assert len(morning["legs"]) == 64
+    do_legs(morning)
+
+
+def groups_in_the_lane_and_every_paddock_for_holding():
+    gates = beside_a_lane(lambda at: "closed")
+    set_up(gates, [0, 40, 80], holding=range(150, 280))
+    assert len(moves(129)["legs"]) == 3
+    set_up(gates, range(0, 128, 2), holding=range(299))
+    assert moves(129)["outcome"] == "too_tangled"
+
+
+def too_few_holding_paddocks():
+    """There are too many ways to share them out. The search has to stop before memory does."""
+    gates = [("closed", (at, at + 1)) for at in range(12)]
+    gates += [("closed", (12, at)) for at in range(20, 30)]
+    set_up(gates, range(12), holding=range(20, 30))
+    assert moves(12)["outcome"] == "too_tangled"
+
+
+def a_pen_with_a_swing_gate_on_every_side():
+    # Each way has three gates, so no one turn makes the pen smaller, and all have to be tried.
+    gates = [("unknown", (1, at), (at, at + 1)) for at in range(2, 298, 2)] * 3
+    set_up([("closed", (0, 1))] + gates, [0] * 64, may_mix=itertools.combinations(range(64), 2))
+    assert moves(1)["legs"][0]["pen"] == ends(range(1, 298))
+
+    # With one gate on each way, every turn does.
+    gates = gates[:148]
+    set_up([("closed", (0, 1))] + gates, [0] * 64, may_mix=itertools.combinations(range(64), 2))
+    assert moves(1)["legs"][0]["pen"] == [name(1)]
 
 
 def a_race_of_swing_gates():
     race = [("right_open", (at, at + 1), (at, at + 150)) for at in range(140)]
     set_up(race, [0])
     assert len(plan(140)["steps"]) == 140
+    assert moves(140)["legs"][0]["pen"] == [name(140)]
 
     # The last gate opens the shed to the road, or else lets the bull out onto it.
     set_up(race + [("left_open", (140, 299), (295, 299))], [0, 295])
     assert [group["name"] for group in plan(140)["groups"]] == [name(1)]
+    assert moves(140)["outcome"] == "no_room"
 
     # One more gate opens the race to the road, at one end of it or the other.
     set_up(race + [("left_open", (1, 299), (140, 299))], [0])
     assert plan(140)["walk_to"] == name(2)
+    assert moves(140) == plan(140)
 
 
 def a_road_to_cross_at_the_far_end():
@@ -144,6 +223,7 @@ def a_grid_of_paddocks():
     others = rng.sample([at for at in range(1, 255) if at not in joined], 63)
     set_up(gates, [0] + others)
     assert plan(255)["outcome"] == "go"
+    do_legs(moves(255))
 
 
 def too_many_routes_to_try():
@@ -157,6 +237,7 @@ def too_many_routes_to_try():
         "outcome": "too_tangled",
         "say": "There are too many routes and settings of the gates to try them all. Ask for a nearer place.",
     }
+    assert moves(12)["outcome"] == "too_tangled"
 
 
 def wait_until_ready():
@@ -175,9 +256,15 @@ try:
     wait_until_ready()
     for farm in [
         every_limit_at_once,
+        a_leg_with_more_steps_than_there_are_gates,
+        the_longest_report,
         the_longest_plan_behind_an_obstacle,
         every_group_loose,
         every_group_in_the_way,
+        every_group_to_be_shut_in,
+        groups_in_the_lane_and_every_paddock_for_holding,
+        too_few_holding_paddocks,
+        a_pen_with_a_swing_gate_on_every_side,
         a_race_of_swing_gates,
         a_road_to_cross_at_the_far_end,
         a_grid_of_paddocks,
