@@ -9,7 +9,7 @@ import ./farm { Position, Step }
 import ./farm_map { Chart, invalid }
 import ./names { Name }
 import ./records
-import ./roaming { covers, is_range_after, positions_after }
+import ./roaming { covers, is_fenced, is_range_after, is_within, positions_after }
 import ./state { GroupState, Sighting, Stamp, State, positions_of, suits }
 import ./views { GroupView }
 
@@ -69,7 +69,7 @@ spec fn are_groups_valid(reports: [GroupReport], chart: Chart) -> Bool {
   }
 }
 
-spec fn are_steps_of(steps: [Step], reports: [GateReport], chart: Chart) -> Bool {
+pub spec fn are_steps_of(steps: [Step], reports: [GateReport], chart: Chart) -> Bool {
   steps.size == reports.size and every at, step in steps {
     step.gate < chart.gates.names.size
       and chart.gates.names[step.gate] == reports[at].gate
@@ -86,10 +86,29 @@ spec fn is_as_reported(group: GroupState, report: GroupReport, chart: Chart, sta
     and every stray in report.strays { chart.has_place(group.range, stray) }
 }
 
-spec fn has_sightings(state: State, reports: [GroupReport], stamp: Stamp) -> Bool {
+// The range has no place too many, since it's inside any other that has the places that were named.
+spec fn is_no_wider(
+  range: [Bool],
+  report: GroupReport,
+  chart: Chart,
+  positions: [Position],
+) -> Bool {
+  every other: [Bool] {
+    if chart.has_place(other, report.place)
+        and (every stray in report.strays { chart.has_place(other, stray) })
+        and is_fenced(chart.farm, positions, other) {
+      is_within(range, other)
+    }
+  }
+}
+
+pub spec fn has_sightings(state: State, reports: [GroupReport], stamp: Stamp) -> Bool {
   every report in reports {
     every at, name in state.chart.groups.names {
-      if name == report.group { is_as_reported(state.groups[at], report, state.chart, stamp) }
+      if name == report.group {
+        is_as_reported(state.groups[at], report, state.chart, stamp)
+          and is_no_wider(state.groups[at].range, report, state.chart, positions_of(state.gates))
+      }
     }
   }
 }
@@ -106,7 +125,7 @@ spec fn has_wandered(now: GroupState, was: GroupState, before: State, steps: [St
     and is_range_after(now.range, farm, positions, was.range, steps)
 }
 
-spec fn has_moves(now: State, was: State, report: Report) -> Bool {
+pub spec fn has_moves(now: State, was: State, report: Report) -> Bool {
   any steps: [Step] {
     are_steps_of(steps, report.gates, was.chart)
       and positions_of(now.gates) == positions_after(positions_of(was.gates), steps)
@@ -172,7 +191,7 @@ fn report_groups(edit state: State, reports: [GroupReport], stamp: Stamp) {
 
   var done = Set<Size>()
   for at, report in reports {
-    invariant identical(state.chart, (old state).chart)
+    invariant identical(state.chart, (old state).chart) and state.gates == (old state).gates
     invariant has_sightings(state, reports[..at], stamp)
     invariant every earlier in 0..at {
       any number in done {
@@ -196,6 +215,8 @@ fn report_groups(edit state: State, reports: [GroupReport], stamp: Stamp) {
     place = state.chart.places.of_field("groups[{at}].place", report.place)
     strays = report.strays.map(name => state.chart.places.of_field("groups[{at}].strays", name))
     state.report_group(group, Sighting { place, stamp }, strays)
+    prove is_as_reported(state.groups[group], report, state.chart, stamp)
+    prove is_no_wider(state.groups[group].range, report, state.chart, positions_of(state.gates))
   }
 }
 

@@ -168,8 +168,14 @@ pub fn Chart.new(take map: FarmMap) -> Chart {
 }
 
 fn holding_paddocks(map: FarmMap, places: Numbers) -> List<Size> {
+  proved require places.names == map.places.map(place => copy place.name)
+
+  claim if succeeds { are_paddocks_named(result, map.holding, map) }
+
   var paddocks = List<Size>()
   for at, name in map.holding {
+    invariant are_paddocks_named(paddocks, map.holding[..at], map)
+
     field = "holding[{at}]"
     place = places.of_field(field, name)
     if map.places[place].kind != :paddock { fail invalid(field, "That place isn't a paddock.") }

@@ -2,7 +2,7 @@
 import ./budget { Budget }
 import ./farm { Step }
 import ./penning
-import ./plan { Errand, Plan, are_sound }
+import ./plan { Errand, Plan, are_sound, can_be_done_safely, opens_the_way }
 import ./trial { Ground }
 
 // An errand for which other groups may be shut in first. `seen_in` has a place for each group.
@@ -32,13 +32,37 @@ pub fn Leg.along(errand: Errand, take plan: Plan, edit budget: Budget) -> Leg {
 
 pub fn Leg.all_steps(self) -> List<Step> { @plan.steps + @shut_behind }
 
+// ## What legs promise
+
+// Stragglers count throughout, so shutting behind is safe even if no animal has kept up.
+pub spec fn is_safe_leg(errand: Errand, leg: Leg) -> Bool {
+  can_be_done_safely(errand, leg.plan.steps + leg.shut_behind) and opens_the_way(errand, leg.plan)
+}
+
+// The last leg is the errand's, and each of the others shuts a different group in where it was seen
+// or in a holding paddock.
+pub spec fn are_allowed(job: Job, legs: [Leg]) -> Bool {
+  legs.size > 0
+    and legs[legs.size - 1].group == job.errand.group
+    and legs[legs.size - 1].to == job.errand.to
+    and every at in 0..legs.size - 1 {
+      (job.seen_in.get(legs[at].group) == some(legs[at].to)
+          or any paddock in job.holding { paddock == legs[at].to })
+        and every before in 0..at { legs[before].group != legs[at].group }
+    }
+}
+
+// ## The checks
+
 pub fn Leg.is_sound(self, errand: Errand) -> Bool {
+  claim if result { is_safe_leg(errand, self) }
+
   are_sound(errand, @all_steps()) and plan.leaves_route_open(errand, @plan)
 }
 
-// Whether the last leg is the errand's, and each of the others shuts a different group in where it
-// was seen or in a holding paddock.
 pub fn Job.allows(self, legs: [Leg]) -> Bool {
+  claim result == are_allowed(self, legs)
+
   last = legs.last() else return false
   for at in 0..legs.size - 1 {
     leg = legs[at]

@@ -53,7 +53,7 @@ pub Answer is Json { tag = :member("outcome") }
 // ## What an answer promises
 
 // The errand has the whole of the saved state, and begins where the group was seen.
-spec fn is_errand_of(errand: Errand, state: State, group: Size, to: Size) -> Bool {
+pub spec fn is_errand_of(errand: Errand, state: State, group: Size, to: Size) -> Bool {
   errand.farm == state.chart.farm
     and errand.positions == positions_of(state.gates)
     and errand.ranges == state.groups.map(known => known.range)
@@ -64,7 +64,7 @@ spec fn is_errand_of(errand: Errand, state: State, group: Size, to: Size) -> Boo
 }
 
 // `shown` has the name of each of these things, in order.
-spec fn are_names_of(shown: [Text], numbers: [Size], names: [Text]) -> Bool {
+pub spec fn are_names_of(shown: [Text], numbers: [Size], names: [Text]) -> Bool {
   shown.size == numbers.size
     and every at, number in numbers { names.get(number) == some(shown[at]) }
 }
@@ -75,7 +75,7 @@ spec fn are_views_of(shown: [GroupView], groups: [Size], chart: Chart) -> Bool {
   }
 }
 
-spec fn shows_steps(shown: [StepView], chart: Chart, steps: [Step]) -> Bool {
+pub spec fn shows_steps(shown: [StepView], chart: Chart, steps: [Step]) -> Bool {
   shown.size == steps.size and every at, step in steps {
     chart.gates.names.get(step.gate) == some(shown[at].gate) and shown[at].position == step.position
   }
@@ -109,7 +109,7 @@ spec fn is_endangered(state: State, group: Int) -> Bool {
   not is_clear(state.chart.farm, state.groups.map(known => known.range), group)
 }
 
-spec fn is_right(answer: Answer, state: State, group: Size, to: Size) -> Bool {
+pub spec fn is_right(answer: Answer, state: State, group: Size, to: Size) -> Bool {
   chart = state.chart
   if any known in state.groups { known.seen is none } {
     return answer is :find_first(trouble) and every at, known in state.groups {
@@ -145,7 +145,7 @@ spec fn is_right(answer: Answer, state: State, group: Size, to: Size) -> Bool {
   }
 }
 
-spec fn is_wanted(wanted: Wanted, chart: Chart, group: Size, to: Size) -> Bool {
+pub spec fn is_wanted(wanted: Wanted, chart: Chart, group: Size, to: Size) -> Bool {
   group < chart.map.groups.size
     and chart.map.groups[group] == wanted.group
     and to < chart.map.places.size
@@ -201,6 +201,8 @@ pub fn answer(state: State, group: Size, to: Size) -> Answer {
 }
 
 pub fn errand_for(state: State, group: Size, to: Size) -> Errand {
+  claim is_errand_of(result, state, group, to)
+
   seen = state.groups[group].seen else panic("every group has been seen")
   Errand {
     farm: state.chart.farm,
