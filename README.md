@@ -3,7 +3,8 @@
 An HTTP service that follows a dairy farm's lanes and open gates to see where each herd could wander,
 and orders the gate changes for morning milking. A parent draws the map, and whoever does the chores
 reports the gates and the animals. The service then lists the gates to swing, or says which group has
-to be moved first.
+to be moved first. It can also plan the whole morning in legs, which move those groups out of the way
+and shut each one in.
 
 ## Running it
 
@@ -23,17 +24,19 @@ To try it on a development database, run `kit/bin/with-database tmp/main` instea
       "places": [{"name": "Top", "kind": "paddock"}, {"name": "Bull pen", "kind": "paddock"},
                  {"name": "Lane", "kind": "lane"}, {"name": "Race", "kind": "lane"},
                  {"name": "Back lane", "kind": "lane"}, {"name": "Shed", "kind": "shed"},
-                 {"name": "Road", "kind": "road"}],
+                 {"name": "Spare", "kind": "paddock"}, {"name": "Road", "kind": "road"}],
       "gates": [{"kind": "plain", "name": "top gate", "between": ["Top", "Lane"]},
                 {"kind": "plain", "name": "bull gate", "between": ["Bull pen", "Back lane"]},
+                {"kind": "plain", "name": "spare gate", "between": ["Spare", "Lane"]},
                 {"kind": "plain", "name": "road gate", "between": ["Lane", "Road"]},
                 {"kind": "swing", "name": "fork", "left": ["Lane", "Race"], "right": ["Lane", "Back lane"]}],
       "gaps": [["Race", "Shed"]],
-      "groups": ["cows", "bull"]}}'
+      "groups": ["cows", "bull"],
+      "holding": ["Spare"]}}'
 
     farm /reports --json '{
       "gates": [{"gate": "top gate", "position": "closed"}, {"gate": "bull gate", "position": "closed"},
-                {"gate": "fork", "position": "right_open"}],
+                {"gate": "spare gate", "position": "closed"}, {"gate": "fork", "position": "right_open"}],
       "groups": [{"group": "cows", "place": "Top"}, {"group": "bull", "place": "Bull pen"}]}'
 
     farm '/plan?group=cows'
@@ -50,6 +53,15 @@ Nobody has reported the road gate, so the plan begins there:
 
 Report each gate as you move it. Shutting a gate doesn't bring animals back, so a group could be
 anywhere that it has been able to reach, until somebody reports where it is.
+
+## A morning in legs
+
+Suppose instead that the bull has been found in the lane. `GET /plan` would only say to move him first.
+
+    farm /reports --json '{"gates": [{"gate": "road gate", "position": "closed"}],
+                           "groups": [{"group": "bull", "place": "Lane"}]}'
+
+    farm '/moves?group=cows'
 
 ## Routes
 

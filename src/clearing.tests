@@ -190,3 +190,9 @@ test "the search doesn't give up on a working dairy of up to 120 paddocks and 8 
   expect given_up == []
   expect counts[0] > 50 and counts[2] > 200 and counts[4..].sum() > 50
 }
+
+// No block explains why its legs fail, so the search has to try moving every bystander too.
+test "the search doesn't give up on the hardest of 30,000 such dairies" {
+  set_time_limit(5m)
+  expect legs_for(random_morning(8_146, 15, 8)) is none
+}

@@ -6,8 +6,9 @@
 // from the farm as it is now, with those groups as latecomers, there's none after any such legs.
 import ./budget { Budget, TooTangled }
 import ./legs { Job, Move, Spot }
+import ./plan { Plan }
 import ./search
-import ./trial { Latecomer }
+import ./trial { Ground, Latecomer }
 
 // A move can't be made while each of these groups is in its spot, wherever the others are.
 pub data Block { culprits: List<(Size, Spot)> }
@@ -16,6 +17,7 @@ pub data Block { culprits: List<(Size, Spot)> }
 pub data Outlook {
   blocks: Map<Move, List<Block>> = Map(),
   unblocked: Set<(Move, List<Spot>)> = Set(),
+  plans: Map<Move, List<Plan>> = Map(),
 }
 
 // `spots` has one for each group.
@@ -42,13 +44,13 @@ pub fn Outlook.block(
   if @known_blocks(job, move, spots, edit budget).first() is some(block) { return block }
   if @unblocked.has((move, copy spots)) { return none }
 
-  if might_work(job, move, spots, edit budget) {
+  if @might_work(job, move, spots, edit budget) {
     budget.keep(100 + 16 * spots.size)
     @unblocked.add((move, copy spots))
     return none
   }
 
-  block = narrowed(job, move, spots, edit budget)
+  block = @narrowed(job, move, spots, edit budget)
   @blocks.get_or_insert(move, []).push(block)
   block
 }
@@ -62,7 +64,13 @@ fn Block.holds(self, job: Job, spots: [Spot]) -> Bool {
 }
 
 // Lets off each group that isn't part of the reason. Few are, so it begins with long runs of them.
-fn narrowed(job: Job, move: Move, take spots: List<Spot>, edit budget: Budget) -> Block {
+fn Outlook.narrowed(
+  edit self,
+  job: Job,
+  move: Move,
+  take spots: List<Spot>,
+  edit budget: Budget,
+) -> Block {
   var run = spots.size
   while run > 1 {
     run = run.ceil_div(2)
@@ -71,7 +79,7 @@ fn narrowed(job: Job, move: Move, take spots: List<Spot>, edit budget: Budget) -
         if first <= group < first + run and group != move.group { Spot.gone } else { spots[group] }
       })
 
-      if fewer != spots and not might_work(job, move, fewer, edit budget) { spots = fewer }
+      if fewer != spots and not @might_work(job, move, fewer, edit budget) { spots = fewer }
     }
   }
 
@@ -80,7 +88,7 @@ fn narrowed(job: Job, move: Move, take spots: List<Spot>, edit budget: Budget) -
   for group in 0..spots.size {
     if spots[group] == :unmoved {
       spots[group] = :put_in(job.seen_in[group])
-      if might_work(job, move, spots, edit budget) { spots[group] = :unmoved }
+      if @might_work(job, move, spots, edit budget) { spots[group] = :unmoved }
     }
 
     if spots[group] != :gone { culprits.push((group, spots[group])) }
@@ -92,7 +100,9 @@ fn narrowed(job: Job, move: Move, take spots: List<Spot>, edit budget: Budget) -
 // A missed block only costs time, so it's not worth a long search.
 const glance_work = 10_000
 
-fn might_work(job: Job, move: Move, spots: [Spot], edit budget: Budget) -> Bool {
+const plans_kept = 8
+
+fn Outlook.might_work(edit self, job: Job, move: Move, spots: [Spot], edit budget: Budget) -> Bool {
   budget.exert_lightly(spots.size)
   var errand = job.errand_for(move, spots), latecomers = List<Latecomer>()
   for group, spot in spots {
@@ -104,6 +114,24 @@ fn might_work(job: Job, move: Move, spots: [Spot], edit budget: Budget) -> Bool 
     }
   }
 
+  // Moving a bystander seldom spoils a plan, and trying an old one is quicker than a search.
+  edit plans = @plans.get_or_insert(move, [])
+  ground = Ground(errand, latecomers)
+  budget.exert(4)
+  for plan in reverse plans {
+    budget.exert_lightly(plan.steps.size)
+    if still_works(ground, plan) { return true }
+  }
+
   budget.left = glance_work
-  (search.find_plan(errand, edit budget, latecomers) is not none) catch TooTangled(_) { true }
+  found = search.find_plan(errand, edit budget, latecomers) catch TooTangled(_) { return true }
+  plans.push(found else return false)
+  if plans.size > plans_kept { _ = plans.remove(0) }
+  true
+}
+
+fn still_works(ground: Ground, plan: Plan) -> Bool {
+  var trial = ground.start()?.after(ground, plan.steps) else return false
+  no_walls = List.filled(trial.positions.size, false)
+  plan.route.first() == some(ground.errand.from) and trial.drive_through(ground, no_walls, [])
 }
