@@ -6,6 +6,8 @@
   paddocks. So nobody gets a leg just to free a better paddock, when a worse one is ready.
 - **Is a pen smaller if it has fewer places, but some new ones?** We say so, and turn the swing gate.
   The alternative is to turn it only if the new pen lies inside the old one.
+- **Should two swing gates be turned if only both together make the pen smaller?** We judge each turn by
+  itself, so they aren't. `pen` then shows the larger pen.
 - **May a report be longer, so that any leg's fits?** A leg on the largest map can move more than the 500
   gates that a report could hold. So an entry that moves an earlier entry's gate again no longer counts
   toward the 500, up to 1,500 entries in all. A leg of more steps than that gets `too_tangled`.

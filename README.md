@@ -63,6 +63,32 @@ Suppose instead that the bull has been found in the lane. `GET /plan` would only
 
     farm '/moves?group=cows'
 
+He goes to the holding paddock, and then the cows come down:
+
+    {"outcome": "go",
+     "say": "Do these 2 legs in order, and send each one's report before the next. That brings cows from Top to Shed.",
+     "legs": [
+       {"group": "bull",
+        "say": "Take bull from Lane to Spare. Shut them in, so that they have just Spare. Then look for stragglers in Lane and Back lane, and put any with the rest.",
+        "steps": [{"gate": "spare gate", "position": "open", "say": "Open spare gate."}],
+        "route": ["Lane", "Spare"],
+        "shut_behind": [{"gate": "spare gate", "position": "closed", "say": "Shut spare gate."}],
+        "pen": ["Spare"], "sweep": ["Lane", "Back lane"],
+        "report": {"gates": [{"gate": "spare gate", "position": "open"}, {"gate": "spare gate", "position": "closed"}],
+                   "groups": [{"group": "bull", "place": "Spare"}]}},
+       {"group": "cows",
+        "say": "Take cows from Top to Shed. Shut them in, so that they have just Race and Shed. Then look for stragglers in Top, Lane and Back lane, and put any with the rest.",
+        "steps": [{"gate": "fork", "position": "left_open", "say": "Swing fork so that Lane opens to Race, …"},
+                  {"gate": "top gate", "position": "open", "say": "Open top gate."}],
+        "route": ["Top", "Lane", "Race", "Shed"],
+        "shut_behind": [{"gate": "fork", "position": "right_open", "say": "Swing fork so that Lane opens to Back lane, …"}],
+        "pen": ["Race", "Shed"], "sweep": ["Top", "Lane", "Back lane"],
+        "report": {"gates": […], "groups": [{"group": "cows", "place": "Shed"}]}}]}
+
+For each leg, do its `steps` and take the group along its `route`. Once they've arrived, do
+`shut_behind`, which leaves them the places in `pen`. Check the places in `sweep` for stragglers. Only
+then send its `report` to `POST /reports`, just as it stands, and begin the next leg.
+
 ## Routes
 
 Each takes a bearer token, apart from `GET /healthz`. A write may have an `idempotency-key` header, so
@@ -79,13 +105,16 @@ that it's safe to send again.
 | `GET /gates` | everyone | Gives each gate's position, and who reported it when |
 | `GET /groups` | everyone | Gives everywhere that each group could be, the gates it could pass, and its dangers |
 | `GET /plan?group=…&to=…` | everyone | Plans a move. `to` can be left out if the map has just one shed |
+| `GET /moves?group=…&to=…` | everyone | Plans the same move in `legs`, which clear the way first and shut each group in |
 
 - A **plain** gate is `open` or `closed`. A **swing** gate closes one way by opening another, and is
   `left_open` or `right_open`. Either can be `unknown`. A **gap** is a way with no gate.
 - Every group is kept from every other, unless the map lists the pair, as in
   `"may_mix": [["cows", "calves"]]`.
 - If some of a group are elsewhere, add their places to its report, as in `"strays": ["Lane"]`.
-- A map can have 300 places, 500 gates, 500 gaps and 64 groups, and a report 500 gates.
+- A map's `holding` lists the paddocks where a group may be put for a while, best first.
+- A map can have 300 places, 500 gates, 500 gaps and 64 groups. A report can have 500 gates, and may
+  move them again, up to 1,500 moves in all.
 
 | A plan's `outcome` | Means |
 |-|-|
@@ -97,21 +126,26 @@ that it's safe to send again.
 | `no_way` | Moving other groups won't help. The map has no way there, or no safe steps shut the place off from the road |
 | `too_tangled` | The search gave up, so there may or may not be a plan |
 
+`GET /moves` gives the same answer as `GET /plan`, unless that's `go`, or `move_first` with no `walk_to`.
+Then it's `go` with `legs`, or `too_tangled`, or else `no_room`. That means that no legs can clear the
+`groups` out of the way, so list another holding paddock or move them by hand.
+
 ## What's proved, and what's only tested
 
 **Proved**, for any map and any reports:
 - A gate whose position is unknown lets animals through, on both sides if it's a swing gate. A swing
   gate never shuts both of its ways, and shuts exactly one if its position is known.
 - The rules work on just the map that was drawn. They have all of its gates, gaps and roads, and no
-  others, and keep two groups apart unless it says that they may mix.
+  others, and keep two groups apart unless it says that they may mix. Their holding paddocks are the
+  ones that it lists, in order, and each is a paddock.
 - Each gate's position always suits its kind. A group's list always has the place where it was seen,
   or every place if it hasn't been, and no animal can walk out of the places on it.
 - The rules refuse a report only for a name that isn't on the map, a position that doesn't suit its
   gate, or the same group twice, and they refuse every such report.
 - After a report, each gate is in the last position that was given for it, and the others haven't
   moved. A group that wasn't named gains exactly the places that an animal could have walked to,
-  before, between or after those moves. One that was named has every place that can be walked to from
-  where it and its strays were seen.
+  before, between or after those moves. One that was named has exactly the places that can be walked to
+  from where it and its strays were seen.
 - On a new map, in any order, a gate keeps its position if it's written just as before, and is
   otherwise unknown. A group keeps its sighting and its places, and gains just those that it can now
   walk to. If it's new or one of its places has gone, it could be anywhere.
@@ -119,7 +153,8 @@ that it's safe to send again.
   and whether it could reach the road.
 - A request for a plan is answered from the state that was loaded, for the group and the place that it
   names. The answer is `find_first` exactly when a group hasn't been seen, and otherwise `in_danger`
-  exactly when one is. Each names just those groups.
+  exactly when one is. Each names just those groups. A request for legs is answered from the same
+  things, and what's proved here of a plan's answer also holds when it passes one on.
 - Reports and new maps take the farm's lock before they load it. Only they, adding a person and ending
   a token write to the database, and every route that writes needs a parent, apart from `POST /reports`.
   Every write follows the lock and then a second check of its sender's token, in the same transaction.
@@ -135,6 +170,13 @@ failed would be a 500 and never be shown. It's proved that these hold of any ans
   and has no place where a group that it's kept from could be, apart from those `groups`. It may cross
   the road.
 - For `shut_first`, the `steps` are as safe as those of `go`.
+- For `legs`, take each on the farm as the earlier ones' reports leave it. Its `steps` and then its
+  `shut_behind` are as safe as those of `go`, wherever the stragglers are, and its `steps` open its
+  `route`. Its `report` has those gates in order, and the group at its destination. The rules take that
+  report, and the group could then be in exactly its `pen`. Anywhere else that one of its animals could
+  have got to is in `sweep`.
+- The last leg takes the group that was asked about to the place that was asked for. Each earlier one
+  is for a different group, and ends where that group was seen or in a holding paddock.
 
 Saved rows are checked each time that they're loaded, against the third rule above. The database also
 refuses a position that doesn't suit its gate, and a group that can't be where it was seen.
@@ -143,7 +185,8 @@ refuses a position that doesn't suit its gate, and a group that can't be where i
 and end at a new state and a reply that's yet to be written as JSON. They don't say that a report's new
 state is the one that's saved, and of the `groups` in an answer they cover only the names. They know
 nothing of what SQL does. Nor do they say that there's ever a plan: always answering `no_way`,
-`too_tangled` or an empty `shut_first` on a safe farm would satisfy them.
+`too_tangled` or an empty `shut_first` on a safe farm would satisfy them. So would always answering
+`no_room`, or giving legs that shut nothing behind and have a large `pen`.
 
 **Only tested:**
 - That a plan is found whenever there is one, unless the search says that it gave up. It's compared
@@ -152,16 +195,25 @@ nothing of what SQL does. Nor do they say that there's ever a plan: always answe
   paddocks and 8 groups.
 - That `no_way` is right, that `shut_first` does shut the place off, that each group that's named had to
   move, that no step of a plan can be left out, and the order of its steps.
+- That legs are found whenever there are any, with none needless and in the best places, and that each
+  has the steps that `GET /plan` would give. They're compared with a model that tries every order of
+  every leg, on about 1,700 small farms where a group is in the way.
+- That the search for legs doesn't give up on an ordinary farm. It's tried on 1,500 drawn dairies of up
+  to 120 paddocks, 8 groups and 4 holding paddocks.
+- That `shut_behind` leaves no plain gate to get out by and no safe turn that would make the pen smaller,
+  and has no needless step. That `sweep` has no place too many, and that it and `pen` are in order.
+- That `GET /moves` passes on a plan's answer unchanged, and just when it should, and whom `no_room`
+  names. That a holding paddock can't be listed twice.
 - The words of every `say`. The running service is compared with a plain model (src/model.tests) over
   drawn maps, reports and restarts, and the model does what each step's words tell it to.
 - By the same model: saving and loading, that a sensible map is accepted, `GET /gates`, `could_pass`,
   that `GET /groups` and each answer show the right details, that `walk_route` takes to the road only
-  if it must, and that no place too many is in `could_stray_to` or on the list of a group that was
-  just reported.
+  if it must, and that no place too many is in `could_stray_to`.
 - That the lock works, including for reports that race with each other or with a new map, and reports
   that crash or are sent twice.
 - Who counts as a parent, that the second check refuses a token that has been ended, that a token is
   shown just once and its hash never, and that a helper can't tell who else has been given one.
 - The size limits, and the largest maps. Most of their requests take under 0.4 s, and their slowest plan
   about 1.4 s. The search's limit counts tries and not time, and a map that was made to defeat it took
-  4 s to get `too_tangled`.
+  4 s to get `too_tangled`. The search for legs has a limit of the same kind. On a machine about six times
+  as fast, the slowest of 1,500 requests for legs on large, tangled maps took 1.1 s.
