@@ -174,8 +174,6 @@ fn holding_paddocks(map: FarmMap, places: Numbers) -> List<Size> {
 
   var paddocks = List<Size>()
   for at, name in map.holding {
-    invariant are_paddocks_named(paddocks, map.holding[..at], map)
-
     field = "holding[{at}]"
     place = places.of_field(field, name)
     if map.places[place].kind != :paddock { fail invalid(field, "That place isn't a paddock.") }

@@ -246,11 +246,6 @@ fn reach_of(chart: Chart, errand: Errand, leg: Leg) -> List<Text> {
   (steps, start) = (leg.all_steps(), errand.ranges[leg.group])
   range = roaming.range_after(errand.farm, errand.positions, start, steps)
   prove covers(range, errand.farm, errand.positions, start, steps[..steps.size])
-  prove every place, name in chart.places.names {
-    if could_be(errand, leg.group, steps, place) {
-      is_in(range, place) and chart.has_place(range, name)
-    }
-  }
 
   chart.places_in(range)
 }

@@ -183,6 +183,8 @@ pub fn range_after(farm: Farm, positions: [Position], start: [Bool], steps: [Ste
 
     // The range is just what the steps so far have let the group reach.
     invariant is_range_after(range, farm, positions, start, steps[..at])
+
+    // It still has every place that could be reached after any one of them.
     invariant every done in 0..=at { covers(range, farm, positions, start, steps[..done]) }
 
     spec before = range
