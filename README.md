@@ -216,4 +216,4 @@ nothing of what SQL does. Nor do they say that there's ever a plan: always answe
 - The size limits, and the largest maps. Most of their requests take under 0.4 s, and their slowest plan
   about 1.4 s. The search's limit counts tries and not time, and a map that was made to defeat it took
   4 s to get `too_tangled`. The search for legs has a limit of the same kind. On a machine about six times
-  as fast, the slowest of 1,500 requests for legs on large, tangled maps took 1.1 s.
+  as fast, the slowest of 2,000 requests for legs on tangled maps of up to 300 places took 1 s.
