@@ -1,16 +1,10 @@
 # Notes
 
 ## Open questions
-- **What if the better place for a group takes another leg?** We move as few groups as we can, even if
-  more have to be shut in where they are. Then we take the fewest legs, and only then the best holding
-  paddocks. So nobody gets a leg just to free a better paddock, when a worse one is ready.
-- **Is a pen smaller if it has fewer places, but some new ones?** We say so, and turn the swing gate.
-  The alternative is to turn it only if the new pen lies inside the old one.
-- **Should two swing gates be turned if only both together make the pen smaller?** We judge each turn by
-  itself, so they aren't. `pen` then shows the larger pen.
-- **May a report be longer, so that any leg's fits?** A leg on the largest map can move more than the 500
-  gates that a report could hold. So an entry that moves an earlier entry's gate again no longer counts
-  toward the 500, up to 1,500 entries in all. A leg of more steps than that gets `too_tangled`.
+- **What does a round do to a swing gate?** The ticket says that everything has been shut, but a swing
+  gate can't be (rule 3), and that rule comes first. So a round shuts just the plain gates. A swing gate
+  keeps its position, its sender and its time, and an unknown one stays unknown. Whoever turns one on
+  the way round has to list it in `gates`. The alternative is for a round to make each one unknown.
 
 ## What must always hold
 1. After every single step of a plan, no group can reach the road.
@@ -27,6 +21,9 @@
 10. Once a leg's `report` is sent, its group could be in exactly its `pen`. Anywhere else that one of
     its animals could be is in `sweep`.
 11. An earlier leg never sends a group anywhere but where it was seen or a holding paddock.
+12. A round (`all_shut`) does just what listing the gates that it shut, one by one, would have done.
+13. If any part of a report is refused, its round isn't saved either.
+14. A report with no round means just what it did before there were rounds.
 
 ## Other rules
 - Shutting a gate doesn't bring animals back. A group could be anywhere that it has been able to reach
@@ -41,6 +38,11 @@
 - There's one farm, and everyone who can sign in belongs to it.
 - A report is never refused for showing a danger. It's saved whole, or refused whole if it has a name
   that isn't on the map, a position that doesn't suit its gate, or the same group twice.
+- An entry that moves an earlier entry's gate again doesn't count toward a report's 500 gates, but does
+  toward its 1,500 entries. A leg of more than 1,500 steps gets `too_tangled`.
+- A round shuts every plain gate on the map that's there when it arrives, and gives each the report's
+  sender and time, even if it was closed already. It comes before `gates`, and counts toward neither limit.
+- `all_shut` is `true`, `false` or left out. Anything else is refused, including `null`.
 - Reports count in the order that they arrive. A swing gate moves in an instant.
 - A group that has never been seen could be anywhere, and there's no plan for anybody until it's found.
 - Two groups can reach each other if there's any place where both could be.
@@ -60,6 +62,12 @@
 - A group counts as gone from its `sweep` only when its whole leg is done.
 - `shut_behind` shuts every plain gate by which the group could leave, and then turns each swing gate
   that can safely make the pen smaller by itself. No step can be left out.
+- A pen is smaller if it has fewer places, even if some of them are new. Two swing gates that only make
+  it smaller together aren't turned, and `pen` then shows the larger pen.
+- Legs move as few groups as they can, even if more have to be shut in where they are. Then we take the
+  fewest legs, and only then the best holding paddocks. So nobody gets a leg just to free a better
+  paddock, when a worse one is ready.
+- A leg's `report` never has `all_shut` in it.
 - Any group may have one earlier leg, and no more, and no leg can be left out. A group stays where it was
   seen if that serves, and otherwise goes to the first holding paddock that does.
 - The same farm always gets the same legs. `no_room` means that there are none, and not that we gave up.
