@@ -6,7 +6,7 @@ import server/http
 import server/verbs { Verbs }
 import ./access { Hand }
 import ./farm { Position, Step }
-import ./farm_map { Chart, invalid }
+import ./farm_map { Chart, Gate, invalid }
 import ./names { Name }
 import ./records
 import ./roaming { covers, is_fenced, is_range_after, is_within, positions_after }
@@ -44,9 +44,10 @@ fn gate_count(reports: [GateReport]) -> Int {
 pub data GroupReport { group: Name, place: Name, strays: List<Name> = [] }
 pub GroupReport is Json { omits_defaults = true }
 
-// The gates are in the order that they were moved, and the groups were seen after that.
-pub data Report { gates: GateReports = [], groups: List<GroupReport> = [] }
-pub Report is Json
+// If `all_shut` is true, somebody first went round and shut the gates. Then `gates` were moved, in
+// order, and the groups were seen after that. A leg's report leaves `all_shut` out.
+pub data Report { all_shut: Bool? = none, gates: GateReports = [], groups: List<GroupReport> = [] }
+pub Report is Json { null_is_none = false }
 
 // ## What a report means
 
@@ -125,9 +126,25 @@ spec fn has_wandered(now: GroupState, was: GroupState, before: State, steps: [St
     and is_range_after(now.range, farm, positions, was.range, steps)
 }
 
+// The entries that would have had to be listed in place of a round.
+spec fn round_entries(gates: [Gate]) -> [GateReport] {
+  last = gates.last() else return []
+  earlier = round_entries(gates[..gates.size - 1])
+  :plain(gate) = last else return earlier
+  earlier + [GateReport { gate: gate.name, position: :closed }]
+}
+
+spec fn entries_of(report: Report, chart: Chart) -> [GateReport] {
+  if report.all_shut == some(true) {
+    round_entries(chart.map.gates) + report.gates
+  } else {
+    report.gates
+  }
+}
+
 pub spec fn has_moves(now: State, was: State, report: Report) -> Bool {
   any steps: [Step] {
-    are_steps_of(steps, report.gates, was.chart)
+    are_steps_of(steps, entries_of(report, was.chart), was.chart)
       and positions_of(now.gates) == positions_after(positions_of(was.gates), steps)
       and now.groups.size == was.groups.size
       and every at, group in was.groups {
@@ -154,8 +171,22 @@ pub fn take_report(edit state: State, report: Report, stamp: Stamp) {
     has_moves(state, old state, report) and has_sightings(state, report.groups, stamp)
   }
 
-  state.report_gates(steps_of(state.chart, report.gates), stamp)
+  round: List<Step> = if report.all_shut == some(true) { round_steps(state.chart) } else { [] }
+  state.report_gates(round + steps_of(state.chart, report.gates), stamp)
   report_groups(edit state, report.groups, stamp)
+}
+
+// A swing gate can't be shut, and a round doesn't say which way it lies, so it's left alone.
+fn round_steps(chart: Chart) -> List<Step> {
+  claim are_steps_of(result, round_entries(chart.map.gates), chart)
+  claim every step in result { suits(chart.map.gates[step.gate], step.position) }
+
+  var steps = List<Step>()
+  for at, gate in chart.map.gates {
+    if gate is :plain(_) { steps.push(Step { gate: at, position: :closed }) }
+  }
+
+  steps
 }
 
 fn steps_of(chart: Chart, reports: [GateReport]) -> List<Step> {
