@@ -1027,6 +1027,77 @@ test "a round leaves a swing gate just as it was, even if it has never been repo
   })
 }
 
+test "a round doesn't count toward a report's 500 gates, or its 1,500 moves" {
+  with_server(() => {
+    map = model.Drawing {
+      places: ["Top", "Mid"].map(name => model.Place { name, kind: "paddock" }),
+      gates: List.filled_by(500, at => model.Gate {
+        name: "{at}",
+        kind: "plain",
+        between: ("Top", "Mid"),
+      }),
+    }
+
+    expect draw(admin(), json.encode(map)).status() == 200
+
+    for (count, status, open_count) in [(500, 204, 500), (1_500, 204, 500), (1_501, 400, 0)] {
+      gates = List.filled_by(Size(count), at => model.GateReport {
+        gate: "{at % 500}",
+        position: ["open", "closed"][at / 500 % 2],
+      })
+
+      body = json.encode(model.Report { all_shut: true, gates })
+      expect admin().post("/reports", body).status() == status
+      expect open_gates(admin()).size == open_count
+      expect admin().post("/reports", all_shut).status() == 204 and open_gates(admin()) == []
+    }
+  })
+}
+
+test "a round that races with a report and a new map comes wholly before or after each" {
+  set_time_limit(5m)
+  on_race_farm(ann => {
+    bo = add_person("Bo")
+    cut = `{"kind": "plain", "name": "cut", "between": ["Far", "Spare"]},`
+    map = race_farm.replace(`"gates": [`, `"gates": [` + cut)
+    opening =
+      `{"gates": [{"gate": "top", "position": "open"}, {"gate": "lane", "position": "open"}]}`
+    statuses = simulate(only: [], () => tasks.map_index(3, i => match i {
+      0 => bo.post("/reports", all_shut).status()
+      1 => draw(admin(), map, 1).status()
+      else => ann.post("/reports", opening).status()
+    }))
+
+    expect statuses == [204, 200, 204]
+    gates = json.decode<List<model.KnownGate>>(ann.get("/gates").json_at("gates"))
+      .map(gate => "{gate.position} by {gate.reported?.by else "nobody"}")
+    expect gates[0] is "closed by Bo" | "unknown by nobody"
+    expect gates[1] is "closed by Bo" | "open by Ann" and gates[4] == gates[1]
+    expect [2, 3, 5, 6, 7, 8].all(at => gates[at] == "closed by Bo")
+    expect could_be_in(ann, cows) == ["Top", "Upper", "Lower"]
+  })
+}
+
+test "whatever fails, a round is saved with the rest of its report or not at all" {
+  set_time_limit(5m)
+  on_race_farm(ann => {
+    _ = report_gate(ann, "top", "open")
+    body = `
+      {"all_shut": true, "gates": [{"gate": "far", "position": "open"}],
+       "groups": [{"group": "cows", "place": "Top"}]}
+      `
+    reply = simulate(() => ann.post("/reports", body))
+    kill()
+    start([])
+    if open_gates(ann) == ["far"] {
+      expect could_be_in(ann, cows) == ["Top"]
+    } else {
+      expect reply.end is not :status(204)
+      expect open_gates(ann) == ["top"] and could_be_in(ann, cows) == ["Top", "Upper"]
+    }
+  })
+}
+
 // ## Against a model
 
 // Makes one drawn change, in both the service and the model.
@@ -1197,6 +1268,20 @@ test "the service agrees with the model through a long season, which has every o
   ] {
     expect (outcomes.get(outcome) else 0) >= 10
   }
+}
+
+test "the service agrees with the model when rounds come between other changes" (seed: Int) {
+  set_time_limit(5m)
+  with_server(() => {
+    hands = [add_person("Ann"), add_person("Bo"), add_person("Cy")]
+    var rng = random.new(seed), expected = Model {}
+    for _ in 0..12 {
+      change_both(edit rng, edit expected, hands)
+      rest = drawn.small_report(edit rng, expected.map)
+      report_to_both(model.Report { ..rest, all_shut: rng.chance(0.75) }, edit expected, hands[2])
+      expect_same_farm(hands[0], expected)
+    }
+  })
 }
 
 fn query_for(group: Str, to: Str) -> Text {

@@ -28,7 +28,13 @@ pub Drawing is Json
 
 pub data GateReport { gate: Text, position: Text }
 pub data GroupReport { group: Text, place: Text, strays: List<Text> = [] }
-pub data Report { gates: List<GateReport> = [], groups: List<GroupReport> = [] }
+
+pub data Report {
+  all_shut: Bool? = none,
+  gates: List<GateReport> = [],
+  groups: List<GroupReport> = [],
+}
+
 pub Report is Json
 
 pub data Reporter { by: Text }
@@ -180,6 +186,12 @@ pub fn Model.move_gate(edit self, name: Str, position: Str, reported: Reporter? 
 }
 
 pub fn Model.take_report(edit self, report: Report, by: Str) {
+  if report.all_shut == some(true) {
+    for gate in copy @map.gates {
+      if gate.positions().has("closed") { @move_gate(gate.name, "closed", Reporter { by }) }
+    }
+  }
+
   for told in report.gates { @move_gate(told.gate, told.position, Reporter { by }) }
   for told in report.groups {
     for edit group in @groups {

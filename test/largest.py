@@ -129,6 +129,16 @@ def the_longest_report():
     call("POST", "/reports", {"gates": gates}, 204)
 
 
+def the_longest_report_after_a_round():
+    gates = lane("open") + [("unknown", (at, 299)) for at in range(202)]
+    set_up(gates, [0] * 64, gaps=[(1, 2)] * 500, may_mix=itertools.combinations(range(64), 2))
+    moved = [{"gate": name(at % 500), "position": ["open", "closed"][at // 500 % 2]} for at in range(1500)]
+    groups = [{"group": name(at), "place": name(0)} for at in range(64)]
+    for report, position in [({}, "closed"), ({"groups": groups}, "closed"), ({"gates": moved}, "open")]:
+        call("POST", "/reports", {"all_shut": True, **report}, 204)
+        assert [gate["position"] for gate in call("GET", "/gates")["gates"]] == [position] * 500
+
+
 def the_longest_plan_behind_an_obstacle():
     """The plan that moving the last group would leave has to be checked, for all the others."""
     gates = lane("closed") + [("unknown", (at, 299)) for at in range(96, 298)]
@@ -258,6 +268,7 @@ try:
         every_limit_at_once,
         a_leg_with_more_steps_than_there_are_gates,
         the_longest_report,
+        the_longest_report_after_a_round,
         the_longest_plan_behind_an_obstacle,
         every_group_loose,
         every_group_in_the_way,
