@@ -154,6 +154,21 @@ pub spec fn has_moves(now: State, was: State, report: Report) -> Bool {
   }
 }
 
+// A gate that the report doesn't list is closed and signed if a round could shut it, and is
+// otherwise left just as it was. One that it lists is signed too.
+spec fn has_gates_signed(now: State, was: State, report: Report, stamp: Stamp) -> Bool {
+  every at, gate in was.chart.map.gates {
+    now.gates.get(at) is some(known)
+      and if any entry in report.gates { entry.gate == gate.name() } {
+        known.reported == some(stamp)
+      } else if report.all_shut == some(true) and suits(gate, :closed) {
+        known.position == :closed and known.reported == some(stamp)
+      } else {
+        known == was.gates[at]
+      }
+  }
+}
+
 // ## Taking a report
 
 fn add_report(hand: Hand, edit tx: Tx, report: Report) {
@@ -171,6 +186,14 @@ pub fn take_report(edit state: State, report: Report, stamp: Stamp) {
     has_moves(state, old state, report) and has_sightings(state, report.groups, stamp)
   }
 
+  claim if succeeds { has_gates_signed(state, old state, report, stamp) }
+
+  // Shutting gates brings no animal back. Only a sighting takes a place off a group's list.
+  claim every at, was in (old state).groups {
+    is_named_in(report.groups, state.chart.groups.names[at])
+      or is_within(was.range, state.groups[at].range)
+  }
+
   round: List<Step> = if report.all_shut == some(true) { round_steps(state.chart) } else { [] }
   state.report_gates(round + steps_of(state.chart, report.gates), stamp)
   report_groups(edit state, report.groups, stamp)
@@ -179,7 +202,13 @@ pub fn take_report(edit state: State, report: Report, stamp: Stamp) {
 // A swing gate can't be shut, and a round doesn't say which way it lies, so it's left alone.
 fn round_steps(chart: Chart) -> List<Step> {
   claim are_steps_of(result, round_entries(chart.map.gates), chart)
-  claim every step in result { suits(chart.map.gates[step.gate], step.position) }
+  claim every step in result {
+    step.position == :closed and chart.map.gates[step.gate] is :plain(_)
+  }
+
+  claim every at, gate in chart.map.gates {
+    gate is :swing(_) or any step in result { step.gate == at }
+  }
 
   var steps = List<Step>()
   for at, gate in chart.map.gates {

@@ -52,7 +52,8 @@ spec fn shows_leg(shown: LegView, chart: Chart, leg: Leg) -> Bool {
 }
 
 spec fn is_report_of(report: Report, chart: Chart, leg: Leg) -> Bool {
-  are_steps_of(leg.plan.steps + leg.shut_behind, report.gates, chart)
+  report.all_shut is none
+    and are_steps_of(leg.plan.steps + leg.shut_behind, report.gates, chart)
     and report.groups.size == 1
     and chart.groups.names.get(leg.group) == some(report.groups[0].group)
     and chart.places.names.get(leg.to) == some(report.groups[0].place)

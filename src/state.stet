@@ -98,6 +98,7 @@ pub fn State.report_gates(edit self, steps: [Step], stamp: Stamp) {
   claim every at, gate in @gates {
     if any step in steps { step.gate == at } {
       gate.reported == some(stamp)
+        and any step in steps { step.gate == at and step.position == gate.position }
     } else {
       gate == (old @gates)[at]
     }
