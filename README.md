@@ -89,6 +89,21 @@ For each leg, do its `steps` and take the group along its `route`. Once they've 
 `shut_behind`, which leaves them the places in `pen`. Check the places in `sweep` for stragglers. Only
 then send its `report` to `POST /reports`, just as it stands, and begin the next leg.
 
+## Going round afterward
+
+Those legs left the top gate open, so the next one would have to sweep Top too. Once somebody has been
+round and shut the gates, one report says so:
+
+    farm /reports --json '{"all_shut": true}'
+
+`GET /gates` now shows every plain gate as `closed`, with that report's sender and time. A swing gate
+can't be shut, so the fork stays as it was last reported. If you turned one, or left a gate open on
+purpose, list it. The round comes first, then `gates`, and then `groups`:
+
+    farm /reports --json '{"all_shut": true,
+      "gates": [{"gate": "fork", "position": "left_open"}, {"gate": "top gate", "position": "open"}],
+      "groups": [{"group": "cows", "place": "Top"}]}'
+
 ## Routes
 
 Each takes a bearer token, apart from `GET /healthz`. A write may have an `idempotency-key` header, so
@@ -101,7 +116,7 @@ that it's safe to send again.
 | `DELETE /people/:id/token` | a parent | Ends their access |
 | `PUT /map` | a parent | Replaces the map, unless it has changed since `version` |
 | `GET /map` | everyone | Returns the map and its `version` |
-| `POST /reports` | everyone | Takes `gates`, in the order that they were moved, and `groups`, as they were after that |
+| `POST /reports` | everyone | Takes `all_shut` for a round, then `gates`, in the order that they were moved, and `groups`, as they were after that |
 | `GET /gates` | everyone | Gives each gate's position, and who reported it when |
 | `GET /groups` | everyone | Gives everywhere that each group could be, the gates it could pass, and its dangers |
 | `GET /plan?group=…&to=…` | everyone | Plans a move. `to` can be left out if the map has just one shed |
@@ -114,7 +129,7 @@ that it's safe to send again.
 - If some of a group are elsewhere, add their places to its report, as in `"strays": ["Lane"]`.
 - A map's `holding` lists the paddocks where a group may be put for a while, best first.
 - A map can have 300 places, 500 gates, 500 gaps and 64 groups. A report can have 500 gates, and may
-  move them again, up to 1,500 moves in all.
+  move them again, up to 1,500 moves in all. A round counts toward neither.
 
 | A plan's `outcome` | Means |
 |-|-|
@@ -142,10 +157,13 @@ Then it's `go` with `legs`, or `too_tangled`, or else `no_room`. That means that
   or every place if it hasn't been, and no animal can walk out of the places on it.
 - The rules refuse a report only for a name that isn't on the map, a position that doesn't suit its
   gate, or the same group twice, and they refuse every such report.
-- After a report, each gate is in the last position that was given for it, and the others haven't
-  moved. A group that wasn't named gains exactly the places that an animal could have walked to,
-  before, between or after those moves. One that was named has exactly the places that can be walked to
-  from where it and its strays were seen.
+- A round counts as listing each plain gate as `closed`, one by one, ahead of the report's `gates`.
+  With `all_shut` false or left out, only the `gates` count.
+- After a report, each gate is in the last position that was given for it, with that report's sender
+  and time. The others are just as they were, even a swing gate after a round. A group that wasn't
+  named loses no place, and gains exactly those that an animal could have walked to, before, between or
+  after those moves. One that was named has exactly the places that can be walked to from where it and
+  its strays were seen.
 - On a new map, in any order, a gate keeps its position if it's written just as before, and is
   otherwise unknown. A group keeps its sighting and its places, and gains just those that it can now
   walk to. If it's new or one of its places has gone, it could be anywhere.
@@ -172,9 +190,9 @@ failed would be a 500 and never be shown. It's proved that these hold of any ans
 - For `shut_first`, the `steps` are as safe as those of `go`.
 - For `legs`, take each on the farm as the earlier ones' reports leave it. Its `steps` and then its
   `shut_behind` are as safe as those of `go`, wherever the stragglers are, and its `steps` open its
-  `route`. Its `report` has those gates in order, and the group at its destination. The rules take that
-  report, and the group could then be in exactly its `pen`. Anywhere else that one of its animals could
-  have got to is in `sweep`.
+  `route`. Its `report` has those gates in order, the group at its destination, and no round. The rules
+  take that report, and the group could then be in exactly its `pen`. Anywhere else that one of its
+  animals could have got to is in `sweep`.
 - The last leg takes the group that was asked about to the place that was asked for. Each earlier one
   is for a different group, and ends where that group was seen or in a holding paddock.
 
@@ -211,6 +229,8 @@ nothing of what SQL does. Nor do they say that there's ever a plan: always answe
   if it must, and that no place too many is in `could_stray_to`.
 - That the lock works, including for reports that race with each other or with a new map, and reports
   that crash or are sent twice.
+- That nothing of a refused report is saved, including its round. That `all_shut` has to be `true` or
+  `false`, and isn't written in a leg's `report`.
 - Who counts as a parent, that the second check refuses a token that has been ended, that a token is
   shown just once and its hash never, and that a helper can't tell who else has been given one.
 - The size limits, and the largest maps. Most of their requests take under 0.4 s, and their slowest plan
