@@ -147,6 +147,9 @@ Then it's `go` with `legs`, or `too_tangled`, or else `no_room`. That means that
 
 ## What's proved, and what's only tested
 
+All of this is about the farm as it was drawn and last reported. "The rules" are the code that works out
+where animals could be.
+
 **Proved**, for any map and any reports:
 - A gate whose position is unknown lets animals through, on both sides if it's a swing gate. A swing
   gate never shuts both of its ways, and shuts exactly one if its position is known.
@@ -155,8 +158,8 @@ Then it's `go` with `legs`, or `too_tangled`, or else `no_room`. That means that
   ones that it lists, in order, and each is a paddock.
 - Each gate's position always suits its kind. A group's list always has the place where it was seen,
   or every place if it hasn't been, and no animal can walk out of the places on it.
-- The rules refuse a report only for a name that isn't on the map, a position that doesn't suit its
-  gate, or the same group twice, and they refuse every such report.
+- Once a report has been read, the rules refuse it exactly when it has a name that isn't on the map, a
+  position that doesn't suit its gate, or the same group twice.
 - A round counts as listing each plain gate as `closed`, one by one, ahead of the report's `gates`.
   With `all_shut` false or left out, only the `gates` count.
 - After a report, each gate is in the last position that was given for it, with that report's sender
@@ -171,8 +174,8 @@ Then it's `go` with `legs`, or `too_tangled`, or else `no_room`. That means that
   and whether it could reach the road.
 - A request for a plan is answered from the state that was loaded, for the group and the place that it
   names. The answer is `find_first` exactly when a group hasn't been seen, and otherwise `in_danger`
-  exactly when one is. Each names just those groups. A request for legs is answered from the same
-  things, and what's proved here of a plan's answer also holds when it passes one on.
+  exactly when one could reach the road or a group that it's kept from. Each names just those groups.
+  A request for legs is answered from the same things, and all this holds when it gives a plan's answer.
 - Reports and new maps take the farm's lock before they load it. Only they, adding a person and ending
   a token write to the database, and every route that writes needs a parent, apart from `POST /reports`.
   Every write follows the lock and then a second check of its sender's token, in the same transaction.
@@ -185,39 +188,44 @@ failed would be a 500 and never be shown. It's proved that these hold of any ans
   could end up is in `route` or `could_stray_to`.
 - For `move_first`, there's such a plan along `route` once the `groups` are off the farm, and the herd
   has been taken to any `walk_to`. `walk_route` follows the map there from where the herd was seen,
-  and has no place where a group that it's kept from could be, apart from those `groups`. It may cross
-  the road.
+  and has no place where a group that it's kept from could be, apart from those `groups`.
 - For `shut_first`, the `steps` are as safe as those of `go`.
 - For `legs`, take each on the farm as the earlier ones' reports leave it. Its `steps` and then its
   `shut_behind` are as safe as those of `go`, wherever the stragglers are, and its `steps` open its
   `route`. Its `report` has those gates in order, the group at its destination, and no round. The rules
   take that report, and the group could then be in exactly its `pen`. Anywhere else that one of its
   animals could have got to is in `sweep`.
-- The last leg takes the group that was asked about to the place that was asked for. Each earlier one
-  is for a different group, and ends where that group was seen or in a holding paddock.
+- The last leg takes the group that was asked about to the place that was asked for. No group has two
+  earlier legs, and each earlier leg ends where its group was seen or in a holding paddock.
 
-Saved rows are checked each time that they're loaded, against the third rule above. The database also
-refuses a position that doesn't suit its gate, and a group that can't be where it was seen.
+**Work by hand isn't checked for safety,** beyond that rule for `walk_route`. That goes for moving the
+`groups`, walking the herd and fetching stragglers. A walk may cross the road or pass a gate that's open
+to it, and other animals may follow through the gates that you open.
+
+Each time that the saved farm is loaded, its positions and lists are checked against the third proved
+rule. The database also refuses a position that doesn't suit its gate, and a group that can't be where
+it was seen.
 
 **Where the proofs stop.** They begin at a request that has been read and a state that has been loaded,
 and end at a new state and a reply that's yet to be written as JSON. They don't say that a report's new
 state is the one that's saved, and of the `groups` in an answer they cover only the names. They know
 nothing of what SQL does. Nor do they say that there's ever a plan: always answering `no_way`,
 `too_tangled` or an empty `shut_first` on a safe farm would satisfy them. So would always answering
-`no_room`, or giving legs that shut nothing behind and have a large `pen`.
+`no_room`, naming groups that needn't move, or giving legs that shut nothing behind and have a large `pen`.
 
 **Only tested:**
 - That a plan is found whenever there is one, unless the search says that it gave up. It's compared
   with a model that tries every order of every step, on 30,000 small farms.
-- That the search doesn't give up on an ordinary farm. It's tried on 1,000 drawn dairies of up to 120
-  paddocks and 8 groups.
-- That `no_way` is right, that `shut_first` does shut the place off, that each group that's named had to
-  move, that no step of a plan can be left out, and the order of its steps.
+- That the searches don't give up on drawn dairies whose gates are mostly plain, with up to 120 paddocks,
+  8 groups and 4 holding paddocks. Plans are tried on 1,000, and legs on 1,500. With a swing gate at
+  every paddock, both have given up on a farm of just 16 paddocks (REVIEWS.md).
+- That each group that's named has to move. If there's a `walk_to`, that's tested only for a walk to that
+  place, and a walk to another may need nobody moved (REVIEWS.md).
+- That `no_way` is right, that `shut_first` does shut the place off, that no step of a plan can be left
+  out, and the order of its steps.
 - That legs are found whenever there are any, with none needless and in the best places, and that each
   has the steps that `GET /plan` would give. They're compared with a model that tries every order of
   every leg, on about 1,700 small farms where a group is in the way.
-- That the search for legs doesn't give up on an ordinary farm. It's tried on 1,500 drawn dairies of up
-  to 120 paddocks, 8 groups and 4 holding paddocks.
 - That `shut_behind` leaves no plain gate to get out by and no safe turn that would make the pen smaller,
   and has no needless step. That `sweep` has no place too many, and that it and `pen` are in order.
 - That `GET /moves` passes on a plan's answer unchanged, and just when it should, and whom `no_room`
