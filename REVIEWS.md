@@ -84,3 +84,75 @@ Each of these was seen, and NOTES.md or README.md allows it, but it could hurt.
 - Eleven callers at once, with 2,200 new maps, rounds and reads between them. None failed, apart from
   the 409s for a stale map.
 - 300 places, 500 gates and 64 groups, with a round and 1,500 moves. Each timed request took under 0.2 s.
+
+## 2027-01-09, at 752095e
+
+Two more bugs, both in `GET /moves`. This review looked where the last didn't, chiefly at `no_room` and
+at long `holding` lists. The code hasn't changed since then, so that review's three bugs are still open.
+
+### Bugs, worst first
+
+**1. We're told `no_room` when there are legs.** The places, in order, are Top, Lane, Shed, Pen, Orchard,
+Spare and Back. `holding` is Spare. The cows were seen in Top and the bull in Pen. The gates, in order, are:
+- the plain gates (Top, Lane) and (Lane, Shed), both `closed`;
+- a swing gate with the left (Pen, Lane) and the right (Pen, Orchard), which is `left_open`;
+- a swing gate with the left (Spare, Lane) and the right (Spare, Back), which is `right_open`.
+
+`GET /moves?group=cows` should give two legs. The first takes the bull to Spare and swings its gate back
+behind him, so that he has Spare and Back, and the second brings the cows. The program gives just those
+if the two swing gates are listed the other way round. Their reports, sent to the map as it's listed
+above, leave nobody in danger and the cows in Shed. NOTES.md says that "`no_room` means that there are
+none, and not that we gave up".
+
+It said `no_room`: "There's nowhere to shut bull in that clears the way".
+
+A smaller farm gets the same answer. Leave out Spare, Back and their gate,
+and let `holding` be Pen. Swinging the bull's gate to Orchard clears the way: report that, with him in
+Pen, and the cows get `go`. Here NOTES.md's rule for `shut_behind` rules out the turn, since Pen and
+Orchard are no smaller than Pen and Lane. So the owner should say whether that rule is meant to cost us
+the morning's legs.
+
+**2. Listing more holding paddocks turns `go` into `too_tangled`.** Every gate is plain and `closed`.
+- Gates join Top, P1, P2, P3, P4, Lane and Shed in a row, and join Lane to each of H1 to H20.
+- The cows were seen in Top, and the bull, the heifers, the calves and the steers in P1 to P4, one in each.
+- `holding` is H1 to H20, which are all empty.
+
+`GET /moves?group=cows` should give five legs, which put those four groups in H1 to H4 and then bring the
+cows. It gives those on the same farm with only H1 to H4, and still says `go` with up to H19. More spare
+paddocks can't make the job harder for us. Nothing limits `holding`, it's natural to list every empty
+paddock, and `no_room` itself tells us to list more.
+
+It said `too_tangled` in 0.2 s, and "Ask for a nearer place", with no word of the groups or of `holding`.
+With five groups in the row, 11 holding paddocks are enough for that, and with six, 7 are.
+
+### For the owner to decide
+
+Each of these was seen, and NOTES.md or README.md allows it or doesn't say, but it could hurt.
+- **Shutting behind can let the bull out.** A swing gate has the left (Lane, Shed) and the right
+  (Pen, Lane2), and is `left_open`, with the bull in Pen. The cows' leg turns it to shut them in Shed,
+  which gives him Lane2. The step says that Pen opens to Lane2, but nothing mentions the bull.
+- **Nobody is told to look for a group that runs with the herd.** With the calves in the cows' paddock,
+  and allowed to mix, the cows' leg doesn't mention them. Afterward they could be in Top, Lane or Shed.
+- **Two groups that run together can't be put in one holding paddock.** With the heifers and the calves
+  in Lane, allowed to mix, and one empty holding paddock beside it, we get `no_room`. Report both there,
+  and the cows get `go`. Given two holding paddocks, the legs split them up.
+- **A mistyped `to` plans a move to the shed.** `&too=Far`, `&To=Far` and `&to=` all get `go`, with a
+  route to Shed. A mistyped field in a body gets a 400.
+- **`GET /people` doesn't show whose access has been ended,** so a parent can't check who can sign in.
+
+### What was tried, on the running service
+
+- 37,664 small drawn farms, with swing gates, gaps, strays and groups that may mix. For each of the 3,580
+  that got `no_room`, I tried every order of the service's own single legs, and none cleared the way. I
+  then asked again with the map shuffled twice, and five got `go`, which led to bug 1.
+- On those farms, doing what we're told and asking again, where no other group was named. All 1,547 walks
+  by hand led to `go`, and all 206 lists of `shut_first` steps led to `move_first`.
+- 12,246 grids of up to 100 fields with no swing gates, up to 12 groups and up to every field in
+  `holding`. `GET /plan` never gave up. `GET /moves` did on 155, all with more than 8 groups or more than
+  4 holding paddocks. Its slowest answer took 2.3 s.
+- Two servers on one database, with eight callers who sent about 17,000 reports and retried by key.
+  Every second, one server was killed or the database's connections were cut. Each report that was read
+  back after its 204 was there whole.
+- The farm's lock held for 20 s, and reports during twelve callers' longest searches. All were saved.
+- One idempotency key used by two people, with two bodies, and after a token had been ended. Odd queries,
+  bodies, ids and versions. Nothing got a 500.
