@@ -1,10 +1,7 @@
 # Notes
 
 ## Open questions
-- **What does a round do to a swing gate?** The ticket says that everything has been shut, but a swing
-  gate can't be (rule 3), and that rule comes first. So a round shuts just the plain gates. A swing gate
-  keeps its position, its sender and its time, and an unknown one stays unknown. Whoever turns one on
-  the way round has to list it in `gates`. The alternative is for a round to make each one unknown.
+None.
 
 ## What must always hold
 1. After every single step of a plan, no group can reach the road.
@@ -42,6 +39,8 @@
   toward its 1,500 entries. A leg of more than 1,500 steps gets `too_tangled`.
 - A round shuts every plain gate on the map that's there when it arrives, and gives each the report's
   sender and time, even if it was closed already. It comes before `gates`, and counts toward neither limit.
+- A round leaves a swing gate alone. It keeps its position, its sender and its time, and an unknown one
+  stays unknown. Whoever turns one on the way round has to list it in `gates`.
 - `all_shut` is `true`, `false` or left out. Anything else is refused, including `null`.
 - Reports count in the order that they arrive. A swing gate moves in an instant.
 - A group that has never been seen could be anywhere, and there's no plan for anybody until it's found.
