@@ -1098,6 +1098,101 @@ test "whatever fails, a round is saved with the rest of its report or not at all
   })
 }
 
+// ## Advice on farms of other shapes
+
+// Runs a scene on a farm that's drawn in words. Each of `ways` is a gap such as "Lane-Road", a
+// plain gate such as "top:Top-Lane:closed", or a swing gate such as
+// "pen:Pen-Lane/Pen-Orchard:left_open". Each of `groups` is such as "cows:Top".
+fn on_farm(places: Str, ways: Str, groups: Str, holding: Str, scene: fn(TestClient)) {
+  var map = model.Drawing { holding: holding.words().map(name => copy name) }
+  var report = model.Report {}
+  map.places = places.words().map(name => model.Place { name, kind: kind_of(name) })
+  for way in ways.words() {
+    [name, ends, position] = way.split(':').list() else {
+      map.gaps.push(halves(way, '-'))
+      continue
+    }
+
+    (left, right) = ends.cut('/')
+    map.gates.push(
+      if right is some(other) {
+        model.Gate { name, kind: "swing", left: halves(left, '-'), right: halves(other, '-') }
+      } else {
+        model.Gate { name, kind: "plain", between: halves(left, '-') }
+      }
+    )
+    report.gates.push(model.GateReport { gate: name, position })
+  }
+
+  for (group, place) in groups.words().map(word => halves(word, ':')) {
+    map.groups.push(group)
+    report.groups.push(model.GroupReport { group, place })
+  }
+
+  with_server(() => {
+    expect draw(admin(), json.encode(map)).status() == 200
+    expect admin().post("/reports", json.encode(report)).status() == 204
+    scene(admin())
+  })
+}
+
+fn halves(word: Str, mark: u8) -> (Text, Text) {
+  [first, second] = word.split(mark).list() else panic("it has two halves")
+  (copy first, copy second)
+}
+
+fn kind_of(place: Str) -> Text {
+  if place is "Shed" | "Road" { return place.lower_ascii() }
+  if place.starts_with("Lane") or place is "Race" | "Yard" { "lane" } else { "paddock" }
+}
+
+// The answer that `GET /plan` and `GET /moves` both give when the cows have to be taken by hand.
+fn walk_for_cows(client: TestClient) -> Reply {
+  answer = client.get("/plan?group=cows")
+  expect answer.text_at("outcome") == "move_first"
+  expect client.get("/moves?group=cows").body == answer.body
+  answer
+}
+
+test "a walk by hand warns of each place on it that could be open to the road" {
+  ways = "top:Top-Lane:closed road:Lane-Road:open race:Lane-Race:closed yard:Race-Yard/Yard-Shed:right_open"
+  on_farm("Top Lane Race Yard Shed Road", ways, "cows:Top", "", ann => {
+    walking = "Take cows to Yard by hand through Lane and Race, since no setting of the gates is "
+      + "safe for the whole way. Then report where the animals are, and ask again."
+    for (road, race, exposed, warning) in [
+      (
+        "open",
+        "closed",
+        "Lane",
+        "Lane could be open to the road, so shut it off or post somebody there before you start. ",
+      ),
+      (
+        "unknown",
+        "open",
+        "Lane Race",
+        "Lane and Race could be open to the road, so shut them off or post somebody there before you start. ",
+      ),
+      ("closed", "open", "", ""),
+    ] {
+      _ = report_gate(ann, "road", road)
+      _ = report_gate(ann, "race", race)
+      answer = walk_for_cows(ann)
+      expect texts(answer, "walk_route") == ["Top", "Lane", "Race", "Yard"]
+      expect answer.text_at("say") == warning + walking
+      expect texts(answer, "open_to_road").join(" ") == exposed
+    }
+  })
+}
+
+test "a walk over the road warns of a gap beside it, and not of the road itself" {
+  ways = "top:Top-Lane:closed shed:Road-Shed:closed Lane-Road"
+  on_farm("Top Lane Road Shed", ways, "cows:Top", "", ann => {
+    answer = walk_for_cows(ann)
+    expect texts(answer, "walk_route") == ["Top", "Lane", "Road", "Shed"]
+    expect texts(answer, "open_to_road") == ["Lane"]
+  })
+}
+
 // ## Against a model
 
 // Makes one drawn change, in both the service and the model.
