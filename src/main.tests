@@ -1237,6 +1237,7 @@ data ShownPlan is Json {
   groups: List<model.ShownGroup> = [],
   walk_to: Text? = none,
   walk_route: List<Text> = [],
+  open_to_road: List<Text>? = none,
 }
 
 // Asks for a plan and judges the answer by the model. Returns the outcome.
@@ -1261,6 +1262,12 @@ fn expect_right_answer(client: TestClient, expected: Model, group: Str, to: Str)
   } else {
     expect_right_obstacles(answer, expected, group, to)
   }
+
+  exposed = answer.walk_route.filter(place => expected.is_open_to_road(place))
+  expect answer.open_to_road == answer.walk_to.map(_ => copy exposed)
+  (warning, rest) = reply.text_at("say").cut_text(" could be open to the road, so shut ")
+  expect (rest is none) == exposed.is_empty() and exposed.all(place => warning.contains(place))
+  if not exposed.is_empty() { return "open_to_road" }
 
   if answer.walk_to is none { answer.outcome } else { "walk_to" }
 }
@@ -1359,7 +1366,8 @@ test "the service agrees with the model through a long season, which has every o
   set_time_limit(5m)
   outcomes = compare_with_model(1, 300)
   for outcome in [
-    "go", "move_first", "walk_to", "shut_first", "in_danger", "find_first", "no_way", "refused",
+    "go", "move_first", "walk_to", "open_to_road", "shut_first", "in_danger", "find_first",
+    "no_way", "refused",
   ] {
     expect (outcomes.get(outcome) else 0) >= 10
   }

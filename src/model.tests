@@ -291,6 +291,10 @@ pub fn Model.ways_by_hand(self, group: Str, to: Str) -> List<Way> {
   )
 }
 
+pub fn Model.is_open_to_road(self, place: Str) -> Bool {
+  not @has_road([place]) and @has_road(@map.reached([place], @open_ways()))
+}
+
 pub fn Model.can_walk(self, group: Str, to: Str) -> Bool {
   @map.reached([@seen_in(group)], @ways_by_hand(group, to)).has(to)
 }

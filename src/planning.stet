@@ -11,7 +11,7 @@ import ./farm_map { Chart, Pair, invalid }
 import ./names { Name }
 import ./plan { Errand, Plan, can_be_done_safely, could_be, keeps_promises }
 import ./records
-import ./roaming { covers, is_in }
+import ./roaming { covers, is_in, is_spread_of, is_walk }
 import ./safety { is_clear }
 import ./state { State, positions_of }
 import ./views { GroupView }
@@ -33,6 +33,7 @@ pub data MoveFirst {
   groups: List<GroupView>,
   walk_to: Text?,
   walk_route: List<Text>,
+  open_to_road: List<Text>? = none,  // for a walk, its places that an animal could get to the road from
   route: List<Text>,
 }
 
@@ -101,6 +102,31 @@ spec fn shows_obstacles(shown: MoveFirst, chart: Chart, obstacles: Obstacles) ->
     and shown.walk_to == shown.walk_route.last()
 }
 
+// If an animal could stray from a place on the walk to the road, we're told of that place.
+spec fn hides_no_way_to_road(shown: MoveFirst, chart: Chart, errand: Errand) -> Bool {
+  every straying: [Int], name: Text {
+    if shown.walk_route.has(name)
+        and is_walk(errand.farm, errand.positions, straying)
+        and chart.places.names.get(straying[0]) == some(name)
+        and not is_in(errand.farm.is_road, straying[0])
+        and is_in(errand.farm.is_road, straying[straying.size - 1]) {
+      shown.open_to_road is some(warned) and warned.has(name)
+    }
+  }
+}
+
+// A walk's warning has just its places that are joined to a road, in order and apart from roads.
+spec fn warns_exactly(shown: MoveFirst, chart: Chart, errand: Errand, walk: [Size]) -> Bool {
+  warned = shown.open_to_road else return walk.size == 0
+  any joined: [Bool] {
+    is_spread_of(joined, errand.farm, errand.positions, errand.farm.is_road) and are_names_of(
+      warned,
+      walk.filter(place => is_in(joined, place) and not is_in(errand.farm.is_road, place)),
+      chart.places.names,
+    )
+  }
+}
+
 spec fn is_named(trouble: Trouble, name: Str) -> Bool {
   any view in trouble.groups { view.name == name }
 }
@@ -134,6 +160,8 @@ pub spec fn is_right(answer: Answer, state: State, group: Size, to: Size) -> Boo
       is_errand_of(errand, state, group, to)
         and would_leave_a_plan(errand, obstacles)
         and shows_obstacles(shown, chart, obstacles)
+        and warns_exactly(shown, chart, errand, obstacles.walk)
+        and hides_no_way_to_road(shown, chart, errand)
     }
     :shut_first(shown) => any errand: Errand, steps: [Step] {
       is_errand_of(errand, state, group, to)
@@ -300,6 +328,8 @@ fn in_danger(state: State, groups: [Size]) -> Trouble {
 
 fn move_first(state: State, errand: Errand, obstacles: Obstacles) -> MoveFirst {
   claim shows_obstacles(result, state.chart, obstacles)
+  claim warns_exactly(result, state.chart, errand, obstacles.walk)
+  claim hides_no_way_to_road(result, state.chart, errand)
 
   chart = state.chart
   route = obstacles.plan.route.map(place => chart.place_name(place))
