@@ -21,6 +21,7 @@ None.
 12. A round (`all_shut`) does just what listing the gates that it shut, one by one, would have done.
 13. If any part of a report is refused, its round isn't saved either.
 14. A report with no round means just what it did before there were rounds.
+15. We're never sent by hand through a place that could be open to the road without being told so.
 
 ## Other rules
 - Shutting a gate doesn't bring animals back. A group could be anywhere that it has been able to reach
@@ -55,6 +56,7 @@ None.
 - `move_first` doesn't say where to put a group, or which gates to open along `walk_route`.
 - `walk_to` is the first place on the shortest way from which the gates can do the rest. `walk_route`
   takes to the road only if the map has no other way there, even if that means moving a group.
+- `open_to_road` is left out unless there's a `walk_to`. It changes neither the outcome nor the walk.
 - Asking for a plan or for legs changes nothing, and neither is updated if somebody then reports a gate.
 - A map's `holding` lists only paddocks, each once. Changing it loses no position or sighting.
 - A leg has the steps and the route that `GET /plan` would give once the earlier legs had been reported.

@@ -134,7 +134,7 @@ that it's safe to send again.
 | A plan's `outcome` | Means |
 |-|-|
 | `go` | Do the `steps` in order. Afterward, look for stragglers in `could_stray_to` |
-| `move_first` | The `groups` have to be moved before `route` can be opened. If there's a `walk_to`, the herd itself has to be taken that far by hand along `walk_route`, as when it has to cross the road |
+| `move_first` | The `groups` have to be moved before `route` can be opened. If there's a `walk_to`, the herd itself has to be taken that far by hand along `walk_route`, as when it has to cross the road. `open_to_road` then has the places on that walk from which an animal could get to the road as the gates stand, so shut them off or post somebody there first |
 | `shut_first` | The herd has to be taken by hand, but the place may be open to the road. Do the `steps` and ask again. If there are `groups` instead, move them first |
 | `in_danger` | The `groups` could reach the road or each other already |
 | `find_first` | Nobody has reported where the `groups` are |
@@ -188,7 +188,9 @@ failed would be a 500 and never be shown. It's proved that these hold of any ans
   could end up is in `route` or `could_stray_to`.
 - For `move_first`, there's such a plan along `route` once the `groups` are off the farm, and the herd
   has been taken to any `walk_to`. `walk_route` follows the map there from where the herd was seen,
-  and has no place where a group that it's kept from could be, apart from those `groups`.
+  and has no place where a group that it's kept from could be, apart from those `groups`. Its
+  `open_to_road` has exactly the places on it, in order and apart from roads, from which an animal could
+  get to the road as the gates stand.
 - For `shut_first`, the `steps` are as safe as those of `go`.
 - For `legs`, take each on the farm as the earlier ones' reports leave it. Its `steps` and then its
   `shut_behind` are as safe as those of `go`, wherever the stragglers are, and its `steps` open its
@@ -198,9 +200,10 @@ failed would be a 500 and never be shown. It's proved that these hold of any ans
 - The last leg takes the group that was asked about to the place that was asked for. No group has two
   earlier legs, and each earlier leg ends where its group was seen or in a holding paddock.
 
-**Work by hand isn't checked for safety,** beyond that rule for `walk_route`. That goes for moving the
-`groups`, walking the herd and fetching stragglers. A walk may cross the road or pass a gate that's open
-to it, and other animals may follow through the gates that you open.
+**Work by hand isn't checked for safety,** beyond those rules for `walk_route`. That goes for moving the
+`groups`, walking the herd and fetching stragglers. A walk may cross the road, and other animals may
+follow through the gates that you open. `open_to_road` doesn't allow for the gates that you move on the
+way, and a swing gate may open to the road as you turn it.
 
 Each time that the saved farm is loaded, its positions and lists are checked against the third proved
 rule. The database also refuses a position that doesn't suit its gate, and a group that can't be where

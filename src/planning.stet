@@ -28,12 +28,13 @@ pub data Go { say: Text, steps: List<StepView>, route: List<Text>, could_stray_t
 pub data Trouble { say: Text, groups: List<GroupView> }
 
 // `walk_route` is the way to take the herd to `walk_to` by hand, and is empty if there's no need.
+// If there's a walk, `open_to_road` has its places from which an animal could get to the road.
 pub data MoveFirst {
   say: Text,
   groups: List<GroupView>,
   walk_to: Text?,
   walk_route: List<Text>,
-  open_to_road: List<Text>? = none,  // for a walk, its places that an animal could get to the road from
+  open_to_road: List<Text>?,
   route: List<Text>,
 }
 
@@ -102,14 +103,20 @@ spec fn shows_obstacles(shown: MoveFirst, chart: Chart, obstacles: Obstacles) ->
     and shown.walk_to == shown.walk_route.last()
 }
 
+// `straying` takes an animal from this place, which isn't a road, to one that is.
+spec fn strays_to_road(errand: Errand, straying: [Int], place: Int) -> Bool {
+  is_walk(errand.farm, errand.positions, straying)
+    and straying[0] == place
+    and not is_in(errand.farm.is_road, place)
+    and is_in(errand.farm.is_road, straying[straying.size - 1])
+}
+
 // If an animal could stray from a place on the walk to the road, we're told of that place.
 spec fn hides_no_way_to_road(shown: MoveFirst, chart: Chart, errand: Errand) -> Bool {
-  every straying: [Int], name: Text {
-    if shown.walk_route.has(name)
-        and is_walk(errand.farm, errand.positions, straying)
-        and chart.places.names.get(straying[0]) == some(name)
-        and not is_in(errand.farm.is_road, straying[0])
-        and is_in(errand.farm.is_road, straying[straying.size - 1]) {
+  every straying: [Int], place: Size {
+    if chart.places.names.get(place) is some(name)
+        and shown.walk_route.has(name)
+        and strays_to_road(errand, straying, place) {
       shown.open_to_road is some(warned) and warned.has(name)
     }
   }
@@ -119,11 +126,12 @@ spec fn hides_no_way_to_road(shown: MoveFirst, chart: Chart, errand: Errand) -> 
 spec fn warns_exactly(shown: MoveFirst, chart: Chart, errand: Errand, walk: [Size]) -> Bool {
   warned = shown.open_to_road else return walk.size == 0
   any joined: [Bool] {
-    is_spread_of(joined, errand.farm, errand.positions, errand.farm.is_road) and are_names_of(
-      warned,
-      walk.filter(place => is_in(joined, place) and not is_in(errand.farm.is_road, place)),
-      chart.places.names,
-    )
+    is_spread_of(joined, errand.farm, errand.positions, errand.farm.is_road)
+      and are_names_of(
+        warned,
+        walk.filter(place => is_in(joined, place) and not is_in(errand.farm.is_road, place)),
+        chart.places.names,
+      )
   }
 }
 
@@ -343,6 +351,14 @@ fn move_first(state: State, errand: Errand, obstacles: Obstacles) -> MoveFirst {
     )
   }
 
+  exposed = open_to_road(errand, obstacles.walk).map(place => chart.place_name(place))
+  if not exposed.is_empty() {
+    them = if exposed.size == 1 { "it" } else { "them" }
+    say.add(
+      "{listed(exposed)} could be open to the road, so shut {them} off or post somebody there before you start. "
+    )
+  }
+
   if walk_route.last() is some(place) {
     via = if walk_route.size > 2 {
       " through {listed(walk_route[1..walk_route.size - 1])}"
@@ -360,9 +376,28 @@ fn move_first(state: State, errand: Errand, obstacles: Obstacles) -> MoveFirst {
     say,
     groups: views_of(state, obstacles.groups),
     walk_to: copy walk_route.last(),
+    open_to_road: if walk_route.is_empty() { none } else { exposed },
     walk_route,
     route,
   }
+}
+
+// Animals take every way in both directions, so they can get to the road from wherever they could
+// get to from it.
+fn open_to_road(errand: Errand, walk: [Size]) -> List<Size> {
+  claim every straying: [Int], place: Size {
+    if walk.has(place) and strays_to_road(errand, straying, place) { result.has(place) }
+  }
+
+  var joined = copy errand.farm.is_road
+  roaming.spread(errand.farm, errand.positions, edit joined)
+  prove every straying: [Int], place: Size {
+    if strays_to_road(errand, straying, place) { is_in(joined, place) }
+  } by {
+    roaming.no_walk_enters(errand.farm, errand.positions, joined, straying)
+  }
+
+  walk.filter(place => joined[place] and not errand.farm.is_road[place])
 }
 
 fn shut_first(state: State, errand: Errand, shut_off: ShutOff) -> ShutFirst {

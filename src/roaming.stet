@@ -104,6 +104,16 @@ pub proof fn no_walk_leaves(farm: Farm, positions: [Position], range: [Bool], wa
   }
 }
 
+pub proof fn no_walk_enters(farm: Farm, positions: [Position], range: [Bool], walk: [Int]) {
+  require is_fenced(farm, positions, range), is_walk(farm, positions, walk)
+
+  claim if is_in(range, walk[walk.size - 1]) { is_in(range, walk[0]) }
+
+  if walk.size > 1 {
+    no_walk_enters(farm, positions, range, walk[..walk.size - 1])
+  }
+}
+
 // The range has every place that an animal could reach by the end of these steps.
 pub spec fn covers(
   range: [Bool],
