@@ -1193,6 +1193,48 @@ test "a walk over the road warns of a gap beside it, and not of the road itself"
   })
 }
 
+const pen_gate: Text = "pen:Pen-Lane/Pen-Orchard:left_open"
+const down_the_lane: Text = "top:Top-Lane:closed yard:Lane-Shed:closed"
+
+test "the bull is shut in beside the lane, whichever swing gate is listed first" {
+  spare_gate = "spare:Spare-Lane/Spare-Back:right_open"
+  swings = each("{pen_gate} {spare_gate}", "{spare_gate} {pen_gate}")
+  places = "Top Lane Shed Pen Orchard Spare Back"
+  on_farm(places, "{down_the_lane} {swings}", "cows:Top bull:Lane", "Spare", ann => {
+    expect legs_in(ann.get("/moves?group=cows")) == [
+      "bull | spare:left_open | Lane Spare | spare:right_open | Spare Back | Lane Pen",
+      "cows | yard:open top:open | Top Lane Shed | yard:closed | Shed | Top Lane Pen",
+    ]
+
+    _ = report_group(ann, "bull", "Pen")
+    expect legs_in(ann.get("/moves?group=cows")).size == 2
+  })
+}
+
+test "the bull's own gate is swung to shut him off from the lane, though his pen is no smaller" {
+  on_farm(
+    "Top Lane Shed Pen Orchard",
+    "{down_the_lane} {pen_gate}",
+    "cows:Top bull:Pen",
+    "",
+    ann => {
+      expect legs_in(ann.get("/moves?group=cows")) == [
+        "bull |  | Pen | pen:right_open | Pen Orchard | Lane",
+        "cows | yard:open top:open | Top Lane Shed | yard:closed | Shed | Top Lane",
+      ]
+    },
+  )
+}
+
+test "there's no room if swinging the bull's gate would let him onto the road" {
+  ways = "{down_the_lane} {pen_gate} Orchard-Road"
+  on_farm("Top Lane Shed Pen Orchard Road", ways, "cows:Top bull:Pen", "", ann => {
+    answer = ann.get("/moves?group=cows")
+    expect answer.text_at("outcome") == "no_room"
+    expect answer.int_at("groups.size") == 1 and answer.text_at("groups.0.name") == "bull"
+  })
+}
+
 // ## Against a model
 
 // Makes one drawn change, in both the service and the model.
