@@ -2,6 +2,7 @@ import random
 import ./advice { advise }
 import ./budget { TooTangled }
 import ./dairy { random_morning }
+import ./farm { Farm, Step }
 import ./plan { Errand }
 import ./roaming { range_after }
 import ./sketch { place, places, random_sketch, range_of, sketch }
@@ -79,24 +80,63 @@ test "however early the search gives up, it never says that there are no legs" {
 // ## A slow model
 // It tries every order of every leg. It asks `advise` for each, as `GET /plan` does.
 
-fn Job.after(self, move: Move) -> (Leg, Job)? {
-  errand = Errand { ..@errand, group: move.group, from: @seen_in[move.group], to: move.to }
-  :go(plan) = advise(errand) else return none
-  var budget = Budget {}, next = copy self
-  leg = Leg.along(errand, plan, edit budget)
+fn Job.errand_of(self, move: Move) -> Errand {
+  Errand { ..@errand, group: move.group, from: @seen_in[move.group], to: move.to }
+}
+
+fn Job.usual_leg(self, move: Move) -> Leg? {
+  :go(plan) = advise(@errand_of(move)) else return none
+  var budget = Budget {}
+  Leg.along(@errand_of(move), plan, edit budget)
+}
+
+fn Job.after(self, leg: Leg) -> Job {
+  var next = copy self
   for edit range in next.errand.ranges {
-    range = range_after(errand.farm, errand.positions, range, leg.all_steps())
+    range = range_after(@errand.farm, @errand.positions, range, leg.all_steps())
   }
 
   for step in leg.all_steps() { next.errand.positions[step.gate] = step.position }
-  next.errand.ranges[move.group] = range_of(errand.farm, next.errand.positions, [move.to])
-  next.seen_in[move.group] = move.to
-  (leg, next)
+  next.errand.ranges[leg.group] = range_of(@errand.farm, next.errand.positions, [leg.to])
+  next.seen_in[leg.group] = leg.to
+  next
+}
+
+// The leg's pen if every plain gate were shut, and the steps that would have to be added for that.
+fn Job.pen_of(self, leg: Leg) -> (List<Bool>, List<Step>) {
+  (farm, positions) = (@errand.farm, @after(leg).errand.positions)
+  no_plain = Farm { ..farm, openings: farm.openings.filter(way => way.barrier is not :plain(_)) }
+  pen = range_of(no_plain, positions, [leg.to])
+  shuts = farm.openings.filter_map(way => {
+    :plain(gate) = way.barrier else return none
+    if pen[way.a] == pen[way.b] or positions[gate] == :closed { return none }
+    Step { gate, position: :closed }
+  })
+
+  (pen, shuts)
+}
+
+fn Job.pen_size(self, leg: Leg) -> Int { @pen_of(leg).0.count(is_here => is_here) }
+
+fn Job.shuts_in_safely(self, leg: Leg) -> Bool {
+  leg.is_sound(@errand_of(leg.move())) and @pen_of(leg).1.is_empty()
+}
+
+// The leg with each safe turn of any one swing gate added to its `shut_behind`.
+fn Job.with_each_turn(self, leg: Leg) -> List<Leg> {
+  @errand.farm.openings
+    .filter(way => way.barrier is :left(_) | :right(_))
+    .filter_map(way => way.barrier.opened_by())
+    .map(turn => {
+      (_, shuts) = @pen_of(Leg { ..leg, shut_behind: leg.shut_behind + [turn] })
+      Leg { ..leg, shut_behind: leg.shut_behind + shuts + [turn] }
+    })
+    .filter(other => @shuts_in_safely(other) and @after(other) != @after(leg))
 }
 
 // The earlier moves of each morning that works, apart from those that go on once the way is clear.
-fn mornings(job: Job, done: [Move]) -> List<List<Move>> {
-  if job.after(Move { group: job.errand.group, to: job.errand.to }) is not none {
+fn mornings(job: Job, done: [Move], may_turn: Bool) -> List<List<Move>> {
+  if job.usual_leg(Move { group: job.errand.group, to: job.errand.to }) is not none {
     return [copy done]
   }
 
@@ -104,12 +144,53 @@ fn mornings(job: Job, done: [Move]) -> List<List<Move>> {
   for group, seen_in in job.seen_in {
     if done.any(move => move.group == group) { continue }
     for to in [seen_in] + job.holding.filter(paddock => paddock != seen_in) {
-      (_, next) = job.after(Move { group, to }) else continue
-      found.append(mornings(next, done + [Move { group, to }]))
+      usual = job.usual_leg(Move { group, to }) else continue
+      for leg in [copy usual] + if may_turn { job.with_each_turn(usual) } else { [] } {
+        found.append(mornings(job.after(leg), done + [leg.move()], may_turn))
+      }
     }
   }
 
   found
+}
+
+// Whether these legs bring the herd, if each takes the steps that `GET /plan` then gives for it.
+fn still_work(take job: Job, legs: [Leg]) -> Bool {
+  for leg in legs[..legs.size - 1] {
+    usual = job.usual_leg(leg.move()) else return false
+    replanned = Leg { ..usual, shut_behind: leg.shut_behind }
+    if not job.shuts_in_safely(replanned) { return false }
+    job = job.after(replanned)
+  }
+
+  job.usual_leg(legs[legs.size - 1].move()) is not none
+}
+
+// Judges legs that turn a gate to clear the way.
+fn expect_right_turns(seed: Int, take job: Job, legs: [Leg]) {
+  for at, leg in legs[..legs.size - 1] {
+    expect job.usual_leg(leg.move())?.plan == leg.plan and job.shuts_in_safely(leg)
+    expect (seed, still_work(job, legs[at + 1..])) == (seed, false)
+
+    var free_count = 0
+    for i, step in leg.shut_behind {
+      before = Leg { ..leg, shut_behind: leg.shut_behind[..i] }
+      after = Leg { ..leg, shut_behind: leg.shut_behind[..i + 1] }
+      if step.position != :closed and job.pen_size(after) >= job.pen_size(before) {
+        free_count += 1
+      }
+
+      fewer = Leg { ..leg, shut_behind: before.shut_behind + leg.shut_behind[i + 1..] }
+      is_needless =
+        job.pen_size(fewer) <= job.pen_size(leg) and still_work(job, [fewer] + legs[at + 1..])
+      expect (seed, is_needless) == (seed, false)
+    }
+
+    expect (seed, free_count <= 1) == (seed, true)
+    job = job.after(leg)
+  }
+
+  expect job.usual_leg(Move { group: job.errand.group, to: job.errand.to }) == legs.last()
 }
 
 fn demerits(job: Job, moves: [Move]) -> (Int, Int, Int) {
@@ -125,22 +206,31 @@ fn needs_clearing(job: Job) -> Bool {
   advise(job.errand) is :move_first(found) and found.walk_to() is none
 }
 
-// Returns how many earlier legs there were, or 0 if none would do.
+const turned = 5
+
+// Returns how many earlier legs there were, or 0 if none would do. Those that need a turn to clear
+// the way count as `turned`.
 fn compare_with_model(seed: Int, job: Job) -> Int {
-  all = mornings(job, [])
-  legs = legs_for(job) else {
-    expect (seed, all) == (seed, [])
-    return 0
+  all = mornings(job, [], may_turn: false)
+  if all.is_empty() {
+    found = legs_for(job) else {
+      expect (seed, mornings(job, [], may_turn: true)) == (seed, [])
+      return 0
+    }
+
+    expect job.allows(found)
+    expect_right_turns(seed, job, found)
+    return turned
   }
 
+  legs = legs_for(job) else panic("the model has legs for seed {seed}")
   var now = copy job
   for leg in legs {
-    (expected, next) = now.after(Move { group: leg.group, to: leg.to }) else panic("it has no plan")
-    expect (seed, leg) == (seed, expected)
-    now = next
+    expect (seed, now.usual_leg(leg.move())) == (seed, some(leg))
+    now = now.after(leg)
   }
 
-  moves = legs.map(leg => Move { group: leg.group, to: leg.to })
+  moves = legs.map(leg => leg.move())
   expect moves.last() == Move { group: job.errand.group, to: job.errand.to }
   chosen = moves[..moves.size - 1]
   expect all.has(chosen)
@@ -150,7 +240,7 @@ fn compare_with_model(seed: Int, job: Job) -> Int {
 
 test "on small, tangled farms, the best legs are found exactly when the slow model has any" {
   set_time_limit(5m)
-  var counts = [0; 4]
+  var counts = [0; 6]
   for seed in 0..100_000 {
     var rng = random.new(seed + 1)
     errand = random_sketch(seed, 5 + seed % 8)
@@ -160,11 +250,12 @@ test "on small, tangled farms, the best legs are found exactly when the slow mod
   }
 
   expect counts[0] > 500 and counts[1] > 500 and counts[2] > 50 and counts[3] > 5
+  expect counts[turned] > 50
 }
 
 test "on small dairies, the best legs are found exactly when the slow model has any" {
   set_time_limit(5m)
-  var counts = [0; 5]
+  var counts = [0; 6]
   for seed in 0..1_000 {
     job = random_morning(seed, 3 + seed % 3, 4)
     if job.seen_in.size == 4 and needs_clearing(job) { counts[compare_with_model(seed, job)] += 1 }

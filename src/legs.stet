@@ -30,6 +30,8 @@ pub fn Leg.along(errand: Errand, take plan: Plan, edit budget: Budget) -> Leg {
   Leg { group: errand.group, to: errand.to, plan, shut_behind }
 }
 
+pub fn Leg.move(self) -> Move { Move { group: @group, to: @to } }
+
 pub fn Leg.all_steps(self) -> List<Step> { @plan.steps + @shut_behind }
 
 // ## What legs promise
