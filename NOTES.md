@@ -1,7 +1,12 @@
 # Notes
 
 ## Open questions
-None.
+- **May a leg turn a swing gate that's nowhere near its pen?** The ticket speaks of the bull's own gate,
+  but its rule doesn't say which. Such a turn now and then helps a later leg, but a large farm has far
+  too many to try. So rule 17 covers the turns of a group's own gates, meaning those that are open
+  within its pen, that keep some animal out of some place. We then look for others for a short while, and
+  give those legs if we find them. The alternative is `too_tangled` whenever that last look is cut
+  short, which would replace `no_room` on about one drawn dairy in 1,000.
 
 ## What must always hold
 1. After every single step of a plan, no group can reach the road.
@@ -22,6 +27,8 @@ None.
 13. If any part of a report is refused, its round isn't saved either.
 14. A report with no round means just what it did before there were rounds.
 15. We're never sent by hand through a place that could be open to the road without being told so.
+16. A turn that's made to clear the way is as safe as every other step, wherever the stragglers are.
+17. `no_room` means that there are no legs, and not that some were missed.
 
 ## Other rules
 - Shutting a gate doesn't bring animals back. A group could be anywhere that it has been able to reach
@@ -65,13 +72,16 @@ None.
   that can safely make the pen smaller by itself. No step can be left out.
 - A pen is smaller if it has fewer places, even if some of them are new. Two swing gates that only make
   it smaller together aren't turned, and `pen` then shows the larger pen.
+- Only if there would otherwise be no legs, an earlier leg may turn one swing gate that leaves its pen no
+  smaller, or leave out a turn that would make it smaller. It takes the smallest pen that clears the way.
+  A gate that isn't the group's own is turned only if nothing else will do. The last leg never does this.
 - Legs move as few groups as they can, even if more have to be shut in where they are. Then we take the
   fewest legs, and only then the best holding paddocks. So nobody gets a leg just to free a better
   paddock, when a worse one is ready.
 - A leg's `report` never has `all_shut` in it.
 - Any group may have one earlier leg, and no more, and no leg can be left out. A group stays where it was
   seen if that serves, and otherwise goes to the first holding paddock that does.
-- The same farm always gets the same legs. `no_room` means that there are none, and not that we gave up.
+- The same farm always gets the same legs.
 - A name has 1 to 60 printable characters, and is matched exactly, including its case.
 - If the database is edited by hand so that its gates and groups don't fit together, every request that
   loads them gets a 500 until the rows are mended. That includes `PUT /map`.

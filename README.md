@@ -145,6 +145,12 @@ that it's safe to send again.
 Then it's `go` with `legs`, or `too_tangled`, or else `no_room`. That means that no legs can clear the
 `groups` out of the way, so list another holding paddock or move them by hand.
 
+`shut_behind` usually turns a swing gate only to make the pen smaller. Where that would leave no legs, each
+earlier leg may also turn one that doesn't, if that's safe, as when the bull's gate swings from the lane
+to an orchard. **If only several such turns in one leg would do, the answer is still `no_room`.** It may be
+too if the gate isn't open within that leg's pen, or if turning it keeps nobody out of anywhere until a
+later leg, since those turns are tried only for a short while.
+
 ## What's proved, and what's only tested
 
 All of this is about the farm as it was drawn and last reported. "The rules" are the code that works out
@@ -228,9 +234,11 @@ nothing of what SQL does. Nor do they say that there's ever a plan: always answe
   out, and the order of its steps.
 - That legs are found whenever there are any, with none needless and in the best places, and that each
   has the steps that `GET /plan` would give. They're compared with a model that tries every order of
-  every leg, on about 1,700 small farms where a group is in the way.
-- That `shut_behind` leaves no plain gate to get out by and no safe turn that would make the pen smaller,
-  and has no needless step. That `sweep` has no place too many, and that it and `pen` are in order.
+  every leg, on about 1,700 small farms where a group is in the way. Where it finds none, it tries each
+  leg again with each turn of any one swing gate.
+- That `shut_behind` leaves no plain gate to get out by, and has no needless step. That it leaves no safe
+  turn that would make the pen smaller and makes no other, unless it has to clear the way, and then makes
+  at most one other. That `sweep` has no place too many, and that it and `pen` are in order.
 - That `GET /moves` passes on a plan's answer unchanged, and just when it should, and whom `no_room`
   names. That a holding paddock can't be listed twice.
 - The words of every `say`. The running service is compared with a plain model (src/model.tests) over

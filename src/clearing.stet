@@ -1,28 +1,47 @@
 // Looks for earlier legs that clear the way. It tries sets of moves, best first, beginning with
 // none. When a set fails it finds who is to blame, and tries each set that also deals with one of
 // them. So it seldom looks at a group that's in nobody's way.
-import ./budget { Budget }
+import ./budget { Budget, TooTangled }
 import ./legs { Job, Leg, Move, Spot }
 import ./outlook { Block, Outlook }
+import ./penning { Leeway }
 import ./stages { Stage, Stages }
 
-data Memory { outlook: Outlook = Outlook {}, stages: Stages = Stages {} }
+data Memory {
+  outlook: Outlook = Outlook {},
+  stages: Stages = Stages {},
+  is_all_explained: Bool = true,  // by blocks, which hold however the groups are shut in
+}
 
 // Returns none only if no legs will do. The last one is the errand's.
 pub fn find_legs(job: Job, edit budget: Budget) -> List<Leg>? {
-  var memory = Memory {}, queue = Heap<Choice>(), queued = Set<List<Move>>()
+  var memory = Memory {}
+  for leeway in [Leeway.no_gate, :own_gate] {
+    if best_legs(job, leeway, edit memory, edit budget) is some(legs) { return legs }
+    if memory.is_all_explained { return none }
+  }
+
+  // There are no legs by the groups' own gates. Now and then it helps for one group's leg to turn a
+  // gate for another, but on a large farm there are far too many ways to do that to try them all.
+  budget.effort_left /= 4
+  best_legs(job, :any_gate, edit memory, edit budget) catch TooTangled(_) { none }
+}
+
+fn best_legs(job: Job, leeway: Leeway, edit memory: Memory, edit budget: Budget) -> List<Leg>? {
+  var queue = Heap<Choice>(), queued = Set<List<Move>>()
   var found = List<List<Leg>>(), found_cost: Cost? = none
   queue.push(choice_of(job, []), is_better)
   while queue.pop(is_better) is some(choice) {
     if found_cost is some(cost) and cost < choice.cost { break }
 
-    var attempt = Attempt { moves: choice.moves }
+    var attempt = Attempt { moves: choice.moves, leeway }
     if attempt.run(job, edit memory, edit budget) is some(legs) {
       found.push(legs)
       found_cost = choice.cost
       continue
     }
 
+    if attempt.is_unexplained { memory.is_all_explained = false }
     for move in attempt.remedies(job) {
       budget.exert_lightly(choice.moves.size)
       next = choice_of(job, choice.moves + [move])
@@ -61,9 +80,7 @@ fn rank(job: Job, move: Move) -> Int {
   1 + (job.holding.find(move.to) else panic("an earlier leg goes to a holding paddock"))
 }
 
-fn ranks(job: Job, legs: [Leg]) -> List<Int> {
-  legs.map(leg => rank(job, Move { group: leg.group, to: leg.to }))
-}
+fn ranks(job: Job, legs: [Leg]) -> List<Int> { legs.map(leg => rank(job, leg.move())) }
 
 fn last_move(job: Job) -> Move { Move { group: job.errand.group, to: job.errand.to } }
 
@@ -71,6 +88,7 @@ fn last_move(job: Job) -> Move { Move { group: job.errand.group, to: job.errand.
 
 data Attempt {
   moves: List<Move>,
+  leeway: Leeway,
   reached: Set<Stage> = Set(),
   blocks: List<Block> = [],
   is_unexplained: Bool = false,  // A move failed because of what an earlier leg did on its way.
@@ -139,6 +157,15 @@ fn Attempt.finish(
 
     // allow(may-not-terminate): it goes one level down for each group, and a map has at most 64.
     if @finish(job, next, edit memory, edit budget) is some(rest) { return [leg] + rest }
+
+    // The usual leg comes first, so a gate is turned to clear the way only if it has to be.
+    for other in memory.stages.variants(job, stage, leg, @leeway, edit budget) {
+      budget.exert(4)
+      turned = stage.after(job, other)
+
+      // allow(may-not-terminate): as above.
+      if @finish(job, turned, edit memory, edit budget) is some(rest) { return [other] + rest }
+    }
   }
 
   none
@@ -173,7 +200,7 @@ fn Attempt.remedies(self, job: Job) -> List<Move> {
   var remedies = List<Move>()
   for group, seen_in in job.seen_in {
     if @moves.any(move => move.group == group) { continue }
-    if culprits.has((group, :unmoved)) or (@is_unexplained and @is_ever_loose(group)) {
+    if culprits.has((group, :unmoved)) or (@is_unexplained and @could_shut_in(group)) {
       remedies.push(Move { group, to: seen_in })
     }
 
@@ -185,6 +212,7 @@ fn Attempt.remedies(self, job: Job) -> List<Move> {
   remedies
 }
 
-fn Attempt.is_ever_loose(self, group: Size) -> Bool {
-  @reached.any(stage => stage.ranges[group].count(is_here => is_here) > 1)
+// Whether a leg that leaves the group where it is could have any gate to move.
+fn Attempt.could_shut_in(self, group: Size) -> Bool {
+  @leeway == :any_gate or @reached.any(stage => stage.ranges[group].count(is_here => is_here) > 1)
 }

@@ -67,6 +67,16 @@ test "a group that only keeps a swing gate from being turned behind another is s
   expect earlier("AD:open SB/SD:left_open", "AB", "") == "AA BB"
 }
 
+test "a gate isn't turned to make a pen smaller if that would put the group in the way" {
+  expect earlier("{lane} BC/BL:left_open CD DM:open", "AB", "") == "BB"
+}
+
+test "a leg turns one gate to clear the way and no more, but another leg may turn a second" {
+  two_gates = "{lane} BL/BC:left_open BL/BD:left_open"
+  expect earlier(two_gates, "AB", "") == "AA BB"
+  expect earlier("{two_gates} BL/BE:left_open", "AB", "") is none
+}
+
 test "however early the search gives up, it never says that there are no legs" {
   errand = sketch("{lane} HM:closed HI:closed", "AMH")
   job = Job { errand, seen_in: places("AMH"), holding: places("HI") }
@@ -282,8 +292,10 @@ test "the search doesn't give up on a working dairy of up to 120 paddocks and 8 
   expect counts[0] > 50 and counts[2] > 200 and counts[4..].sum() > 50
 }
 
-// No block explains why its legs fail, so the search has to try moving every bystander too.
-test "the search doesn't give up on the hardest of 30,000 such dairies" {
+// No block explains why their usual legs fail, so the search has to try moving every bystander too.
+// A turn then clears the way on the first, but not on the second.
+test "the search doesn't give up on two of the hardest of 30,000 such dairies" {
   set_time_limit(5m)
-  expect legs_for(random_morning(8_146, 15, 8)) is none
+  expect legs_for(random_morning(8_146, 15, 8))?.size == 3
+  expect legs_for(random_morning(1_260, 5, 8)) is none
 }

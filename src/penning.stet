@@ -14,13 +14,14 @@ pub fn shut_behind(ground: Ground, arrived: Trial, edit budget: Budget) -> List<
     more = shrinking_steps(ground, now, edit budget)
     if more.is_empty() { return steps }
 
-    shuts_first = (steps + more).sorted_by(step => step.position != :closed)
-    steps = without_needless(ground, arrived, shuts_first, edit budget)
+    steps = without_needless(ground, arrived, shuts_first(steps + more), edit budget)
   }
 }
 
-// The pen has `size` places once the `shuts` are done.
-data Pen { size: Size, shuts: List<Step>, turns: List<Step> }
+fn shuts_first(steps: [Step]) -> List<Step> { steps.sorted_by(step => step.position != :closed) }
+
+// The group has the places that are flagged in `is_inside` once the `shuts` are done.
+data Pen { is_inside: List<Bool>, size: Size, shuts: List<Step>, turns: List<Step> }
 
 fn pen_of(ground: Ground, positions: [Position], edit budget: Budget) -> Pen {
   var is_inside = List.filled(ground.exits.size, false), pending: List<Size> = [ground.errand.to]
@@ -48,6 +49,7 @@ fn pen_of(ground: Ground, positions: [Position], edit budget: Budget) -> Pen {
     .sorted()
     .filter(gate => ground.gate_openings[gate].any(way => is_inside[way.a] != is_inside[way.b]))
   Pen {
+    is_inside,
     size: is_inside.count(is_here => is_here),
     shuts: ways_out.map(gate => Step { gate, position: :closed }),
     turns: swings.keys()
@@ -90,28 +92,122 @@ fn without_needless(
   take steps: List<Step>,
   edit budget: Budget,
 ) -> List<Step> {
-  var size = shut_size(ground, arrived, steps, edit budget) else panic("the steps leave a way out")
+  var size = (shut_in(ground, arrived, steps, edit budget) else panic("they leave a way out")).size
+  fewest(steps, shorter => {
+    pen = shut_in(ground, arrived, shorter, edit budget) else return false
+    if pen.size > size { return false }
+    size = pen.size
+    true
+  })
+}
+
+// Drops steps one at a time, for as long as the rest will do.
+fn fewest<E>(take steps: List<Step>, will_do: fn([Step]) -> Bool fails E) -> List<Step> {
   loop {
     count_before = steps.size
     var at = 0
     while at < steps.size {
       shorter = steps[..at] + steps[at + 1..]
-      if shut_size(ground, arrived, shorter, edit budget) is some(new_size) and new_size <= size {
-        steps = shorter
-        size = new_size
-      } else {
-        at += 1
-      }
+      if will_do(shorter) { steps = shorter } else { at += 1 }
     }
 
     if steps.size == count_before { return steps }
   }
 }
 
-// The pen's size, if the steps are safe and no plain gate then leads out of it.
-fn shut_size(ground: Ground, arrived: Trial, steps: [Step], edit budget: Budget) -> Size? {
+// The pen, if the steps are safe and no plain gate then leads out of it.
+fn shut_in(ground: Ground, arrived: Trial, steps: [Step], edit budget: Budget) -> Pen? {
   budget.exert_lightly(steps.size)
   end = try arrived.after(ground, steps)
   pen = pen_of(ground, end.positions, edit budget)
-  if pen.shuts.is_empty() { pen.size } else { none }
+  if pen.shuts.is_empty() { pen } else { none }
+}
+
+// ## Turning a gate to clear the way
+
+// Which swing gate may be turned although the pen gets no smaller. A group's own gates are those
+// that are open within its pen.
+pub type Leeway = no_gate | own_gate | any_gate
+
+data Shutting { steps: List<Step>, free_turn: Step? = none }
+
+// Every way to shut the group in by safe turns, of which at most one leaves the pen no smaller. The
+// smallest pens come first, and then the fewest steps.
+pub fn every_shutting(
+  ground: Ground,
+  arrived: Trial,
+  leeway: Leeway,
+  edit budget: Budget,
+) -> List<List<Step>> {
+  var pending = Deque<Shutting>(), tried = Set<(Trial, Bool)>(), found = List<(Size, List<Step>)>()
+  pending.push_back(Shutting { steps: pen_of(ground, arrived.positions, edit budget).shuts })
+  while pending.pop_front() is some(shutting) {
+    now = arrived.after(ground, shutting.steps) else panic("the steps were safe when chosen")
+    has_leeway = leeway != :no_gate and shutting.free_turn is none
+    if tried.has((now, has_leeway)) { continue }
+
+    budget.keep(now.positions.size + 8 * now.groups_at.size)
+    tried.add((now, has_leeway))
+    pen = pen_of(ground, now.positions, edit budget)
+    found.push((pen.size, copy shutting.steps))
+
+    // What helps may be the plain gates that came with the free turn, and then it's needless.
+    if shutting.free_turn is some(turn) {
+      rest = shutting.steps.filter(step => step != turn)
+      if shut_in(ground, arrived, rest, edit budget) is some(other) and other.size <= pen.size {
+        found.push((other.size, rest))
+      }
+    }
+
+    turns = if has_leeway and leeway == :any_gate { every_turn(ground, now) } else { pen.turns }
+    for turn in turns.filter(turn => shutting.free_turn?.gate != some(turn.gate)) {
+      next = pen_after(ground, now.positions, turn, edit budget)
+      is_free = next.size >= pen.size
+      if is_free and not has_leeway { continue }
+
+      longer = Shutting {
+        steps: shuts_first(copy shutting.steps + next.shuts + [turn]),
+        free_turn: if is_free { turn } else { shutting.free_turn },
+      }
+
+      pending.push_back(longer.trimmed(ground, arrived, edit budget) else continue)
+    }
+  }
+
+  found.sorted_by(((size, steps)) => (size, steps.size)).map(((_, steps)) => copy steps)
+}
+
+fn every_turn(ground: Ground, now: Trial) -> List<Step> {
+  ground.errand.farm.openings
+    .filter(way => way.barrier is :left(_) | :right(_))
+    .filter_map(way => way.barrier.opened_by())
+    .filter(turn => now.positions[turn.gate] != turn.position)
+}
+
+// Leaves out the steps that the free turn has made needless. Which places the pen has now matters,
+// and not just how many. Returns none if the steps aren't safe.
+fn Shutting.trimmed(self, ground: Ground, arrived: Trial, edit budget: Budget) -> Shutting? {
+  pen = try shut_in(ground, arrived, @steps, edit budget)
+  steps = fewest(copy @steps, shorter => {
+    if @free_turn is some(turn) and position_after(arrived, shorter, turn.gate) != turn.position {
+      return false
+    }
+
+    shut_in(ground, arrived, shorter, edit budget) is some(other)
+      and is_among(other.is_inside, pen.is_inside)
+  })
+
+  Shutting { ..self, steps }
+}
+
+fn position_after(trial: Trial, steps: [Step], gate: Size) -> Position {
+  steps.last_where(step => step.gate == gate)?.position else trial.positions[gate]
+}
+
+pub fn is_among(places: [Bool], others: [Bool]) -> Bool {
+  for place, is_here in places {
+    if is_here and not others[place] { return false }
+  }
+
+  true
 }

@@ -2,6 +2,7 @@
 import ./budget { Budget, plan_work }
 import ./farm { Position }
 import ./legs { Job, Leg, Move, Spot }
+import ./penning { Leeway }
 import ./plan { Errand }
 import ./roaming
 import ./search
@@ -16,8 +17,17 @@ pub fn Stage.first(job: Job) -> Stage {
   Stage { positions: job.errand.positions, ranges: job.errand.ranges, spots }
 }
 
+fn Stage.bytes(self) -> Int { @positions.size + @ranges.sum(range => 60 + range.size) }
+
+fn Stage.errand_for(self, job: Job, move: Move) -> Errand {
+  Errand { ..job.errand_for(move, @spots), positions: @positions, ranges: @ranges }
+}
+
 // The legs that have been worked out for one job, since many mornings begin in the same way.
-pub data Stages { known: Map<(Stage, Move), (Leg, Stage)?> = Map() }
+pub data Stages {
+  known: Map<(Stage, Move), (Leg, Stage)?> = Map(),
+  known_variants: Map<(Stage, Move, Leeway), List<Leg>> = Map(),
+}
 
 // Returns none if there's no plan for the move.
 pub fn Stages.after(
@@ -32,38 +42,93 @@ pub fn Stages.after(
   if @known.get(key) is some(known) { return copy known }
 
   // Both stages are kept here, and the caller keeps one more for a while.
-  budget.keep(3 * (stage.positions.size + stage.ranges.sum(range => 60 + range.size)))
+  budget.keep(3 * stage.bytes())
   budget.exert(20)
   made = make(job, stage, move, edit budget)
   @known[key] = made
   made
 }
 
-fn make(job: Job, stage: Stage, move: Move, edit budget: Budget) -> (Leg, Stage)? {
-  errand = Errand {
-    ..job.errand_for(move, stage.spots),
-    positions: stage.positions,
-    ranges: stage.ranges,
+// The same leg with each other `shut_behind` that the leeway allows, best first.
+pub fn Stages.variants(
+  edit self,
+  job: Job,
+  stage: Stage,
+  leg: Leg,
+  leeway: Leeway,
+  edit budget: Budget,
+) -> List<Leg> {
+  if leeway == :no_gate { return [] }
+
+  budget.exert(2)
+  key = (copy stage, leg.move(), leeway)
+  if @known_variants.get(key) is some(known) { return copy known }
+
+  made = make_variants(job, stage, leg, leeway, edit budget)
+  budget.keep(stage.bytes() + made.sum(other => 200 + 16 * other.all_steps().size))
+  @known_variants[key] = made
+  made
+}
+
+fn make_variants(
+  job: Job,
+  stage: Stage,
+  leg: Leg,
+  leeway: Leeway,
+  edit budget: Budget,
+) -> List<Leg> {
+  ground = Ground(stage.errand_for(job, leg.move()))
+  arrived = ground.start()?.after(ground, leg.plan.steps) else panic("a plan has to be safe")
+  all = Set.of(penning.every_shutting(ground, arrived, leeway, edit budget))
+    .keys()
+    .filter(steps => steps != leg.shut_behind)
+    .map(steps => Leg { ..leg, shut_behind: steps })
+  if leeway == :any_gate or all.is_empty() { return all }
+
+  // Of the group's own gates, a turn only counts if it keeps somebody out of somewhere.
+  var kept = List<Leg>(), outcomes: List<Stage> = [stage.after(job, leg)]
+  for other in all {
+    budget.exert(4 + outcomes.size)
+    next = stage.after(job, other)
+    if outcomes.any(better => better.is_as_tight_as(next)) { continue }
+    outcomes.push(next)
+    kept.push(other)
   }
 
+  kept
+}
+
+fn Stage.is_as_tight_as(self, other: Stage) -> Bool {
+  for group, range in @ranges {
+    if not penning.is_among(range, other.ranges[group]) { return false }
+  }
+
+  true
+}
+
+fn make(job: Job, stage: Stage, move: Move, edit budget: Budget) -> (Leg, Stage)? {
+  errand = stage.errand_for(job, move)
   budget.left = plan_work
   plan = try search.find_plan(errand, edit budget)
 
   // Tidying tries the steps without each one, and the final check takes each group through them.
   budget.exert_lightly(plan.steps.size * plan.steps.size)
   leg = Leg.along(errand, tidy.without_needless_steps(errand, plan), edit budget)
-  steps = leg.all_steps()
-  budget.exert(steps.size * stage.ranges.size / 2)
+  budget.exert(leg.all_steps().size * stage.ranges.size / 2)
+  (leg, stage.after(job, leg))
+}
 
+pub fn Stage.after(self, job: Job, leg: Leg) -> Stage {
+  errand = @errand_for(job, leg.move())
   ground = Ground(errand)
   start = ground.start() else panic("a leg can't begin in danger")
-  end = start.after(ground, steps) else panic("a leg has to be safe")
+  end = start.after(ground, leg.all_steps()) else panic("a leg has to be safe")
 
-  var ranges = List.filled_by(stage.ranges.size, group => end.range_of(group))
-  ranges[move.group] = List.filled_by(end.groups_at.size, place => place == move.to)
-  roaming.spread(errand.farm, end.positions, edit ranges[move.group])
+  var ranges = List.filled_by(@ranges.size, group => end.range_of(group))
+  ranges[leg.group] = List.filled_by(end.groups_at.size, place => place == leg.to)
+  roaming.spread(errand.farm, end.positions, edit ranges[leg.group])
 
-  var spots = copy stage.spots
-  spots[move.group] = :put_in(move.to)
-  (leg, Stage { positions: end.positions, ranges, spots })
+  var spots = copy @spots
+  spots[leg.group] = :put_in(leg.to)
+  Stage { positions: end.positions, ranges, spots }
 }
