@@ -1235,6 +1235,33 @@ test "there's no room if swinging the bull's gate would let him onto the road" {
   })
 }
 
+// A word for each number from 1 up to `last`.
+fn numbered(last: Size, word: fn(Int) -> Text) -> Text {
+  List.filled_by(last, at => word(at + 1)).join(" ")
+}
+
+test "on a long race where each paddock's gate swings across it, the bull is named and moved" {
+  set_time_limit(5m)
+  count = each<Size>(16, 30, 120)
+  places = "Shed Lane0 {numbered(count, i => "Lane{i}")} {numbered(count, i => "P{i}")}"
+  swings = numbered(count, i => "swing{i}:Lane{i - 1}-Lane{i}/Lane{i - 1}-P{i}:right_open")
+  between = numbered(count - 2, i => "gate{i}:P{i}-P{i + 2}:closed")
+  ways = "yard:Lane0-Shed:closed {swings} {between}"
+  on_farm(places, ways, "cows:P{count} bull:Lane1", "P8", ann => {
+    plan = json.decode<ShownPlan>(ann.get("/plan?group=cows").body)
+    expect plan.outcome == "move_first" and plan.walk_to is none
+    expect plan.groups.map(group => copy group.name) == ["bull"]
+    expect destinations(ann.get("/moves?group=cows")) == ["bull:P8", "cows:Shed"]
+  })
+}
+
+// Each leg's group, and where it goes.
+fn destinations(reply: Reply) -> List<Text> {
+  expect reply.text_at("outcome") == "go"
+  json.decode<List<ShownLeg>>(reply.json_at("legs"))
+    .map(leg => "{leg.group}:{leg.route[leg.route.size - 1]}")
+}
+
 // ## Against a model
 
 // Makes one drawn change, in both the service and the model.
