@@ -1,7 +1,7 @@
 import random
 import ./advice { advise }
 import ./budget { TooTangled }
-import ./dairy { random_morning }
+import ./dairy { random_morning, random_race }
 import ./farm { Farm, Step }
 import ./plan { Errand }
 import ./roaming { range_after }
@@ -290,6 +290,20 @@ test "the search doesn't give up on a working dairy of up to 120 paddocks and 8 
 
   expect given_up == []
   expect counts[0] > 50 and counts[2] > 200 and counts[4..].sum() > 50
+}
+
+test "neither search gives up on a race of up to 120 paddocks, however its swing gates lie" {
+  set_time_limit(5m)
+  var go_count = 0, cleared_count = 0
+  for seed in 0..1_000 {
+    job = random_race(seed, 6 + seed % 115)
+    advice = advise(job.errand)
+    expect (seed, advice == :too_tangled) == (seed, false)
+    if advice is :go(_) { go_count += 1 }
+    if needs_clearing(job) and legs_for(job) is not none { cleared_count += 1 }
+  }
+
+  expect go_count > 300 and cleared_count > 300
 }
 
 // No block explains why their usual legs fail, so the search has to try moving every bystander too.

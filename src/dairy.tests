@@ -1,7 +1,7 @@
 // Draws farms that are laid out as a working dairy is, and are too large for a slow model.
 import random { Rng }
 import ./drawn { one_of }
-import ./farm { Farm, Opening, Position }
+import ./farm { Barrier, Farm, Opening, Position }
 import ./legs { Job }
 import ./plan { Errand }
 import ./safety
@@ -68,6 +68,52 @@ pub fn random_morning(seed: Int, section_count: Size, group_count: Size) -> Job 
   }
 
   Job { errand, seen_in, holding }
+}
+
+// One race of lanes, in which each paddock's gate swings across the race, and neighbors on each
+// side have a gate between them. The cows and the bull are anywhere, and there's one holding
+// paddock.
+pub fn random_race(seed: Int, paddock_count: Size) -> Job {
+  var rng = random.new(seed), gates = List<(List<Way>, Position)>()
+  first_paddock = first_lane + paddock_count + 1
+  gates.push(([(first_lane, shed)], :closed))
+  odd_share = one_of<F64>(edit rng, [0.0, 0.0, 0.05, 0.3])
+  for at in 0..paddock_count {
+    (lane, paddock) = (Size(first_lane + at), Size(first_paddock + at))
+    position: Position = if rng.chance(odd_share) {
+      one_of<Position>(edit rng, [:left_open, :unknown])
+    } else {
+      :right_open
+    }
+
+    gates.push(([(lane, lane + 1), (lane, paddock)], position))
+    if at + 2 < paddock_count { gates.push(([(paddock, paddock + 2)], :closed)) }
+  }
+
+  if rng.chance(0.5) { rng.shuffle(edit gates) }
+  var openings = List<Opening>()
+  for gate, (ways, _) in gates {
+    barriers: List<Barrier> = if ways.size == 1 {
+      [:plain(gate)]
+    } else {
+      [:left(gate), :right(gate)]
+    }
+
+    for side, (a, b) in ways { openings.push(Opening { a, b, barrier: barriers[side] }) }
+  }
+
+  place_count = first_paddock + paddock_count
+  farm = Farm { is_road: List.filled_by(place_count, at => at == road), openings, may_mix: [] }
+  positions = gates.map(gate => gate.1)
+  seen_in: List<Size> = [
+    Size(
+      rng.between(if rng.chance(0.5) { place_count - 2 } else { first_paddock }, place_count - 1)
+    ),
+    Size(rng.between(first_lane, if rng.chance(0.5) { first_lane + 3 } else { place_count - 1 })),
+  ]
+  ranges = seen_in.map(place => range_of(farm, positions, [place]))
+  errand = Errand { farm, positions, ranges, group: 0, from: seen_in[0], to: shed }
+  Job { errand, seen_in, holding: [Size(rng.between(first_paddock, place_count - 1))] }
 }
 
 fn is_safe(errand: Errand) -> Bool {
