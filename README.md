@@ -226,8 +226,8 @@ nothing of what SQL does. Nor do they say that there's ever a plan: always answe
 - That a plan is found whenever there is one, unless the search says that it gave up. It's compared
   with a model that tries every order of every step, on 30,000 small farms.
 - That the searches don't give up on drawn dairies whose gates are mostly plain, with up to 120 paddocks,
-  8 groups and 4 holding paddocks. Plans are tried on 1,000, and legs on 1,500. With a swing gate at
-  every paddock, both have given up on a farm of just 16 paddocks (REVIEWS.md).
+  8 groups and 4 holding paddocks. Plans are tried on 1,000, and legs on 1,500. Nor do they on 1,000
+  drawn races of up to 120 paddocks, which have a swing gate at every paddock, the cows and a bull.
 - That each group that's named has to move. If there's a `walk_to`, that's tested only for a walk to that
   place, and a walk to another may need nobody moved (REVIEWS.md).
 - That `no_way` is right, that `shut_first` does shut the place off, that no step of a plan can be left

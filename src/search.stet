@@ -18,15 +18,23 @@ pub fn find_plan(errand: Errand, edit budget: Budget, latecomers: [Latecomer] = 
 
   var to_try: List<Set<Size>> = [Set()]  // Each item is the openings that a route has to avoid.
   var cleared = Set<Size>()              // openings that can be made safe, taken alone
+  var unsafe = Set<Size>()               // and those that can't
   while to_try.pop() is some(avoided) {
     budget.spend(route_work)
     route = cheapest_route(errand, avoided) else continue
+
+    // Each gate that's needed both ways doubles the routes to try, so see first if any could do.
+    if uses_a_gate_twice(errand.farm, route)
+        and not might_get_through(errand, avoided.union(unsafe)) {
+      continue
+    }
 
     // Most routes that fail have an opening that's unsafe by itself, and that's quickest to find.
     hopeless = route.openings.filter(
       at => not cleared.has(at) and not can_open(ground, all_shut, [at], edit budget)
     )
     cleared.extend(route.openings.filter(at => not hopeless.has(at)))
+    unsafe.extend(hopeless)
     if not hopeless.is_empty() {
       to_try.push(avoided.union(Set.of(hopeless)))
       continue
@@ -52,6 +60,42 @@ pub fn find_plan(errand: Errand, edit budget: Budget, latecomers: [Latecomer] = 
   }
 
   none
+}
+
+fn uses_a_gate_twice(farm: Farm, route: Route) -> Bool {
+  gates = route.openings.filter_map(at => farm.openings[at].barrier.gate())
+  Set.of(gates).size < gates.size
+}
+
+// Whether there's a way that never turns straight back, or leaves a place by the gate that it came
+// in by. Every route that can be opened is such a way. A swing gate's two sides usually meet in one
+// place, so this rules out most of the routes that need both.
+fn might_get_through(errand: Errand, avoided: Set<Size>) -> Bool {
+  var untried = List.filled(errand.farm.is_road.size, List<Opening>())
+  for at, opening in errand.farm.openings {
+    if avoided.has(at) { continue }
+    untried[opening.a].push(opening)
+    untried[opening.b].push(opening)
+  }
+
+  var pending: List<(Size, Opening?)> = [(errand.from, none)]
+  while pending.pop() is some((place, way_in)) {
+    if place == errand.to { return true }
+    for exit in replace(edit untried[place], []) {
+      if way_in is some(last) and doubles_back(last, exit) {
+        untried[place].push(exit)
+      } else {
+        pending.push((if exit.a == place { exit.b } else { exit.a }, exit))
+      }
+    }
+  }
+
+  false
+}
+
+fn doubles_back(last: Opening, next: Opening) -> Bool {
+  next.joins(last.a, last.b)
+    or (next.barrier != :gap and next.barrier.gate() == last.barrier.gate())
 }
 
 fn closing_steps(errand: Errand) -> List<Step> {
