@@ -1255,6 +1255,20 @@ test "on a long race where each paddock's gate swings across it, the bull is nam
   })
 }
 
+test "groups in a row go to the first holding paddocks, however many are listed" {
+  set_time_limit(5m)
+  (count, holding_count) = each<(Size, Size)>((4, 20), (7, 100))
+  (row, holding) = (numbered(count, i => "P{i}"), numbered(holding_count, i => "H{i}"))
+  along = numbered(count - 1, i => "row{i}:P{i}-P{i + 1}:closed")
+  beside = numbered(holding_count, i => "hold{i}:Lane-H{i}:closed")
+  ways = "top:Top-P1:closed {along} lane:P{count}-Lane:closed yard:Lane-Shed:closed {beside}"
+  groups = "cows:Top {numbered(count, i => "mob{i}:P{i}")}"
+  on_farm("Top {row} Lane Shed {holding}", ways, groups, holding, ann => {
+    expect destinations(ann.get("/moves?group=cows")).join(" ")
+      == "{numbered(count, i => "mob{count + 1 - i}:H{i}")} cows:Shed"
+  })
+}
+
 // Each leg's group, and where it goes.
 fn destinations(reply: Reply) -> List<Text> {
   expect reply.text_at("outcome") == "go"
