@@ -1,7 +1,7 @@
 import random
 import ./advice { advise }
 import ./budget { TooTangled }
-import ./dairy { random_morning, random_race }
+import ./dairy { crowded_morning, random_morning, random_race }
 import ./farm { Farm, Step }
 import ./plan { Errand }
 import ./roaming { range_after }
@@ -290,6 +290,17 @@ test "the search doesn't give up on a working dairy of up to 120 paddocks and 8 
 
   expect given_up == []
   expect counts[0] > 50 and counts[2] > 200 and counts[4..].sum() > 50
+}
+
+test "a crowded dairy with plain gates gets its legs, however many paddocks are for holding" {
+  set_time_limit(5m)
+  var counts = [0; 10]
+  for seed in 0..20 {
+    job = crowded_morning(seed, 40 - seed)
+    if needs_clearing(job) { counts[legs_for(job)?.size else 0] += 1 }
+  }
+
+  expect counts[4..].sum() > 5
 }
 
 test "neither search gives up on a race of up to 120 paddocks, however its swing gates lie" {

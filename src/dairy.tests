@@ -5,6 +5,7 @@ import ./farm { Barrier, Farm, Opening, Position }
 import ./legs { Job }
 import ./plan { Errand }
 import ./safety
+import ./search
 import ./sketch { range_of }
 import ./roaming
 
@@ -58,6 +59,11 @@ pub fn random_morning(seed: Int, section_count: Size, group_count: Size) -> Job 
     if is_safe(errand) { seen_in.push(place) } else { _ = errand.ranges.pop() }
   }
 
+  Job { errand: with_leaks(edit rng, errand, seen_in), seen_in, holding }
+}
+
+// A gate beside some of the groups is unknown, where that puts nobody in danger.
+fn with_leaks(edit rng: Rng, take errand: Errand, seen_in: [Size]) -> Errand {
   for place in seen_in {
     exit = errand.farm.openings.first_where(way => way.a == place or way.b == place) else continue
     gate = exit.barrier.gate() else continue
@@ -67,7 +73,48 @@ pub fn random_morning(seed: Int, section_count: Size, group_count: Size) -> Job 
     if rng.chance(0.4) and is_safe(leaky) { errand = leaky }
   }
 
-  Job { errand, seen_in, holding }
+  errand
+}
+
+// A dairy with only plain gates and eight groups, most of them on the cows' way. Any number of its
+// paddocks are for holding, in any order.
+pub fn crowded_morning(seed: Int, section_count: Size) -> Job {
+  var rng = random.new(seed), openings = List<Opening>()
+  paddocks = List.filled_by(3 * section_count, at => Size(first_lane + section_count + at))
+  for gate, (a, b) in ways_between(edit rng, paddocks) {
+    openings.push(Opening { a, b, barrier: :plain(gate) })
+  }
+
+  var may_mix = List<(Size, Size)>()
+  mixing = one_of<F64>(edit rng, [0.0, 0.1, 0.4])
+  for group in 1..8 {
+    if rng.chance(mixing) { may_mix.push((0, group)) }
+    if group > 1 and rng.chance(mixing / 3) { may_mix.push((group - 1, group)) }
+  }
+
+  is_road = List.filled_by(first_lane + 4 * section_count, at => at == road)
+  (farm, from) = (Farm { is_road, openings, may_mix }, one_of(edit rng, paddocks))
+  positions = openings.map(_ => Position.closed)
+  var errand = Errand { farm, positions, ranges: [], group: 0, from, to: shed }
+  on_the_way = search.cheapest_route(errand, search.openings_into(farm, is_road))?.places
+    else panic("the lane leads to the shed")
+
+  var seen_in: List<Size> = [from]
+  while seen_in.size < 8 {
+    place = one_of(edit rng, if rng.chance(0.8) { on_the_way } else { paddocks })
+    may_join = List.filled_by(
+      seen_in.size,
+      other => seen_in[other] != place or may_mix.has((other, seen_in.size)),
+    )
+    if not may_join.has(false) { seen_in.push(place) }
+  }
+
+  errand.ranges = seen_in.map(place => range_of(farm, positions, [place]))
+  holding = rng.sample(
+    paddocks,
+    Size(if rng.chance(0.5) { paddocks.size } else { rng.between(1, paddocks.size) }),
+  )
+  Job { errand: with_leaks(edit rng, errand, seen_in), seen_in, holding }
 }
 
 // One race of lanes, in which each paddock's gate swings across the race, and neighbors on each
