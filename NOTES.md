@@ -77,7 +77,8 @@
   A gate that isn't the group's own is turned only if nothing else will do. The last leg never does this.
 - Legs move as few groups as they can, even if more have to be shut in where they are. Then we take the
   fewest legs, and only then the best holding paddocks. So nobody gets a leg just to free a better
-  paddock, when a worse one is ready.
+  paddock, when a worse one is ready. README.md has the rule for when there are too many to compare.
+  Under it, if two groups could take the same paddock, the one that's first on the map does.
 - A leg's `report` never has `all_shut` in it.
 - Any group may have one earlier leg, and no more, and no leg can be left out. A group stays where it was
   seen if that serves, and otherwise goes to the first holding paddock that does.

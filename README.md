@@ -151,6 +151,11 @@ to an orchard. **If only several such turns in one leg would do, the answer is s
 too if the gate isn't open within that leg's pen, or if turning it keeps nobody out of anywhere until a
 later leg, since those turns are tried only for a short while.
 
+`holding` may list every paddock. Legs move as few groups as they can, and then use the best paddocks
+overall. If comparing them all would take too long, one rule chooses instead: **each leg in turn takes the
+first paddock on `holding` that a group can get to and that leaves a way to finish.** If it's slow even to
+tell whether fewer groups would do, more may then be moved.
+
 ## What's proved, and what's only tested
 
 All of this is about the farm as it was drawn and last reported. "The rules" are the code that works out
@@ -227,7 +232,8 @@ nothing of what SQL does. Nor do they say that there's ever a plan: always answe
   with a model that tries every order of every step, on 30,000 small farms.
 - That the searches don't give up on drawn dairies whose gates are mostly plain, with up to 120 paddocks,
   8 groups and 4 holding paddocks. Plans are tried on 1,000, and legs on 1,500. Nor do they on 1,000
-  drawn races of up to 120 paddocks, which have a swing gate at every paddock, the cows and a bull.
+  drawn races of up to 120 paddocks, which have a swing gate at every paddock, the cows and a bull. Nor
+  does the search for legs on 500 dairies with plain gates, up to 120 paddocks, 8 groups and any `holding`.
 - That each group that's named has to move. If there's a `walk_to`, that's tested only for a walk to that
   place, and a walk to another may need nobody moved (REVIEWS.md).
 - That `no_way` is right, that `shut_first` does shut the place off, that no step of a plan can be left
@@ -236,6 +242,8 @@ nothing of what SQL does. Nor do they say that there's ever a plan: always answe
   has the steps that `GET /plan` would give. They're compared with a model that tries every order of
   every leg, on about 1,700 small farms where a group is in the way. Where it finds none, it tries each
   leg again with each turn of any one swing gate.
+- That when paddocks are chosen leg by leg, as few groups move as otherwise on small farms, and that on
+  those 500 dairies no leg is needless or could have a better paddock.
 - That `shut_behind` leaves no plain gate to get out by, and has no needless step. That it leaves no safe
   turn that would make the pen smaller and makes no other, unless it has to clear the way, and then makes
   at most one other. That `sweep` has no place too many, and that it and `pen` are in order.

@@ -1,13 +1,15 @@
 // Looks for earlier legs that clear the way. It tries sets of moves, best first, beginning with
 // none. When a set fails it finds who is to blame, and tries each set that also deals with one of
-// them. So it seldom looks at a group that's in nobody's way.
+// them. So it seldom looks at a group that's in nobody's way. If there are too many sets to try,
+// placing.stet takes over.
 import ./budget { Budget, TooTangled }
 import ./legs { Job, Leg, Move, Spot }
 import ./outlook { Block, Outlook }
 import ./penning { Leeway }
+import ./placing
 import ./stages { Stage, Stages }
 
-data Memory {
+pub data Memory {
   outlook: Outlook = Outlook {},
   stages: Stages = Stages {},
   is_all_explained: Bool = true,  // by blocks, which hold however the groups are shut in
@@ -15,16 +17,29 @@ data Memory {
 
 // Returns none only if no legs will do. The last one is the errand's.
 pub fn find_legs(job: Job, edit budget: Budget) -> List<Leg>? {
+  spare_effort = budget.effort_left / 2
+  with_least_leeway(job, edit budget, best_legs) catch TooTangled(_) {
+    budget = Budget { effort_left: budget.effort_left + spare_effort }
+    with_least_leeway(job, edit budget, placing.find_legs)
+  }
+}
+
+// A gate is turned to clear the way only if there would otherwise be no legs.
+pub fn with_least_leeway(
+  job: Job,
+  edit budget: Budget,
+  search: fn(Job, Leeway, edit Memory, edit Budget) -> List<Leg>? fails TooTangled,
+) -> List<Leg>? {
   var memory = Memory {}
   for leeway in [Leeway.no_gate, :own_gate] {
-    if best_legs(job, leeway, edit memory, edit budget) is some(legs) { return legs }
-    if memory.is_all_explained { return none }
+    if search(job, leeway, edit memory, edit budget) is some(legs) { return legs }
+    if memory.is_all_explained or not job.errand.farm.has_swing_gates() { return none }
   }
 
   // There are no legs by the groups' own gates. Now and then it helps for one group's leg to turn a
   // gate for another, but on a large farm there are far too many ways to do that to try them all.
   budget.effort_left /= 4
-  best_legs(job, :any_gate, edit memory, edit budget) catch TooTangled(_) { none }
+  search(job, :any_gate, edit memory, edit budget) catch TooTangled(_) { none }
 }
 
 fn best_legs(job: Job, leeway: Leeway, edit memory: Memory, edit budget: Budget) -> List<Leg>? {
@@ -68,21 +83,12 @@ data Choice { moves: List<Move>, cost: Cost }
 fn is_better(a: Choice, b: Choice) -> Bool { a.cost < b.cost }
 
 fn choice_of(job: Job, take moves: List<Move>) -> Choice {
-  moves.sort_by(move => (rank(job, move), move.group))
-  cost = (moves.count(move => not stays(job, move)), moves.size, moves.sum(move => rank(job, move)))
+  moves.sort_by(move => (job.rank(move), move.group))
+  cost = (moves.count(move => not job.stays(move)), moves.size, moves.sum(move => job.rank(move)))
   Choice { moves, cost }
 }
 
-fn stays(job: Job, move: Move) -> Bool { move.to == job.seen_in[move.group] }
-
-fn rank(job: Job, move: Move) -> Int {
-  if stays(job, move) { return 0 }
-  1 + (job.holding.find(move.to) else panic("an earlier leg goes to a holding paddock"))
-}
-
-fn ranks(job: Job, legs: [Leg]) -> List<Int> { legs.map(leg => rank(job, leg.move())) }
-
-fn last_move(job: Job) -> Move { Move { group: job.errand.group, to: job.errand.to } }
+fn ranks(job: Job, legs: [Leg]) -> List<Int> { legs.map(leg => job.rank(leg.move())) }
 
 // ## Trying one set
 
@@ -112,12 +118,12 @@ fn block_in_any_order(
 ) -> Block? {
   var at_best = List.filled(job.seen_in.size, Spot.unmoved), at_last = copy at_best
   for move in moves {
-    at_best[move.group] = if stays(job, move) { :put_in(move.to) } else { :gone }
+    at_best[move.group] = if job.stays(move) { :put_in(move.to) } else { :gone }
     at_last[move.group] = :put_in(move.to)
   }
 
-  var needs: List<(Move, List<Spot>)> = [(last_move(job), copy at_last)]
-  for move in moves.filter(move => not stays(job, move)) {
+  var needs: List<(Move, List<Spot>)> = [(job.last_move(), copy at_last)]
+  for move in moves.filter(move => not job.stays(move)) {
     var spots = copy at_best
     spots[move.group] = :unmoved
     needs.push((move, spots))
@@ -149,7 +155,7 @@ fn Attempt.finish(
 
   left = @moves.filter(move => stage.spots[move.group] == :unmoved)
   if left.is_empty() {
-    return [(try @make(job, stage, last_move(job), edit memory, edit budget)).0]
+    return [(try @make(job, stage, job.last_move(), edit memory, edit budget)).0]
   }
 
   for move in left {
@@ -180,7 +186,7 @@ fn Attempt.make(
   edit memory: Memory,
   edit budget: Budget,
 ) -> (Leg, Stage)? {
-  if not stays(job, move)
+  if not job.stays(move)
       and memory.outlook.block(job, move, stage.spots, edit budget) is some(block) {
     @blocks.push_unique(block)
     return none
@@ -200,7 +206,8 @@ fn Attempt.remedies(self, job: Job) -> List<Move> {
   var remedies = List<Move>()
   for group, seen_in in job.seen_in {
     if @moves.any(move => move.group == group) { continue }
-    if culprits.has((group, :unmoved)) or (@is_unexplained and @could_shut_in(group)) {
+    if culprits.has((group, :unmoved))
+        or (@is_unexplained and @reached.any(stage => stage.could_shut_in(group, @leeway))) {
       remedies.push(Move { group, to: seen_in })
     }
 
@@ -210,9 +217,4 @@ fn Attempt.remedies(self, job: Job) -> List<Move> {
   }
 
   remedies
-}
-
-// Whether a leg that leaves the group where it is could have any gate to move.
-fn Attempt.could_shut_in(self, group: Size) -> Bool {
-  @leeway == :any_gate or @reached.any(stage => stage.ranges[group].count(is_here => is_here) > 1)
 }

@@ -65,6 +65,8 @@ pub fn Barrier.can_take(self, step: Step) -> Bool {
   }
 }
 
+pub fn Farm.has_swing_gates(self) -> Bool { @openings.any(opening => opening.barrier is :left(_)) }
+
 pub fn Opening.joins(self, a: Size, b: Size) -> Bool { (@a, @b) == (a, b) or (@a, @b) == (b, a) }
 
 pub proof fn an_unknown_gate_lets_animals_through(positions: [Position], gate: Size) {

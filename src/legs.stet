@@ -13,10 +13,23 @@ pub data Move { group: Size, to: Size }
 // Where a group is when a move is made. To count it as `gone` is to assume nothing about it.
 pub type Spot = unmoved | put_in(Size) | gone
 
+pub fn Job.last_move(self) -> Move { Move { group: @errand.group, to: @errand.to } }
+
+pub fn Job.stays(self, move: Move) -> Bool { move.to == @seen_in[move.group] }
+
+// Lower is better.
+pub fn Job.rank(self, move: Move) -> Int {
+  if @stays(move) { return 0 }
+  1 + (@holding.find(move.to) else panic("an earlier leg goes to a holding paddock"))
+}
+
 // The gates and the ranges are as they were before any leg.
 pub fn Job.errand_for(self, move: Move, spots: [Spot]) -> Errand {
-  from = if spots[move.group] is :put_in(place) { place } else { @seen_in[move.group] }
-  Errand { ..@errand, group: move.group, from, to: move.to }
+  Errand { ..@errand, group: move.group, from: @place_of(move.group, spots), to: move.to }
+}
+
+pub fn Job.place_of(self, group: Size, spots: [Spot]) -> Size {
+  if spots[group] is :put_in(place) { place } else { @seen_in[group] }
 }
 
 // Takes a group to a place by `plan`, and shuts it in once it has arrived.

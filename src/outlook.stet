@@ -102,7 +102,13 @@ const glance_work = 10_000
 
 const plans_kept = 8
 
-fn Outlook.might_work(edit self, job: Job, move: Move, spots: [Spot], edit budget: Budget) -> Bool {
+pub fn Outlook.might_work(
+  edit self,
+  job: Job,
+  move: Move,
+  spots: [Spot],
+  edit budget: Budget,
+) -> Bool {
   budget.exert_lightly(spots.size)
   var errand = job.errand_for(move, spots), latecomers = List<Latecomer>()
   for group, spot in spots {

@@ -23,6 +23,17 @@ fn Stage.errand_for(self, job: Job, move: Move) -> Errand {
   Errand { ..job.errand_for(move, @spots), positions: @positions, ranges: @ranges }
 }
 
+// The job as it would be asked for now.
+pub fn Stage.as_job(self, job: Job) -> Job {
+  seen_in = List.filled_by(@spots.size, group => job.place_of(group, @spots))
+  Job { errand: @errand_for(job, job.last_move()), seen_in, holding: job.holding }
+}
+
+// Whether a leg that leaves the group where it is could have any gate to move.
+pub fn Stage.could_shut_in(self, group: Size, leeway: Leeway) -> Bool {
+  leeway == :any_gate or @ranges[group].count(is_here => is_here) > 1
+}
+
 // The legs that have been worked out for one job, since many mornings begin in the same way.
 pub data Stages {
   known: Map<(Stage, Move), (Leg, Stage)?> = Map(),

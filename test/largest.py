@@ -182,11 +182,24 @@ def groups_in_the_lane_and_every_paddock_for_holding():
 
 
 def too_few_holding_paddocks():
-    """There are too many ways to share them out. The search has to stop before memory does."""
+    """There are too many ways to share them out. Comparing them has to stop before memory does."""
     gates = [("closed", (at, at + 1)) for at in range(12)]
     gates += [("closed", (12, at)) for at in range(20, 30)]
     set_up(gates, range(12), holding=range(20, 30))
-    assert moves(12)["outcome"] == "too_tangled"
+    assert moves(12)["outcome"] == "no_room"
+
+
+def seven_groups_in_a_row_and_every_paddock_for_holding():
+    row = [("closed", (at, at + 1)) for at in range(9)]
+    set_up(row + [("closed", (8, at)) for at in range(10, 299)], range(8), holding=range(299))
+    morning = moves(9)
+    assert [leg["route"][-1] for leg in morning["legs"]] == ends([*range(10, 17), 9])
+    do_legs(morning)
+
+    # Here each paddock leads to the next, so the first group has to go the farthest.
+    chain = [("closed", (8, 10))] + [("closed", (at, at + 1)) for at in range(10, 298)]
+    set_up(row + chain, range(8), holding=range(299))
+    assert [leg["route"][-1] for leg in moves(9)["legs"]] == ends([*range(16, 9, -1), 9])
 
 
 def a_pen_with_a_swing_gate_on_every_side():
@@ -275,6 +288,7 @@ try:
         every_group_to_be_shut_in,
         groups_in_the_lane_and_every_paddock_for_holding,
         too_few_holding_paddocks,
+        seven_groups_in_a_row_and_every_paddock_for_holding,
         a_pen_with_a_swing_gate_on_every_side,
         a_race_of_swing_gates,
         a_road_to_cross_at_the_far_end,
