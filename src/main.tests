@@ -1235,6 +1235,35 @@ test "there's no room if swinging the bull's gate would let him onto the road" {
   })
 }
 
+const through_the_pen: Text = "top:Top-Road:closed pen:Road-Pen:closed back:Pen-Shed:closed"
+
+// The groups that are named, the walk and then the route.
+fn walk_in_brief(client: TestClient) -> Text {
+  answer = json.decode<ShownPlan>(walk_for_cows(client).body)
+  expect answer.open_to_road == some([])
+  named = answer.groups.map(group => copy group.name)
+  "{named.join(" ")} | {answer.walk_route.join(" ")} | {answer.route.join(" ")}"
+}
+
+test "the bull isn't named if the cows can be walked over the road to the lane beside him" {
+  places = each("Top Road Pen Shed Lane", "Top Road Lane Pen Shed")
+  ways = "{through_the_pen} lane:Road-Lane:closed shed:Lane-Shed:closed"
+  on_farm(places, ways, "cows:Top bull:Pen", "", ann => {
+    expect walk_in_brief(ann) == " | Top Road Lane | Lane Shed"
+  })
+}
+
+test "the cows take a longer way to leave the bull alone, but he's named if there's none" {
+  (lane_gate, expected) = each<(Text, Text)>(
+    ("lane:Road-Lane:closed", " | Top Road Lane | Lane Yard Shed"),
+    ("", "bull | Top Road Pen | Pen Shed"),
+  )
+  ways = "{through_the_pen} {lane_gate} yard:Lane-Yard:closed shed:Yard-Shed:closed"
+  on_farm("Top Road Pen Shed Lane Yard", ways, "cows:Top bull:Pen", "", ann => {
+    expect walk_in_brief(ann) == expected
+  })
+}
+
 // A word for each number from 1 up to `last`.
 fn numbered(last: Size, word: fn(Int) -> Text) -> Text {
   List.filled_by(last, at => word(at + 1)).join(" ")
