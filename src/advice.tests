@@ -154,6 +154,43 @@ test "doing what's advised leads to a plan, and every group that's named had to 
   expect blocked_count > 500
 }
 
+// Whether the herd can be walked to any place from which the gates can do the rest.
+fn has_walk_with_nobody_moved(errand: Errand) -> Bool {
+  places("ABCDEFS")
+    .any(to => can_walk(errand, to) and advise(gathered_in(copy errand, to)) is :go(_))
+}
+
+test "if the herd has to be walked, a group is named only if no walk to anywhere leaves it be" {
+  set_time_limit(5m)
+  var named_count = 0, spared_count = 0
+  for seed in 0..100_000 {
+    var errand = random_sketch(seed, 5 + seed % 8)
+    named = match advise(errand) {
+      :move_first(found) if found.walk_to() is not none => copy found.groups
+      :shut_first(first) => copy first.groups
+      else => continue
+    }
+
+    if named.is_empty() {
+      if errand.ranges.size > 1 { spared_count += 1 }
+      continue
+    }
+
+    named_count += 1
+    expect (seed, has_walk_with_nobody_moved(errand)) == (seed, false)
+
+    // Nor would shutting some gates first leave such a walk.
+    for opening in errand.farm.openings {
+      if opening.barrier is :plain(gate) { errand.positions[gate] = :closed }
+    }
+
+    expect (seed, can_walk(errand, errand.to) and advise(gathered_in(errand, errand.to)) is :go(_))
+      == (seed, false)
+  }
+
+  expect named_count > 200 and spared_count > 200
+}
+
 test "once the place has been shut off as advised, the herd can be taken there" {
   var shut_count = 0
   for seed in 0..20_000 {

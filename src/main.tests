@@ -1375,6 +1375,11 @@ fn expect_right_answer(client: TestClient, expected: Model, group: Str, to: Str)
     expect_right_obstacles(answer, expected, group, to)
   }
 
+  if not answer.groups.is_empty()
+      and (answer.walk_to is not none or answer.outcome == "shut_first") {
+    expect not expected.has_walk_with_nobody_moved(group, to)
+  }
+
   exposed = answer.walk_route.filter(place => expected.is_open_to_road(place))
   expect answer.open_to_road == answer.walk_to.map(_ => copy exposed)
   (warning, rest) = reply.text_at("say").cut_text(" could be open to the road, so shut ")

@@ -299,6 +299,12 @@ pub fn Model.can_walk(self, group: Str, to: Str) -> Bool {
   @map.reached([@seen_in(group)], @ways_by_hand(group, to)).has(to)
 }
 
+// Whether the group can be walked to any place from which the gates can do the rest.
+pub fn Model.has_walk_with_nobody_moved(self, group: Str, to: Str) -> Bool {
+  @map.place_names()
+    .any(place => @can_walk(group, place) and @after_walking(group, place).has_plan(group, to))
+}
+
 // Whether the map has no way there, or no steps make it safe even on an otherwise empty farm.
 pub fn Model.is_hopeless(self, group: Str, to: Str) -> Bool {
   every_way = @map.gaps + @map.gates.flat_map(gate => gate.open_ways("unknown"))
