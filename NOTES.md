@@ -63,6 +63,8 @@
 - `move_first` doesn't say where to put a group, or which gates to open along `walk_route`.
 - `walk_to` is the first place on the shortest way from which the gates can do the rest. `walk_route`
   takes to the road only if the map has no other way there, even if that means moving a group.
+- If that way names a group, we take the shortest way that keeps clear of every group instead. If no place
+  on it will do, `walk_to` is the nearest other place that will, or else it's `shut_first` with no groups.
 - `open_to_road` is left out unless there's a `walk_to`. It changes neither the outcome nor the walk.
 - Asking for a plan or for legs changes nothing, and neither is updated if somebody then reports a gate.
 - A map's `holding` lists only paddocks, each once. Changing it loses no position or sighting.

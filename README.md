@@ -156,6 +156,21 @@ overall. If comparing them all would take too long, one rule chooses instead: **
 first paddock on `holding` that a group can get to and that leaves a way to finish.** If it's slow even to
 tell whether fewer groups would do, more may then be moved.
 
+## Where the searches may give up
+
+Each search has a limit on its tries, so that the largest map is answered within 10 seconds. The answer
+is then `too_tangled`, which is never taken to mean that there's no plan. It can happen:
+- to `GET /plan`, and so to `GET /moves`, if many routes each fail for a reason of their own. That takes
+  a maze of swing gates, or of groups that may mix with the herd but not with each other.
+- to `GET /moves`, if there are well over 8 groups in the way, or if nearly all of 8 have to move and
+  the paddocks that they can get to are few or lie behind one another.
+- to `GET /moves`, now and then, on a farm with many swing gates where the groups can't be shut out of the
+  way as usual. Finding whether a turn would help takes longer with more groups and holding paddocks.
+
+Two searches give up without saying so, because there's already an answer to give. One is for the rarer
+turns that are described above, and the answer is then `no_room`. The other is for a walk that needs nobody
+moved. The herd is then walked the whole way if it can be, and otherwise the groups are named.
+
 ## What's proved, and what's only tested
 
 All of this is about the farm as it was drawn and last reported. "The rules" are the code that works out
@@ -234,8 +249,8 @@ nothing of what SQL does. Nor do they say that there's ever a plan: always answe
   8 groups and 4 holding paddocks. Plans are tried on 1,000, and legs on 1,500. Nor do they on 1,000
   drawn races of up to 120 paddocks, which have a swing gate at every paddock, the cows and a bull. Nor
   does the search for legs on 500 dairies with plain gates, up to 120 paddocks, 8 groups and any `holding`.
-- That each group that's named has to move. If there's a `walk_to`, that's tested only for a walk to that
-  place, and a walk to another may need nobody moved (REVIEWS.md).
+- That each group that's named has to move. If the herd has to be walked, that none is named when a walk
+  to any place would leave them all where they are. When some do have to move, another walk may need fewer.
 - That `no_way` is right, that `shut_first` does shut the place off, that no step of a plan can be left
   out, and the order of its steps.
 - That legs are found whenever there are any, with none needless and in the best places, and that each

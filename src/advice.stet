@@ -138,13 +138,77 @@ fn propose(errand: Errand, edit budget: Budget) -> Advice {
   if obstacles(errand, none, edit budget) is some(found) { return :move_first(found) }
 
   // The gates alone won't do it even on an empty farm, as when the way crosses the road or needs
-  // both sides of one swing gate. So look for the first place along it from which they would.
+  // both sides of one swing gate.
+  advice = by_the_shortest_way(errand, edit budget)
+  if not advice.names_a_group() { return advice }
+
+  sparing = with_nobody_moved(errand, edit budget) catch TooTangled(_) {
+    // Walking the whole way takes next to no search.
+    var afresh = Budget {}
+    first_walk(errand, [errand.to], edit afresh).map(found => Advice.move_first(found))
+  }
+
+  sparing else advice
+}
+
+fn Advice.names_a_group(self) -> Bool {
+  match self {
+    :move_first(obstacles) => not obstacles.groups.is_empty()
+    :shut_first(shut_off) => not shut_off.groups.is_empty()
+    :in_danger(_) => true
+    :go(_) | :no_way | :too_tangled => false
+  }
+}
+
+// Walks the herd to the first place along the way from which the gates would do the rest.
+fn by_the_shortest_way(errand: Errand, edit budget: Budget) -> Advice {
   way = way_by_hand(without(copy errand, other_groups(errand))) else return :no_way
   for place in way {
     if obstacles(errand, place, edit budget) is some(found) { return :move_first(found) }
   }
 
   :shut_first(shutting_off(errand, edit budget) else return :no_way)
+}
+
+// The same by any way that keeps clear of the other groups, however long.
+fn with_nobody_moved(errand: Errand, edit budget: Budget) -> Advice? {
+  way = try way_by_hand(errand)
+  if first_walk(errand, way, edit budget) is some(found) { return :move_first(found) }
+
+  // Walking the whole way would have done, so the destination must be open to the road.
+  beside = walkable_places(copy errand).filter(place => not way.has(place))
+  if first_walk(errand, beside, edit budget) is some(found) { return :move_first(found) }
+
+  shut_off = try shutting_off(errand, edit budget)
+  if not shut_off.groups.is_empty() or not can_walk_after(errand, shut_off.steps) { return none }
+  :shut_first(shut_off)
+}
+
+// A walk to the first of these places that leaves a plan with nobody moved.
+fn first_walk(errand: Errand, places: [Size], edit budget: Budget) -> Obstacles? {
+  for place in places {
+    if plan_without(errand, [], place, edit budget) is some(found) { return found }
+  }
+
+  none
+}
+
+// They're in order of distance.
+fn walkable_places(take errand: Errand) -> List<Size> {
+  var found = List<(Size, Size)>()
+  for place in 0..errand.farm.is_road.size {
+    errand.to = place
+    if way_by_hand(errand) is some(walk) { found.push((walk.size, place)) }
+  }
+
+  found.sorted().map(((_, place)) => place)
+}
+
+// A swing gate that shuts the destination off may let another group onto the way there.
+fn can_walk_after(errand: Errand, steps: [Step]) -> Bool {
+  ranges =
+    errand.ranges.map(range => roaming.range_after(errand.farm, errand.positions, range, steps))
+  way_by_hand(Errand { ..errand, ranges }) is not none
 }
 
 // The destination is safe for the herd if they could be let into it from a pen that leads nowhere

@@ -83,6 +83,22 @@ test "the cows are walked around the bull if they can be, but not by the road" {
     == some([1])
 }
 
+test "the cows are walked past a place that the bull would have to leave, if the rest is clear" {
+  expect moves_for(sketch("AR:closed RL:closed LM:closed MS:closed MR/BR:left_open", "AB"))
+    == move_first([], "S", 'S')
+}
+
+test "the cows are walked to a place beside the way, if all those on it are open to the road" {
+  ways = "AR:closed RB:closed BS:closed RL:unknown LS:unknown"
+  expect moves_for(sketch("{ways} LM:closed", "AB")) == move_first([], "MLS", 'M')
+  expect advise(sketch(ways, "AB")) is :shut_first(ShutOff { groups: [], .. })
+}
+
+test "however early the search gives up, it names nobody if the herd can be walked all the way" {
+  errand = sketch("AR:closed RB:closed BS:closed RL:closed LM:closed MS:closed", "AB")
+  for left in 0..1_000 { expect not advise(errand, Budget { left }).names_a_group() }
+}
+
 test "a block of paddocks doesn't hide that the calves can't be brought to the heifers" {
   block = "AB BC CD EF FG GH IJ JK KL MN NO OS AE BF CG DH EI FJ GK HL IM JN KO LS"
   ways = block.words().map(way => "{way}:closed").join(" ")
