@@ -77,6 +77,7 @@
 - Only if there would otherwise be no legs, an earlier leg may turn one swing gate that leaves its pen no
   smaller, or leave out a turn that would make it smaller. It takes the smallest pen that clears the way.
   A gate that isn't the group's own is turned only if nothing else will do. The last leg never does this.
+  If all that helps is a plain gate that such a turn would have us shut, that's shut and the turn left out.
 - Legs move as few groups as they can, even if more have to be shut in where they are. Then we take the
   fewest legs, and only then the best holding paddocks. So nobody gets a leg just to free a better
   paddock, when a worse one is ready. README.md has the rule for when there are too many to compare.

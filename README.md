@@ -160,7 +160,7 @@ tell whether fewer groups would do, more may then be moved.
 
 Each search has a limit on its tries, so that the largest map is answered within 10 seconds. The answer
 is then `too_tangled`, which is never taken to mean that there's no plan. It can happen:
-- to `GET /plan`, and so to `GET /moves`, if many routes each fail for a reason of their own. That takes
+- to `GET /plan`, and so to `GET /moves`, if many routes each fail for a reason of their own, as in
   a maze of swing gates, or of groups that may mix with the herd but not with each other.
 - to `GET /moves`, if there are well over 8 groups in the way, or if nearly all of 8 have to move and
   the paddocks that they can get to are few or lie behind one another.
@@ -248,7 +248,8 @@ nothing of what SQL does. Nor do they say that there's ever a plan: always answe
 - That the searches don't give up on drawn dairies whose gates are mostly plain, with up to 120 paddocks,
   8 groups and 4 holding paddocks. Plans are tried on 1,000, and legs on 1,500. Nor do they on 1,000
   drawn races of up to 120 paddocks, which have a swing gate at every paddock, the cows and a bull. Nor
-  does the search for legs on 500 dairies with plain gates, up to 120 paddocks, 8 groups and any `holding`.
+  does choosing paddocks leg by leg, on 500 dairies with plain gates, up to 120 paddocks, 8 groups and any
+  `holding`. The whole search for legs is tried on 20 of that kind.
 - That each group that's named has to move. If the herd has to be walked, that none is named when a walk
   to any place would leave them all where they are. When some do have to move, another walk may need fewer.
 - That `no_way` is right, that `shut_first` does shut the place off, that no step of a plan can be left
@@ -278,4 +279,4 @@ nothing of what SQL does. Nor do they say that there's ever a plan: always answe
 - The size limits, and the largest maps. Most of their requests take under 0.4 s, and their slowest plan
   about 1.4 s. The search's limit counts tries and not time, and a map that was made to defeat it took
   4 s to get `too_tangled`. The search for legs has a limit of the same kind. On a machine about six times
-  as fast, the slowest of 2,000 requests for legs on tangled maps of up to 300 places took 1 s.
+  as fast, the slowest of 1,400 requests for legs on tangled maps of 300 places took 1.8 s.

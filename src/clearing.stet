@@ -17,7 +17,7 @@ pub data Memory {
 
 // Returns none only if no legs will do. The last one is the errand's.
 pub fn find_legs(job: Job, edit budget: Budget) -> List<Leg>? {
-  spare_effort = budget.effort_left / 2
+  spare_effort = budget.effort_left / 3
   with_least_leeway(job, edit budget, best_legs) catch TooTangled(_) {
     budget = Budget { effort_left: budget.effort_left + spare_effort }
     with_least_leeway(job, edit budget, placing.find_legs)
@@ -166,8 +166,7 @@ fn Attempt.finish(
 
     // The usual leg comes first, so a gate is turned to clear the way only if it has to be.
     for other in memory.stages.variants(job, stage, leg, @leeway, edit budget) {
-      budget.exert(4)
-      turned = stage.after(job, other)
+      turned = stage.after_variant(job, other, edit budget)
 
       // allow(may-not-terminate): as above.
       if @finish(job, turned, edit memory, edit budget) is some(rest) { return [other] + rest }

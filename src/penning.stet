@@ -193,6 +193,7 @@ fn Shutting.trimmed(self, ground: Ground, arrived: Trial, edit budget: Budget) -
       return false
     }
 
+    budget.exert(pen.size / 4)  // A large pen takes longer to walk through.
     shut_in(ground, arrived, shorter, edit budget) is some(other)
       and is_among(other.is_inside, pen.is_inside)
   })

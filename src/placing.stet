@@ -125,12 +125,10 @@ fn Attempt.finish(
     if @finish(job, next, edit memory, edit budget) is some(rest) { return [leg] + rest }
 
     for other in memory.stages.variants(job, stage, leg, @leeway, edit budget) {
-      budget.exert(4)
+      turned = stage.after_variant(job, other, edit budget)
 
       // allow(may-not-terminate): as above.
-      if @finish(job, stage.after(job, other), edit memory, edit budget) is some(rest) {
-        return [other] + rest
-      }
+      if @finish(job, turned, edit memory, edit budget) is some(rest) { return [other] + rest }
     }
   }
 

@@ -129,7 +129,14 @@ fn make(job: Job, stage: Stage, move: Move, edit budget: Budget) -> (Leg, Stage)
   (leg, stage.after(job, leg))
 }
 
-pub fn Stage.after(self, job: Job, leg: Leg) -> Stage {
+// The caller keeps it for a while. It isn't kept here, since a leg can have hundreds of variants.
+pub fn Stage.after_variant(self, job: Job, leg: Leg, edit budget: Budget) -> Stage {
+  budget.exert(4)
+  budget.keep(@bytes())
+  @after(job, leg)
+}
+
+fn Stage.after(self, job: Job, leg: Leg) -> Stage {
   errand = @errand_for(job, leg.move())
   ground = Ground(errand)
   start = ground.start() else panic("a leg can't begin in danger")

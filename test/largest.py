@@ -231,6 +231,39 @@ def a_race_of_swing_gates():
     assert moves(140) == plan(140)
 
 
+def a_race_with_gates_between_its_paddocks():
+    race = [("right_open", (at, at + 1), (at, at + 150)) for at in range(148)]
+    race += [("closed", (at, at + 2)) for at in range(150, 296)] + [("closed", (0, 298))]
+    set_up(race, [297, 1], holding=[157])
+    assert [group["name"] for group in plan(298)["groups"]] == [name(1)]
+    assert [leg["route"][-1] for leg in moves(298)["legs"]] == ends([157, 298])
+
+
+def turns_to_clear_the_way():
+    """Each group's gate swings from the lane to a second paddock."""
+    pens = range(160, 280, 18)
+    set_up(lane("closed")[-129:] + [("left_open", (at, at - 150), (at, at + 1)) for at in pens], [0, *pens])
+    morning = moves(129)
+    assert [leg["pen"] for leg in morning["legs"][:-1]] == [ends([at, at + 1]) for at in pens]
+    do_legs(morning)
+
+    # A pen with this many gates can be shut in too many ways, and none frees the lane.
+    gates = [("closed", (0, 1)), ("closed", (1, 2))] + [("left_open", (3, 1), (3, at)) for at in (4, 5, 6)]
+    set_up(gates + [("left_open", (3, at), (at, at + 1)) for at in range(8, 298, 2)], [0, 3])
+    assert moves(2)["outcome"] == "too_tangled"
+
+
+def a_long_walk_to_leave_every_group_alone():
+    """Over the road, the short way has a group in each paddock. The long way is open to the road."""
+    short = [("closed", way) for way in [(0, 299), (299, 1), *zip(range(1, 64), range(2, 65))]]
+    long = [("unknown", way) for way in [(299, 297), *zip(range(64, 297), range(65, 298))]]
+    set_up(short + long + [("closed", (100, 298))], range(64))
+    answer = plan(64)
+    assert answer["groups"] == [] and answer["walk_to"] == name(298)
+    assert answer["open_to_road"] == ends(range(297, 99, -1))
+    assert moves(64) == answer
+
+
 def a_road_to_cross_at_the_far_end():
     set_up(lane("closed")[2:] + [("closed", (296, 299)), ("closed", (299, 297))], [0])
     assert plan(297)["walk_to"] == name(297)
@@ -291,6 +324,9 @@ try:
         seven_groups_in_a_row_and_every_paddock_for_holding,
         a_pen_with_a_swing_gate_on_every_side,
         a_race_of_swing_gates,
+        a_race_with_gates_between_its_paddocks,
+        turns_to_clear_the_way,
+        a_long_walk_to_leave_every_group_alone,
         a_road_to_cross_at_the_far_end,
         a_grid_of_paddocks,
         too_many_routes_to_try,
