@@ -71,6 +71,12 @@ test "a gate isn't turned to make a pen smaller if that would put the group in t
   expect earlier("{lane} BC/BL:left_open CD DM:open", "AB", "") == "BB"
 }
 
+test "no gate is turned to clear the way if a straggler could then get to the road or a rival" {
+  expect earlier("{lane} BL/BC:left_open", "AB", "") == "BB"
+  expect earlier("{lane} BL/LD:left_open BC", "AB", "") == "BB"
+  expect earlier("{lane} BL/L{each("R", "D")}:left_open BC", "ABD", "") is none
+}
+
 test "a leg turns one gate to clear the way and no more, but another leg may turn a second" {
   two_gates = "{lane} BL/BC:left_open BL/BD:left_open"
   expect earlier(two_gates, "AB", "") == "AA BB"
