@@ -42,7 +42,8 @@ pub fn find_legs(job: Job, leeway: Leeway, edit memory: Memory, edit budget: Bud
 
 fn is_sooner(a: Attempt, b: Attempt) -> Bool { a.cost() < b.cost() }
 
-// After its turn, that's how many groups leave their places, and then how many have a leg.
+// Every cast has a short try before any has a longer one. Otherwise the fewest groups leave their
+// places, and then the fewest have a leg.
 fn Attempt.cost(self) -> (Int, Int, Int) {
   (@max_legs, @cast.count(role => role == :leaves), @cast.count(role => role != :idle))
 }
