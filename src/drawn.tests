@@ -82,20 +82,20 @@ fn new_gate(edit rng: Rng, name: Str, places: [Text]) -> Gate {
   }
 }
 
-// A round that leaves no group in danger, if one turns up in a few tries.
-pub fn safe_round(edit rng: Rng, farm: Model) -> Report {
+// A full report that leaves no group in danger, if one turns up in a few tries.
+pub fn safe_full_report(edit rng: Rng, farm: Model) -> Report {
   for _ in 0..20 {
-    round = whole_round(edit rng, farm.map)
+    report = full_report(edit rng, farm.map)
     var after = copy farm
-    after.take_report(round, by: "anybody")
-    if after.endangered().is_empty() { return round }
+    after.take_report(report, by: "anybody")
+    if after.endangered().is_empty() { return report }
   }
 
-  whole_round(edit rng, farm.map)
+  full_report(edit rng, farm.map)
 }
 
 // Somebody has shut most of the gates, and found each group in a place of its own.
-fn whole_round(edit rng: Rng, map: Drawing) -> Report {
+fn full_report(edit rng: Rng, map: Drawing) -> Report {
   gates = map.gates.map(gate => GateReport {
     gate: gate.name,
     position: if gate.kind == "plain" and rng.chance(0.7) {

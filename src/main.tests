@@ -12,7 +12,7 @@ import server/scenarios { Reply, TestClient, anonymous, as_user, kill, move_cloc
 import server/test_db
 import server/two_worlds
 import ./drawn
-import ./farm_map { FarmMap }
+import ./farms { Farm, bull, cows, heifers, home_farm, numbered, two_lane_farm }
 import ./model { Model }
 
 with scenarios
@@ -137,7 +137,7 @@ test "only a parent can tell who has been given a token" {
   two_worlds.run(with_server, worlds => {
     ann = add_person("Ann")
     _ = draw(admin(), home_farm)
-    _ = ann.post("/reports", evening_round)
+    _ = report_all(ann, home_farm)
     _ = worlds.secretly(
       owner: admin(),
       outsiders: [ann, anonymous()],
@@ -148,26 +148,11 @@ test "only a parent can tell who has been given a token" {
 
 // ## The map
 
-//   Top --top gate-- Lane --fork (left)--- Race --gap-- Shed
-//                     |  \--fork (right)-- Bull lane --bull gate-- Bull pen
-//        Road --road gate--+--heifer gate-- Flat
-const home_farm: Str = `
-  {"places": [
-     {"name": "Top", "kind": "paddock"}, {"name": "Flat", "kind": "paddock"},
-     {"name": "Bull pen", "kind": "paddock"}, {"name": "Lane", "kind": "lane"},
-     {"name": "Bull lane", "kind": "lane"}, {"name": "Race", "kind": "lane"},
-     {"name": "Shed", "kind": "shed"}, {"name": "Road", "kind": "road"}],
-   "gates": [
-     {"kind": "plain", "name": "top gate", "between": ["Top", "Lane"]},
-     {"kind": "plain", "name": "heifer gate", "between": ["Flat", "Lane"]},
-     {"kind": "plain", "name": "bull gate", "between": ["Bull pen", "Bull lane"]},
-     {"kind": "plain", "name": "road gate", "between": ["Lane", "Road"]},
-     {"kind": "swing", "name": "fork", "left": ["Lane", "Race"], "right": ["Lane", "Bull lane"]}],
-   "gaps": [["Race", "Shed"]],
-   "groups": ["cows", "heifers", "bull"]}
-  `
+fn draw(client: TestClient, farm: Farm, version: Int = 0) -> Reply {
+  put_map(client, json.encode(farm.drawing()), version)
+}
 
-fn draw(client: TestClient, map: Str, version: Int = 0) -> Reply {
+fn put_map(client: TestClient, map: Str, version: Int) -> Reply {
   client.put("/map", "\{\"version\": {version}, \"map\": {map}}")
 }
 
@@ -187,7 +172,7 @@ test "only a parent draws the map, and everyone who's signed in can read it" {
 
 test "a map that makes no sense is refused, and the reply says where" {
   with_server(() => {
-    reply = draw(admin(), home_farm.replace(`["Race", "Shed"]`, `["Race", "Barn"]`))
+    reply = draw(admin(), home_farm.with_way_for("Race-Shed", "Race-Barn"))
     expect reply.status() == 400 and reply.text_at("field") == "gaps[0][1]"
     expect admin().get("/map").int_at("version") == 0
   })
@@ -202,12 +187,24 @@ test "when two parents redraw the same map at once, one is told" {
 
 // ## Reports
 
-// Runs a scene on the home farm, as a helper.
-fn on_home_farm(scene: fn(TestClient)) {
+// Runs a scene as Ann, who is a helper. The farm has been drawn, but nothing has been reported.
+fn on_new_map(farm: Farm, scene: fn(TestClient)) {
   with_server(() => {
-    expect draw(admin(), home_farm).status() == 200
+    expect draw(admin(), farm).status() == 200
     scene(add_person("Ann"))
   })
+}
+
+// The same, once Ann has reported every gate and group.
+fn on_farm(farm: Farm, scene: fn(TestClient)) {
+  on_new_map(farm, ann => {
+    expect report_all(ann, farm).status() == 204
+    scene(ann)
+  })
+}
+
+fn report_all(client: TestClient, farm: Farm) -> Reply {
+  client.post("/reports", json.encode(farm.report()))
 }
 
 fn report_gate(client: TestClient, gate: Str, position: Str) -> Reply {
@@ -220,7 +217,7 @@ fn positions(client: TestClient) -> Text {
 }
 
 test "a gate is unknown until it's reported, and the report outlasts a restart" {
-  on_home_farm(ann => {
+  on_new_map(home_farm, ann => {
     expect positions(ann) == "unknown unknown unknown unknown unknown"
     expect report_gate(anonymous(), "fork", "left_open").status() == 401
     expect report_gate(ann, "fork", "left_open").status() == 204
@@ -232,7 +229,7 @@ test "a gate is unknown until it's reported, and the report outlasts a restart" 
 }
 
 test "a report shows when it was made, and is believed however old it is" {
-  after_evening_round(ann => {
+  on_farm(home_farm, ann => {
     move_clock(400 * 24h)
     _ = report_gate(ann, "top gate", "closed")
     gates = ann.get("/gates")
@@ -244,7 +241,7 @@ test "a report shows when it was made, and is believed however old it is" {
 }
 
 test "a report that has an impossible position or an unmapped gate is refused whole" {
-  on_home_farm(ann => {
+  on_new_map(home_farm, ann => {
     for (gate, position) in [("fork", "closed"), ("fork", "open"), ("top gate", "left_open")] {
       expect report_gate(ann, gate, position).text_at("field") == "gates[0].position"
     }
@@ -257,7 +254,7 @@ test "a report that has an impossible position or an unmapped gate is refused wh
 }
 
 test "a report has at most 500 gates, but may move them again, up to 1,500 moves in all" {
-  on_home_farm(ann => {
+  on_new_map(home_farm, ann => {
     for (count, cycle, status) in [(500, 1, 204), (501, 1, 400), (1_500, 2, 204), (1_501, 2, 400)] {
       gates = List.filled_by(Size(count), at => model.GateReport {
         gate: "top gate",
@@ -270,7 +267,7 @@ test "a report has at most 500 gates, but may move them again, up to 1,500 moves
 }
 
 test "the database refuses a swing gate that's shut both ways" {
-  on_home_farm(_ => {
+  on_new_map(home_farm, _ => {
     with db.Pool = db.new_pool(), db.Db = test_db.of_scene() {
       expect db.execute(
         "update gate set position = 'closed' where name = 'fork'"
@@ -280,7 +277,7 @@ test "the database refuses a swing gate that's shut both ways" {
 }
 
 test "the database refuses a group that can't be where it was seen" {
-  after_evening_round(_ => {
+  on_farm(home_farm, _ => {
     with db.Pool = db.new_pool(), db.Db = test_db.of_scene() {
       expect db.execute(
         "update animal_group set seen_in = 'Lane' where name = 'bull'"
@@ -290,10 +287,11 @@ test "the database refuses a group that can't be where it was seen" {
 }
 
 test "a new map keeps the position of each gate that's just as it was" {
-  on_home_farm(ann => {
+  on_new_map(home_farm, ann => {
     for gate in ["top gate", "heifer gate", "bull gate"] { _ = report_gate(ann, gate, "closed") }
-    rehung =
-      home_farm.replace(`["Top", "Lane"]`, `["Top", "Race"]`).replace("bull gate", "new gate")
+    rehung = home_farm
+      .with_way_for("top_gate", "top_gate:Top-Race:closed")
+      .with_way_for("bull_gate", "new_gate:Bull_pen-Bull_lane:closed")
     expect draw(admin(), rehung, 1).status() == 200
     expect positions(ann) == "unknown closed unknown unknown unknown"
     expect report_gate(ann, "bull gate", "open").status() == 400
@@ -302,47 +300,25 @@ test "a new map keeps the position of each gate that's just as it was" {
 
 // ## Where the groups could be
 
-const evening_round: Str = `
-  {"gates": [
-     {"gate": "top gate", "position": "closed"}, {"gate": "heifer gate", "position": "closed"},
-     {"gate": "bull gate", "position": "closed"}, {"gate": "road gate", "position": "closed"},
-     {"gate": "fork", "position": "right_open"}],
-   "groups": [
-     {"group": "cows", "place": "Top"}, {"group": "heifers", "place": "Flat"},
-     {"group": "bull", "place": "Bull pen"}]}
-  `
-
-// Runs a scene in which each group is shut in its own paddock.
-fn after_evening_round(scene: fn(TestClient)) {
-  on_home_farm(ann => {
-    expect ann.post("/reports", evening_round).status() == 204
-    scene(ann)
-  })
-}
-
 fn report_group(client: TestClient, group: Str, place: Str) -> Reply {
   client.post("/reports", "\{\"groups\": [\{\"group\": \"{group}\", \"place\": \"{place}\"}]}")
 }
 
 fn texts(reply: Reply, path: Str) -> List<Text> { json.decode<List<Text>>(reply.json_at(path)) }
 
-const cows = 0
-const heifers = 1
-const bull = 2
-
 fn could_be_in(client: TestClient, group: Int) -> List<Text> {
   texts(client.get("/groups"), "groups.{group}.could_be_in")
 }
 
 test "a group that hasn't been seen could be anywhere" {
-  on_home_farm(ann => {
+  on_new_map(home_farm, ann => {
     expect could_be_in(ann, bull).size == 8
     expect anonymous().get("/groups").status() == 401
   })
 }
 
 test "a group could be wherever it's been able to walk, until it's seen again" {
-  after_evening_round(ann => {
+  on_farm(home_farm, ann => {
     expect could_be_in(ann, bull) == ["Bull pen"]
     _ = report_gate(ann, "bull gate", "unknown")
     expect could_be_in(ann, bull) == ["Bull pen", "Lane", "Bull lane"]
@@ -355,7 +331,7 @@ test "a group could be wherever it's been able to walk, until it's seen again" {
 }
 
 test "each group is shown with the dangers that it's in, and the gates to blame" {
-  after_evening_round(ann => {
+  on_farm(home_farm, ann => {
     for gate in ["bull gate", "heifer gate"] { _ = report_gate(ann, gate, "open") }
     reply = ann.get("/groups")
     expect texts(reply, "groups.{bull}.could_meet") == ["heifers"]
@@ -366,14 +342,14 @@ test "each group is shown with the dangers that it's in, and the gates to blame"
     _ = report_gate(ann, "road gate", "unknown")
     expect ann.get("/groups").json_at("groups.{bull}.could_reach_road") == "true"
 
-    friendly = home_farm.replace(`"groups"`, `"may_mix": [["bull", "heifers"]], "groups"`)
+    friendly = Farm { ..home_farm, may_mix: "bull-heifers" }
     expect draw(admin(), friendly, 1).status() == 200
     expect texts(ann.get("/groups"), "groups.{bull}.could_meet") == []
   })
 }
 
 test "strays count, and a group can't be reported twice at once" {
-  after_evening_round(ann => {
+  on_farm(home_farm, ann => {
     _ = ann.post(
       "/reports",
       `{"groups": [{"group": "heifers", "place": "Flat", "strays": ["Race"]}]}`,
@@ -388,33 +364,23 @@ test "strays count, and a group can't be reported twice at once" {
 }
 
 test "on a new map, a group roams through new gates, and is lost if its place has gone" {
-  after_evening_round(ann => {
-    expect draw(admin(), home_farm.replace("top gate", "new gate").replace("Flat", "Flats"), 1)
-        .status()
-      == 200
+  on_farm(home_farm, ann => {
+    renamed = Farm { ..home_farm, places: "Top Flats Bull_pen Lane Bull_lane:lane Race Shed Road" }
+      .with_way_for("top_gate", "new_gate:Top-Lane:closed")
+      .with_way_for("heifer_gate", "heifer_gate:Flats-Lane:closed")
+    expect draw(admin(), renamed, 1).status() == 200
     expect could_be_in(ann, cows) == ["Top", "Flats", "Lane", "Bull lane"]
     expect could_be_in(ann, heifers).size == 8 and could_be_in(ann, bull) == ["Bull pen"]
   })
 }
 
-// The home farm, with its places, its gates and its groups each in the opposite order.
-fn reordered_home_farm() -> Text {
-  map = json.decode<FarmMap>(home_farm)
-  json.encode(FarmMap {
-    ..map,
-    places: map.places.reversed(),
-    gates: map.gates.reversed(),
-    groups: map.groups.reversed(),
-  })
-}
-
 test "on a reordered map, all that's known stays with its name" {
-  after_evening_round(ann => {
+  on_farm(home_farm, ann => {
     for position in ["open", "closed"] { _ = report_gate(ann, "bull gate", position) }
     _ = report_gate(add_person("Bo"), "road gate", "closed")
     (old_gates, old_groups) = (ann.get("/gates"), ann.get("/groups"))
 
-    expect draw(admin(), reordered_home_farm(), 1).status() == 200
+    expect draw(admin(), home_farm.reversed(), 1).status() == 200
     (gates, groups) = (ann.get("/gates"), ann.get("/groups"))
     for at in 0..5 {
       expect gates.json_at("gates.{at}") == old_gates.json_at("gates.{4 - at}")
@@ -436,10 +402,10 @@ test "on a reordered map, all that's known stays with its name" {
 }
 
 test "no report or map is saved once its sender's access has ended" {
-  after_evening_round(ann => {
+  on_farm(home_farm, ann => {
     reply = revoked_during(leaver => match each(0..2) {
       0 => report_gate(leaver, "bull gate", "open")
-      else => draw(leaver, reordered_home_farm(), 1)
+      else => draw(leaver, home_farm.reversed(), 1)
     })
 
     expect reply.status() == 401
@@ -448,7 +414,7 @@ test "no report or map is saved once its sender's access has ended" {
 }
 
 test "no report is lost when several arrive at once" {
-  after_evening_round(ann => {
+  on_farm(home_farm, ann => {
     hands = [copy ann, add_person("Bo"), add_person("Cy")]
     gates = ["bull gate", "road gate", "heifer gate"]
     expect tasks.map_index(3, i => report_gate(hands[i], gates[i], "open").status())
@@ -460,11 +426,11 @@ test "no report is lost when several arrive at once" {
 
 test "no report is lost to a new map that arrives at the same time, in any order" {
   set_time_limit(5m)
-  after_evening_round(ann => {
+  on_farm(home_farm, ann => {
     bo = add_person("Bo")
     statuses = simulate(only: [], () => tasks.map_index(3, i => match i {
       0 => report_gate(ann, "bull gate", "open").status()
-      1 => draw(admin(), reordered_home_farm(), 1).status()
+      1 => draw(admin(), home_farm.reversed(), 1).status()
       else => report_gate(bo, "road gate", "open").status()
     }))
 
@@ -476,7 +442,7 @@ test "no report is lost to a new map that arrives at the same time, in any order
 }
 
 test "a report that's sent again after a lost reply doesn't undo a later one" {
-  after_evening_round(ann => {
+  on_farm(home_farm, ann => {
     retrying = ann.with_header("idempotency-key", "k")
     _ = simulate(only: [:lost_reply], () => report_gate(retrying, "top gate", "closed"))
     expect report_gate(retrying, "top gate", "closed").status() == 204
@@ -488,7 +454,7 @@ test "a report that's sent again after a lost reply doesn't undo a later one" {
 
 test "whatever fails, a gate isn't saved as open without the animals that it lets out" {
   set_time_limit(5m)
-  after_evening_round(ann => {
+  on_farm(home_farm, ann => {
     reply = simulate(() => report_gate(ann, "bull gate", "open"))
     kill()
     start([])
@@ -505,7 +471,7 @@ fn step_words(plan: Reply) -> List<Text> {
 }
 
 test "following the morning's plan keeps every group safe, and opens the way to the shed" {
-  after_evening_round(ann => {
+  on_farm(home_farm, ann => {
     _ = report_gate(ann, "road gate", "unknown")
     plan = ann.get("/plan?group=cows")
     expect plan.text_at("outcome") == "go"
@@ -533,7 +499,7 @@ test "following the morning's plan keeps every group safe, and opens the way to 
 }
 
 test "there's no plan from rows that leave out a place that the bull can reach" {
-  after_evening_round(ann => {
+  on_farm(home_farm, ann => {
     with db.Pool = db.new_pool(), db.Db = test_db.of_scene() {
       _ = db.execute("update gate set position = 'open' where name = 'bull gate'")
     }
@@ -544,7 +510,7 @@ test "there's no plan from rows that leave out a place that the bull can reach" 
 }
 
 test "a swing to the right names the right way as the one that opens" {
-  after_evening_round(ann => {
+  on_farm(home_farm, ann => {
     _ = report_gate(ann, "fork", "left_open")
     plan = ann.get("/plan?group=heifers&to=Bull%20lane")
     expect plan.text_at("say")
@@ -560,7 +526,7 @@ test "a swing to the right names the right way as the one that opens" {
 }
 
 test "when there's no plan, the words say who has to do what" {
-  after_evening_round(ann => {
+  on_farm(home_farm, ann => {
     _ = report_group(ann, "heifers", "Race")
     expect ann.get("/plan?group=bull").text_at("say")
       == "Move heifers first. Otherwise the way through Bull pen, Bull lane, Lane, Race and Shed "
@@ -577,14 +543,14 @@ test "when there's no plan, the words say who has to do what" {
 }
 
 test "a plan says where stragglers could be left" {
-  after_evening_round(ann => {
+  on_farm(home_farm, ann => {
     _ = report_gate(ann, "top gate", "open")
     expect texts(ann.get("/plan?group=cows"), "could_stray_to") == ["Bull lane"]
   })
 }
 
 test "the bull has to be moved first if he could be in the lane, even once his gate is shut" {
-  after_evening_round(ann => {
+  on_farm(home_farm, ann => {
     for position in ["open", "closed"] { _ = report_gate(ann, "bull gate", position) }
     blocked = ann.get("/plan?group=cows")
     expect blocked.text_at("outcome") == "move_first" and blocked.int_at("groups.size") == 1
@@ -597,12 +563,12 @@ test "the bull has to be moved first if he could be in the lane, even once his g
 }
 
 test "there's no plan while a group is lost or in danger" {
-  on_home_farm(ann => {
+  on_new_map(home_farm, ann => {
     _ = report_group(ann, "cows", "Top")
     expect ann.get("/plan?group=cows").text_at("say")
       == "Find heifers and bull first, and report where."
 
-    _ = ann.post("/reports", evening_round)
+    _ = report_all(ann, home_farm)
     for gate in ["bull gate", "road gate"] { _ = report_gate(ann, gate, "unknown") }
     answer = ann.get("/plan?group=cows")
     expect answer.text_at("outcome") == "in_danger" and answer.int_at("groups.size") == 1
@@ -611,7 +577,7 @@ test "there's no plan while a group is lost or in danger" {
 }
 
 test "a plan can take any group to any place but the road" {
-  after_evening_round(ann => {
+  on_farm(home_farm, ann => {
     expect step_words(ann.get("/plan?group=bull&to=Bull%20lane")) == ["Open bull gate."]
     expect ann.get("/plan?group=bull").text_at("walk_to") == "Lane"
     expect ann.get("/plan?group=cows&to={each("Road", "Moon")}").text_at("field") == "to"
@@ -621,12 +587,9 @@ test "a plan can take any group to any place but the road" {
 }
 
 test "a map needs one shed for it to go unnamed, and a way to get there" {
-  after_evening_round(ann => {
-    _ = draw(
-      admin(),
-      home_farm.replace(`["Race", "Shed"]`, "").replace(`"kind": "road"`, `"kind": "shed"`),
-      1,
-    )
+  on_farm(home_farm, ann => {
+    two_sheds = "Top Flat Bull_pen Lane Bull_lane:lane Race Shed Road:shed"
+    _ = draw(admin(), Farm { ..home_farm, places: two_sheds }.without_way("Race-Shed"), 1)
     expect ann.get("/plan?group=cows").text_at("field") == "to"
     answer = ann.get("/plan?group=cows&to=Shed")
     expect answer.text_at("outcome") == "no_way"
@@ -636,13 +599,8 @@ test "a map needs one shed for it to go unnamed, and a way to get there" {
 }
 
 test "if the cows have to cross the road to a shed that may be open to it, the gate is named" {
-  after_evening_round(ann => {
-    over_the_road = home_farm
-      .replace(`["Race", "Shed"]`, "")
-      .replace(
-        `"gates": [`,
-        `"gates": [{"kind": "plain", "name": "yard gate", "between": ["Shed", "Road"]},`,
-      )
+  on_farm(home_farm, ann => {
+    over_the_road = home_farm.without_way("Race-Shed").with_way("yard_gate:Shed-Road:unknown")
     expect draw(admin(), over_the_road, 1).status() == 200
     answer = ann.get("/plan?group=cows")
     expect step_words(answer) == ["Shut yard gate."]
@@ -656,10 +614,9 @@ test "if the cows have to cross the road to a shed that may be open to it, the g
 }
 
 test "if shutting the shed off from the road would let the bull onto it, he's named" {
-  after_evening_round(ann => {
-    swing = `{"kind": "swing", "name": "yard gate", "left": ["Shed", "Road"], "right": ["Bull pen", "Road"]},`
-    map = home_farm.replace(`["Race", "Shed"]`, "").replace(`"gates": [`, `"gates": [` + swing)
-    expect draw(admin(), map, 1).status() == 200
+  on_farm(home_farm, ann => {
+    swing = "yard_gate:Shed-Road/Bull_pen-Road:unknown"
+    expect draw(admin(), home_farm.without_way("Race-Shed").with_way(swing), 1).status() == 200
     _ = report_gate(ann, "yard gate", "left_open")
     _ = report_group(ann, "bull", "Bull pen")
     answer = ann.get("/plan?group=cows")
@@ -672,55 +629,12 @@ test "if shutting the shed off from the road would let the bull onto it, he's na
 
 // ## A morning in legs
 
-//   Top, Far, Pen -- Upper --lane-- Lower --yard-- Yard --gap-- Shed
-//                        Mid, Spare --/              \--road-- Road
-const race_farm: Str = `
-  {"places": [
-     {"name": "Top", "kind": "paddock"}, {"name": "Mid", "kind": "paddock"},
-     {"name": "Spare", "kind": "paddock"}, {"name": "Far", "kind": "paddock"},
-     {"name": "Pen", "kind": "paddock"}, {"name": "Upper", "kind": "lane"},
-     {"name": "Lower", "kind": "lane"}, {"name": "Yard", "kind": "lane"},
-     {"name": "Shed", "kind": "shed"}, {"name": "Road", "kind": "road"}],
-   "gates": [
-     {"kind": "plain", "name": "top", "between": ["Top", "Upper"]},
-     {"kind": "plain", "name": "far", "between": ["Far", "Upper"]},
-     {"kind": "plain", "name": "pen", "between": ["Pen", "Upper"]},
-     {"kind": "plain", "name": "lane", "between": ["Upper", "Lower"]},
-     {"kind": "plain", "name": "mid", "between": ["Mid", "Lower"]},
-     {"kind": "plain", "name": "spare", "between": ["Spare", "Lower"]},
-     {"kind": "plain", "name": "yard", "between": ["Lower", "Yard"]},
-     {"kind": "plain", "name": "road", "between": ["Yard", "Road"]}],
-   "gaps": [["Yard", "Shed"]],
-   "groups": ["cows", "heifers", "bull"],
-   "holding": ["Spare", "Far"]}
-  `
-
-fn with_holding(names: Str) -> Text { race_farm.replace(`["Spare", "Far"]`, names) }
-
-// Runs a scene in which every plain gate is shut, and each group is in its own paddock.
-fn on_race_farm(scene: fn(TestClient), map: Str = race_farm) {
-  with_server(() => {
-    expect draw(admin(), map).status() == 200
-    gates = json.decode<model.Drawing>(map).gates.map(gate => model.GateReport {
-      gate: gate.name,
-      position: if gate.kind == "plain" { "closed" } else { "right_open" },
-    })
-
-    groups = [("cows", "Top"), ("heifers", "Mid"), ("bull", "Pen")].map(
-      ((group, place)) => model.GroupReport { group, place }
-    )
-    ann = add_person("Ann")
-    expect ann.post("/reports", json.encode(model.Report { gates, groups })).status() == 204
-    scene(ann)
-  })
-}
-
 test "a holding paddock has to be a paddock on the map, and be listed once" {
-  on_race_farm(ann => {
+  on_farm(two_lane_farm, ann => {
     before = ann.get("/map")
     expect texts(before, "map.holding") == ["Spare", "Far"]
     for second in ["Upper", "Shed", "Road", "Nowhere", "Spare"] {
-      reply = draw(admin(), with_holding("[\"Spare\", \"{second}\"]"), 1)
+      reply = draw(admin(), Farm { ..two_lane_farm, holding: "Spare {second}" }, 1)
       expect reply.status() == 400 and reply.text_at("field") == "holding[1]"
       expect ann.get("/map").body == before.body
     }
@@ -728,15 +642,24 @@ test "a holding paddock has to be a paddock on the map, and be listed once" {
 }
 
 test "changing the holding paddocks loses no position or sighting" {
-  on_race_farm(ann => {
+  on_farm(two_lane_farm, ann => {
     (gates, groups) = (ann.get("/gates"), ann.get("/groups"))
-    expect draw(admin(), with_holding(each("[]", `["Mid", "Spare"]`)), 1).status() == 200
+    changed = Farm { ..two_lane_farm, holding: each("", "Mid Spare") }
+    expect draw(admin(), changed, 1).status() == 200
     expect ann.get("/gates").body == gates.body and ann.get("/groups").body == groups.body
   })
 }
 
 test "a map has no holding paddocks if it leaves them out, or was saved before there were any" {
-  after_evening_round(ann => {
+  with_server(() => {
+    map = `
+      {"places": [{"name": "Top", "kind": "paddock"}, {"name": "Shed", "kind": "shed"}],
+       "gates": [{"kind": "plain", "name": "top", "between": ["Top", "Shed"]}],
+       "groups": ["cows"]}
+      `
+    expect put_map(admin(), map, 0).status() == 200
+    ann = add_person("Ann")
+    expect report_group(ann, "cows", "Top").status() == 204
     expect texts(ann.get("/map"), "map.holding") == []
     with db.Pool = db.new_pool(), db.Db = test_db.of_scene() {
       _ = db.execute("update farm set map = map - 'holding'")
@@ -774,7 +697,7 @@ fn legs_in(reply: Reply) -> List<Text> {
 const cows_to_shed: Text = "cows | yard:open lane:open top:open | Top Upper Lower Yard Shed | yard:closed | Yard Shed | Top Upper Lower"
 
 test "if the way is clear there's one leg, and its report leaves the group in just its pen" {
-  on_race_farm(ann => {
+  on_farm(two_lane_farm, ann => {
     morning = ann.get("/moves?group=cows")
     expect legs_in(morning) == [cows_to_shed]
     expect morning.text_at("say")
@@ -794,7 +717,7 @@ test "if the way is clear there's one leg, and its report leaves the group in ju
 }
 
 test "a leg's words don't send anybody to shut a gate or to look around when there's no need" {
-  on_race_farm(ann => {
+  on_farm(two_lane_farm, ann => {
     expect ann.get("/moves?group=cows&to=Top").text_at("legs.0.say")
       == "Leave cows in Top. There's no gate to shut behind them, and they have just Top. "
         + "There's nowhere else to look for stragglers."
@@ -802,7 +725,7 @@ test "a leg's words don't send anybody to shut a gate or to look around when the
 }
 
 test "a group that may have got into the lane is shut in where it was seen" {
-  on_race_farm(ann => {
+  on_farm(two_lane_farm, ann => {
     _ = report_gate(ann, "mid", "unknown")
     morning = ann.get("/moves?group=cows")
     expect legs_in(morning) == ["heifers |  | Mid | mid:closed | Mid | Lower", cows_to_shed]
@@ -816,12 +739,12 @@ test "a group that may have got into the lane is shut in where it was seen" {
 }
 
 test "a group in the lane goes to the first holding paddock, and without one there's no room" {
-  on_race_farm(ann => {
+  on_farm(two_lane_farm, ann => {
     _ = report_group(ann, "heifers", "Lower")
     expect legs_in(ann.get("/moves?group=cows"))
       == ["heifers | spare:open | Lower Spare | spare:closed | Spare | Lower", cows_to_shed]
 
-    expect draw(admin(), with_holding("[]"), 1).status() == 200
+    expect draw(admin(), Farm { ..two_lane_farm, holding: "" }, 1).status() == 200
     answer = ann.get("/moves?group=cows")
     expect answer.text_at("outcome") == "no_room" and answer.text_at("groups.0.name") == "heifers"
     expect answer.json_at("groups") == ann.get("/plan?group=cows").json_at("groups")
@@ -833,7 +756,7 @@ test "a group in the lane goes to the first holding paddock, and without one the
 }
 
 test "if the first holding paddock is taken the next is used, and the cows may be shut in first" {
-  on_race_farm(ann => {
+  on_farm(two_lane_farm, ann => {
     _ = report_group(ann, "heifers", "Lower")
     _ = report_group(ann, "bull", "Spare")
     two_legs: List<Text> = [
@@ -849,12 +772,8 @@ test "if the first holding paddock is taken the next is used, and the cows may b
 }
 
 test "a swing gate is turned behind the heifers, but not if a cow could then get in with them" {
-  fork =
-    `{"kind": "swing", "name": "fork", "left": ["Lower", "Spare"], "right": ["Lower", "Yard"]},`
-  map = race_farm
-    .replace(`{"kind": "plain", "name": "spare", "between": ["Spare", "Lower"]},`, fork)
-    .replace(`{"kind": "plain", "name": "yard", "between": ["Lower", "Yard"]},`, "")
-  on_race_farm(map: map, scene: ann => {
+  fork = "fork:Lower-Spare/Lower-Yard:right_open"
+  on_farm(two_lane_farm.with_way_for("spare", fork).without_way("yard"), ann => {
     _ = report_group(ann, "heifers", "Lower")
     expect legs_in(ann.get("/moves?group=cows")) == [
       "heifers | fork:left_open | Lower Spare | fork:right_open | Spare | Lower Yard Shed",
@@ -864,7 +783,7 @@ test "a swing gate is turned behind the heifers, but not if a cow could then get
 }
 
 test "a request for legs is refused as one for a plan is, and gets the same warning" {
-  on_race_farm(ann => {
+  on_farm(two_lane_farm, ann => {
     _ = report_gate(ann, "road", "unknown")
     _ = report_group(ann, "heifers", "Yard")
     expect ann.get("/moves?group=cows").text_at("outcome") == "in_danger"
@@ -895,9 +814,7 @@ fn open_gates(client: TestClient) -> List<Text> {
 }
 
 test "one report shuts every gate on a new map, and finds the groups" {
-  with_server(() => {
-    expect draw(admin(), race_farm).status() == 200
-    ann = add_person("Ann")
+  on_new_map(two_lane_farm, ann => {
     body = `
       {"all_shut": true,
        "groups": [{"group": "cows", "place": "Top"}, {"group": "heifers", "place": "Mid"},
@@ -914,7 +831,7 @@ test "one report shuts every gate on a new map, and finds the groups" {
 }
 
 test "a round after a leg leaves the next leg fewer places to sweep" {
-  on_race_farm(ann => {
+  on_farm(two_lane_farm, ann => {
     morning = ann.get("/moves?group=cows")
     expect legs_in(morning) == [cows_to_shed]
     expect ann.post("/reports", morning.json_at("legs.0.report")).status() == 204
@@ -929,7 +846,7 @@ test "a round after a leg leaves the next leg fewer places to sweep" {
 }
 
 test "a leg's report has just its gates and its group, even if it moves no gate" {
-  on_race_farm(ann => {
+  on_farm(two_lane_farm, ann => {
     expect ann.get("/moves?group=cows").json_at("legs.0.report")
       == `{"gates":[{"gate":"yard","position":"open"},{"gate":"lane","position":"open"},`
         + `{"gate":"top","position":"open"},{"gate":"yard","position":"closed"}],`
@@ -940,7 +857,7 @@ test "a leg's report has just its gates and its group, even if it moves no gate"
 }
 
 test "the round comes before the report's gates, wherever it's written" {
-  on_race_farm(ann => {
+  on_farm(two_lane_farm, ann => {
     _ = report_gate(ann, "lane", "open")
     body = each(
       `{"all_shut": true, "gates": [{"gate": "top", "position": "open"}]}`,
@@ -952,7 +869,7 @@ test "the round comes before the report's gates, wherever it's written" {
 }
 
 test "a report's groups are seen after its round and its gates" {
-  on_race_farm(ann => {
+  on_farm(two_lane_farm, ann => {
     _ = report_gate(ann, "top", "open")
     body = `
       {"all_shut": true, "gates": [{"gate": "far", "position": "open"}],
@@ -964,7 +881,7 @@ test "a report's groups are seen after its round and its gates" {
 }
 
 test "a round doesn't bring back an animal that may have got out" {
-  on_race_farm(ann => {
+  on_farm(two_lane_farm, ann => {
     _ = report_gate(ann, "pen", each("open", "unknown"))
     expect ann.post("/reports", all_shut).status() == 204
     expect open_gates(ann) == [] and could_be_in(ann, bull) == ["Pen", "Upper"]
@@ -972,7 +889,7 @@ test "a round doesn't bring back an animal that may have got out" {
 }
 
 test "there's no round if any of the report is refused, or if all_shut is false" {
-  on_race_farm(ann => {
+  on_farm(two_lane_farm, ann => {
     _ = report_gate(ann, "lane", "open")
     (gates, groups, bo) = (ann.get("/gates"), ann.get("/groups"), add_person("Bo"))
     move_clock(1h)
@@ -1002,21 +919,22 @@ test "there's no round if any of the report is refused, or if all_shut is false"
   })
 }
 
+fn with_new_gate() -> Farm { two_lane_farm.with_way("cut:Far-Spare:unknown") }
+
 test "a round signs each gate that was shut already, and no gate that's drawn later" {
-  on_race_farm(ann => {
+  on_farm(two_lane_farm, ann => {
     move_clock(24h)
     expect add_person("Bo").post("/reports", all_shut).status() == 204
     expect of_every_gate(ann, "reported.by") == ["Bo"]
     expect of_every_gate(ann, "reported.at").map(at => at.starts_with("2027-03-02")) == [true]
 
-    cut = `{"kind": "plain", "name": "cut", "between": ["Far", "Spare"]},`
-    expect draw(admin(), race_farm.replace(`"gates": [`, `"gates": [` + cut), 1).status() == 200
+    expect draw(admin(), with_new_gate(), 1).status() == 200
     expect positions(ann) == "unknown closed closed closed closed closed closed closed closed"
   })
 }
 
 test "a round leaves a swing gate just as it was, even if it has never been reported" {
-  on_home_farm(ann => {
+  on_new_map(home_farm, ann => {
     position = each("left_open", "right_open", "unknown", "")
     if position != "" { expect report_gate(ann, "fork", position).status() == 204 }
     fork = ann.get("/gates").json_at("gates.4")
@@ -1029,16 +947,8 @@ test "a round leaves a swing gate just as it was, even if it has never been repo
 
 test "a round doesn't count toward a report's 500 gates, or its 1,500 moves" {
   with_server(() => {
-    map = model.Drawing {
-      places: ["Top", "Mid"].map(name => model.Place { name, kind: "paddock" }),
-      gates: List.filled_by(500, at => model.Gate {
-        name: "{at}",
-        kind: "plain",
-        between: ("Top", "Mid"),
-      }),
-    }
-
-    expect draw(admin(), json.encode(map)).status() == 200
+    ways = numbered(500, i => "{i - 1}:Top-Mid:unknown")
+    expect draw(admin(), Farm { places: "Top Mid", ways, groups: "" }).status() == 200
 
     for (count, status, open_count) in [(500, 204, 500), (1_500, 204, 500), (1_501, 400, 0)] {
       gates = List.filled_by(Size(count), at => model.GateReport {
@@ -1056,15 +966,13 @@ test "a round doesn't count toward a report's 500 gates, or its 1,500 moves" {
 
 test "a round that races with a report and a new map comes wholly before or after each" {
   set_time_limit(5m)
-  on_race_farm(ann => {
+  on_farm(two_lane_farm, ann => {
     bo = add_person("Bo")
-    cut = `{"kind": "plain", "name": "cut", "between": ["Far", "Spare"]},`
-    map = race_farm.replace(`"gates": [`, `"gates": [` + cut)
     opening =
       `{"gates": [{"gate": "top", "position": "open"}, {"gate": "lane", "position": "open"}]}`
     statuses = simulate(only: [], () => tasks.map_index(3, i => match i {
       0 => bo.post("/reports", all_shut).status()
-      1 => draw(admin(), map, 1).status()
+      1 => draw(admin(), with_new_gate(), 1).status()
       else => ann.post("/reports", opening).status()
     }))
 
@@ -1080,7 +988,7 @@ test "a round that races with a report and a new map comes wholly before or afte
 
 test "whatever fails, a round is saved with the rest of its report or not at all" {
   set_time_limit(5m)
-  on_race_farm(ann => {
+  on_farm(two_lane_farm, ann => {
     _ = report_gate(ann, "top", "open")
     body = `
       {"all_shut": true, "gates": [{"gate": "far", "position": "open"}],
@@ -1100,52 +1008,6 @@ test "whatever fails, a round is saved with the rest of its report or not at all
 
 // ## Advice on farms of other shapes
 
-// Runs a scene on a farm that's drawn in words. Each of `ways` is a gap such as "Lane-Road", a
-// plain gate such as "top:Top-Lane:closed", or a swing gate such as
-// "pen:Pen-Lane/Pen-Orchard:left_open". Each of `groups` is such as "cows:Top".
-fn on_farm(places: Str, ways: Str, groups: Str, holding: Str, scene: fn(TestClient)) {
-  var map = model.Drawing { holding: holding.words().map(name => copy name) }
-  var report = model.Report {}
-  map.places = places.words().map(name => model.Place { name, kind: kind_of(name) })
-  for way in ways.words() {
-    [name, ends, position] = way.split(':').list() else {
-      map.gaps.push(halves(way, '-'))
-      continue
-    }
-
-    (left, right) = ends.cut('/')
-    map.gates.push(
-      if right is some(other) {
-        model.Gate { name, kind: "swing", left: halves(left, '-'), right: halves(other, '-') }
-      } else {
-        model.Gate { name, kind: "plain", between: halves(left, '-') }
-      }
-    )
-    report.gates.push(model.GateReport { gate: name, position })
-  }
-
-  for (group, place) in groups.words().map(word => halves(word, ':')) {
-    map.groups.push(group)
-    report.groups.push(model.GroupReport { group, place })
-  }
-
-  with_server(() => {
-    expect draw(admin(), json.encode(map)).status() == 200
-    expect admin().post("/reports", json.encode(report)).status() == 204
-    scene(admin())
-  })
-}
-
-fn halves(word: Str, mark: u8) -> (Text, Text) {
-  [first, second] = word.split(mark).list() else panic("it has two halves")
-  (copy first, copy second)
-}
-
-fn kind_of(place: Str) -> Text {
-  if place is "Shed" | "Road" { return place.lower_ascii() }
-  if place.starts_with("Lane") or place is "Race" | "Yard" { "lane" } else { "paddock" }
-}
-
 // The answer that `GET /plan` and `GET /moves` both give when the cows have to be taken by hand.
 fn walk_for_cows(client: TestClient) -> Reply {
   answer = client.get("/plan?group=cows")
@@ -1156,7 +1018,8 @@ fn walk_for_cows(client: TestClient) -> Reply {
 
 test "a walk by hand warns of each place on it that could be open to the road" {
   ways = "top:Top-Lane:closed road:Lane-Road:open race:Lane-Race:closed yard:Race-Yard/Yard-Shed:right_open"
-  on_farm("Top Lane Race Yard Shed Road", ways, "cows:Top", "", ann => {
+  farm = Farm { places: "Top Lane Race Yard Shed Road", ways, groups: "cows:Top" }
+  on_farm(farm, ann => {
     walking = "Take cows to Yard by hand through Lane and Race, since no setting of the gates is "
       + "safe for the whole way. Then report where the animals are, and ask again."
     for (road, race, exposed, warning) in [
@@ -1186,7 +1049,8 @@ test "a walk by hand warns of each place on it that could be open to the road" {
 
 test "a walk over the road warns of a gap beside it, and not of the road itself" {
   ways = "top:Top-Lane:closed shed:Road-Shed:closed Lane-Road"
-  on_farm("Top Lane Road Shed", ways, "cows:Top", "", ann => {
+  farm = Farm { places: "Top Lane Road Shed", ways, groups: "cows:Top" }
+  on_farm(farm, ann => {
     answer = walk_for_cows(ann)
     expect texts(answer, "walk_route") == ["Top", "Lane", "Road", "Shed"]
     expect texts(answer, "open_to_road") == ["Lane"]
@@ -1200,7 +1064,14 @@ test "the bull is shut in beside the lane, whichever swing gate is listed first"
   spare_gate = "spare:Spare-Lane/Spare-Back:right_open"
   swings = each("{pen_gate} {spare_gate}", "{spare_gate} {pen_gate}")
   places = "Top Lane Shed Pen Orchard Spare Back"
-  on_farm(places, "{down_the_lane} {swings}", "cows:Top bull:Lane", "Spare", ann => {
+  farm = Farm {
+    places,
+    ways: "{down_the_lane} {swings}",
+    groups: "cows:Top bull:Lane",
+    holding: "Spare",
+  }
+
+  on_farm(farm, ann => {
     expect legs_in(ann.get("/moves?group=cows")) == [
       "bull | spare:left_open | Lane Spare | spare:right_open | Spare Back | Lane Pen",
       "cows | yard:open top:open | Top Lane Shed | yard:closed | Shed | Top Lane Pen",
@@ -1212,23 +1083,20 @@ test "the bull is shut in beside the lane, whichever swing gate is listed first"
 }
 
 test "the bull's own gate is swung to shut him off from the lane, though his pen is no smaller" {
-  on_farm(
-    "Top Lane Shed Pen Orchard",
-    "{down_the_lane} {pen_gate}",
-    "cows:Top bull:Pen",
-    "",
-    ann => {
-      expect legs_in(ann.get("/moves?group=cows")) == [
-        "bull |  | Pen | pen:right_open | Pen Orchard | Lane",
-        "cows | yard:open top:open | Top Lane Shed | yard:closed | Shed | Top Lane",
-      ]
-    },
-  )
+  ways = "{down_the_lane} {pen_gate}"
+  farm = Farm { places: "Top Lane Shed Pen Orchard", ways, groups: "cows:Top bull:Pen" }
+  on_farm(farm, ann => {
+    expect legs_in(ann.get("/moves?group=cows")) == [
+      "bull |  | Pen | pen:right_open | Pen Orchard | Lane",
+      "cows | yard:open top:open | Top Lane Shed | yard:closed | Shed | Top Lane",
+    ]
+  })
 }
 
 test "there's no room if swinging the bull's gate would let him onto the road" {
   ways = "{down_the_lane} {pen_gate} Orchard-Road"
-  on_farm("Top Lane Shed Pen Orchard Road", ways, "cows:Top bull:Pen", "", ann => {
+  farm = Farm { places: "Top Lane Shed Pen Orchard Road", ways, groups: "cows:Top bull:Pen" }
+  on_farm(farm, ann => {
     answer = ann.get("/moves?group=cows")
     expect answer.text_at("outcome") == "no_room"
     expect answer.int_at("groups.size") == 1 and answer.text_at("groups.0.name") == "bull"
@@ -1248,9 +1116,8 @@ fn walk_in_brief(client: TestClient) -> Text {
 test "the bull isn't named if the cows can be walked over the road to the lane beside him" {
   places = each("Top Road Pen Shed Lane", "Top Road Lane Pen Shed")
   ways = "{through_the_pen} lane:Road-Lane:closed shed:Lane-Shed:closed"
-  on_farm(places, ways, "cows:Top bull:Pen", "", ann => {
-    expect walk_in_brief(ann) == " | Top Road Lane | Lane Shed"
-  })
+  farm = Farm { places, ways, groups: "cows:Top bull:Pen" }
+  on_farm(farm, ann => { expect walk_in_brief(ann) == " | Top Road Lane | Lane Shed" })
 }
 
 test "the cows take a longer way to leave the bull alone, but he's named if there's none" {
@@ -1259,14 +1126,8 @@ test "the cows take a longer way to leave the bull alone, but he's named if ther
     ("", "bull | Top Road Pen | Pen Shed"),
   )
   ways = "{through_the_pen} {lane_gate} yard:Lane-Yard:closed shed:Yard-Shed:closed"
-  on_farm("Top Road Pen Shed Lane Yard", ways, "cows:Top bull:Pen", "", ann => {
-    expect walk_in_brief(ann) == expected
-  })
-}
-
-// A word for each number from 1 up to `last`.
-fn numbered(last: Size, word: fn(Int) -> Text) -> Text {
-  List.filled_by(last, at => word(at + 1)).join(" ")
+  farm = Farm { places: "Top Road Pen Shed Lane Yard", ways, groups: "cows:Top bull:Pen" }
+  on_farm(farm, ann => { expect walk_in_brief(ann) == expected })
 }
 
 test "on a long race where each paddock's gate swings across it, the bull is named and moved" {
@@ -1276,7 +1137,8 @@ test "on a long race where each paddock's gate swings across it, the bull is nam
   swings = numbered(count, i => "swing{i}:Lane{i - 1}-Lane{i}/Lane{i - 1}-P{i}:right_open")
   between = numbered(count - 2, i => "gate{i}:P{i}-P{i + 2}:closed")
   ways = "yard:Lane0-Shed:closed {swings} {between}"
-  on_farm(places, ways, "cows:P{count} bull:Lane1", "P8", ann => {
+  farm = Farm { places, ways, groups: "cows:P{count} bull:Lane1", holding: "P8" }
+  on_farm(farm, ann => {
     plan = json.decode<ShownPlan>(ann.get("/plan?group=cows").body)
     expect plan.outcome == "move_first" and plan.walk_to is none
     expect plan.groups.map(group => copy group.name) == ["bull"]
@@ -1292,7 +1154,8 @@ test "groups in a row go to the first holding paddocks, however many are listed"
   beside = numbered(holding_count, i => "hold{i}:Lane-H{i}:closed")
   ways = "top:Top-P1:closed {along} lane:P{count}-Lane:closed yard:Lane-Shed:closed {beside}"
   groups = "cows:Top {numbered(count, i => "mob{i}:P{i}")}"
-  on_farm("Top {row} Lane Shed {holding}", ways, groups, holding, ann => {
+  farm = Farm { places: "Top {row} Lane Shed {holding}", ways, groups, holding }
+  on_farm(farm, ann => {
     expect destinations(ann.get("/moves?group=cows")).join(" ")
       == "{numbered(count, i => "mob{count + 1 - i}:H{i}")} cows:Shed"
   })
@@ -1314,10 +1177,10 @@ fn change_both(edit rng: Rng, edit expected: Model, hands: [TestClient]) {
     0..=3 => {
       map = drawn.next_map(edit rng, expected.map)
       version = admin().get("/map").int_at("version")
-      expect draw(admin(), json.encode(map), version).int_at("version") == version + 1
+      expect put_map(admin(), json.encode(map), version).int_at("version") == version + 1
       expected = expected.redrawn(map)
     }
-    4..=10 => report_to_both(drawn.safe_round(edit rng, expected), edit expected, hands[0])
+    4..=10 => report_to_both(drawn.safe_full_report(edit rng, expected), edit expected, hands[0])
     11..=18 => report_to_both(drawn.small_report(edit rng, expected.map), edit expected, hands[1])
     else => {
       kill()
@@ -1595,10 +1458,9 @@ test "mornings in legs agree with the model, and with the plans that are given a
 
 fn set_up_family(name: Str) -> Customer {
   (parent, helper) = (add_person(name, :parent), add_person("{name}'s helper"))
-  extras = `"may_mix": [["cows", "heifers"]], "holding": ["Flat"], "groups"`
-  map = home_farm.replace(`"groups"`, extras)
-  _ = draw(parent, map, parent.get("/map").int_at("version"))
-  _ = helper.post("/reports", evening_round)
+  farm = Farm { ..home_farm, may_mix: "cows-heifers", holding: "Flat" }
+  _ = draw(parent, farm, parent.get("/map").int_at("version"))
+  _ = report_all(helper, home_farm)
   _ = report_gate(helper, "fork", "left_open")
   _ = helper.get("/plan?group=cows&to=Shed")
   _ = helper.get("/moves?group=cows&to=Shed")
