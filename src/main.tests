@@ -1,40 +1,28 @@
 // These tests run the real server beside an empty database, on a simulated network and clock.
 import codec
 import error
-import json { Json }
-import keys { FakeKeys }
-import random { Rng }
+import json
+import keys { KeyChecks }
 import sim
 import tasks
 import server/access_test { Customer }
-import server/db { Schema }
-import server/scenarios { Reply, TestClient, anonymous, as_user, kill, move_clock, start, wait }
+import server/db
+import server/scenarios { Reply, TestClient, anonymous, kill, move_clock, start }
 import server/test_db
 import server/two_worlds
-import ./drawn
-import ./farms { Farm, bull, cows, heifers, home_farm, numbered, two_lane_farm }
-import ./model { Model }
-
-with scenarios
-
-const admin_token: Str = "the admin's token for tests"
-
-// The test database accepts any client, so its password is empty.
-with Keys, KeyChecks =
-  FakeKeys.with_keys([("DATABASE_URL", "".bytes), ("ADMIN_TOKEN", admin_token.bytes)])
-
-fn with_server(scene: fn()) { test_db.run(main, database.Migrations.steps, scene) }
-
-fn with_token(name: Str, token: Str) -> TestClient {
-  as_user(name).with_header("authorization", "Bearer {token}")
+import ./model
+import ./scenes/farms {
+  Farm, bull, cows, cows_to_shed, heifers, home_farm, numbered, two_lane_farm,
+}
+import ./scenes/replies {
+  ShownPlan, could_be_in, destinations, legs_in, positions, step_words, texts,
+}
+import ./scenes/service {
+  add_person, admin, admin_token, draw, on_farm, on_new_map, put_map, report_all, report_gate,
+  report_group, revoked_during, test_keys, with_server, with_token,
 }
 
-fn admin() -> TestClient { with_token("admin", admin_token) }
-
-fn add_person(name: Str, role: Role = :helper) -> TestClient {
-  body = json.object().put("name", name).put("role", role).finish()
-  with_token(name, admin().post("/people", body).text_at("token"))
-}
+with scenarios, Keys, KeyChecks = test_keys()
 
 // ## People
 
@@ -57,19 +45,6 @@ test "a parent can revoke any token but the admin's" {
     expect admin().delete("/people/2/token").status() == 204
     expect mum.get("/people").status() == 401
   })
-}
-
-// Ends a new parent's access while their request is still arriving, and returns its reply.
-fn revoked_during(request: fn(TestClient) -> Reply) -> Reply {
-  added = admin().post("/people", `{"name":"Ex","role":"parent"}`)
-  leaver = with_token("Ex", added.text_at("token")).with_slow_body(2s)
-  tasks.map_index(2, i => {
-    if i == 0 { return request(leaver) }
-    wait(1s)
-    revocation = admin().delete("/people/{added.int_at("id")}/token")
-    expect revocation.status() == 204
-    revocation
-  })[0]
 }
 
 test "a parent whose access has ended can't finish adding another parent" {
@@ -148,14 +123,6 @@ test "only a parent can tell who has been given a token" {
 
 // ## The map
 
-fn draw(client: TestClient, farm: Farm, version: Int = 0) -> Reply {
-  put_map(client, json.encode(farm.drawing()), version)
-}
-
-fn put_map(client: TestClient, map: Str, version: Int) -> Reply {
-  client.put("/map", "\{\"version\": {version}, \"map\": {map}}")
-}
-
 test "only a parent draws the map, and everyone who's signed in can read it" {
   with_server(() => {
     ann = add_person("Ann")
@@ -186,35 +153,6 @@ test "when two parents redraw the same map at once, one is told" {
 }
 
 // ## Reports
-
-// Runs a scene as Ann, who is a helper. The farm has been drawn, but nothing has been reported.
-fn on_new_map(farm: Farm, scene: fn(TestClient)) {
-  with_server(() => {
-    expect draw(admin(), farm).status() == 200
-    scene(add_person("Ann"))
-  })
-}
-
-// The same, once Ann has reported every gate and group.
-fn on_farm(farm: Farm, scene: fn(TestClient)) {
-  on_new_map(farm, ann => {
-    expect report_all(ann, farm).status() == 204
-    scene(ann)
-  })
-}
-
-fn report_all(client: TestClient, farm: Farm) -> Reply {
-  client.post("/reports", json.encode(farm.report()))
-}
-
-fn report_gate(client: TestClient, gate: Str, position: Str) -> Reply {
-  client.post("/reports", "\{\"gates\": [\{\"gate\": \"{gate}\", \"position\": \"{position}\"}]}")
-}
-
-fn positions(client: TestClient) -> Text {
-  reply = client.get("/gates")
-  List.filled_by(reply.int_at("gates.size"), at => reply.text_at("gates.{at}.position")).join(" ")
-}
 
 test "a gate is unknown until it's reported, and the report outlasts a restart" {
   on_new_map(home_farm, ann => {
@@ -299,16 +237,6 @@ test "a new map keeps the position of each gate that's just as it was" {
 }
 
 // ## Where the groups could be
-
-fn report_group(client: TestClient, group: Str, place: Str) -> Reply {
-  client.post("/reports", "\{\"groups\": [\{\"group\": \"{group}\", \"place\": \"{place}\"}]}")
-}
-
-fn texts(reply: Reply, path: Str) -> List<Text> { json.decode<List<Text>>(reply.json_at(path)) }
-
-fn could_be_in(client: TestClient, group: Int) -> List<Text> {
-  texts(client.get("/groups"), "groups.{group}.could_be_in")
-}
 
 test "a group that hasn't been seen could be anywhere" {
   on_new_map(home_farm, ann => {
@@ -465,10 +393,6 @@ test "whatever fails, a gate isn't saved as open without the animals that it let
 }
 
 // ## Plans
-
-fn step_words(plan: Reply) -> List<Text> {
-  List.filled_by(plan.int_at("steps.size"), at => plan.text_at("steps.{at}.say"))
-}
 
 test "following the morning's plan keeps every group safe, and opens the way to the shed" {
   on_farm(home_farm, ann => {
@@ -669,32 +593,6 @@ test "a map has no holding paddocks if it leaves them out, or was saved before t
     expect ann.get("/plan?group=cows").text_at("outcome") == "go"
   })
 }
-
-data ShownLeg is Json {
-  group: Text,
-  say: Text,
-  steps: List<ShownStep>,
-  route: List<Text>,
-  shut_behind: List<ShownStep>,
-  pen: List<Text>,
-  sweep: List<Text>,
-  report: model.Report,
-}
-
-fn in_brief(steps: [ShownStep]) -> Text {
-  steps.map(step => "{step.gate}:{step.position}").join(" ")
-}
-
-// Each leg's group, steps, route, steps behind, pen and sweep.
-fn legs_in(reply: Reply) -> List<Text> {
-  expect reply.text_at("outcome") == "go"
-  json.decode<List<ShownLeg>>(reply.json_at("legs")).map(leg => {
-    (route, pen, sweep) = (leg.route.join(" "), leg.pen.join(" "), leg.sweep.join(" "))
-    "{leg.group} | {in_brief(leg.steps)} | {route} | {in_brief(leg.shut_behind)} | {pen} | {sweep}"
-  })
-}
-
-const cows_to_shed: Text = "cows | yard:open lane:open top:open | Top Upper Lower Yard Shed | yard:closed | Yard Shed | Top Upper Lower"
 
 test "if the way is clear there's one leg, and its report leaves the group in just its pen" {
   on_farm(two_lane_farm, ann => {
@@ -1159,299 +1057,6 @@ test "groups in a row go to the first holding paddocks, however many are listed"
     expect destinations(ann.get("/moves?group=cows")).join(" ")
       == "{numbered(count, i => "mob{count + 1 - i}:H{i}")} cows:Shed"
   })
-}
-
-// Each leg's group, and where it goes.
-fn destinations(reply: Reply) -> List<Text> {
-  expect reply.text_at("outcome") == "go"
-  json.decode<List<ShownLeg>>(reply.json_at("legs"))
-    .map(leg => "{leg.group}:{leg.route[leg.route.size - 1]}")
-}
-
-// ## Against a model
-
-// Makes one drawn change, in both the service and the model.
-fn change_both(edit rng: Rng, edit expected: Model, hands: [TestClient]) {
-  choice = if expected.map.places.is_empty() { 0 } else { rng.below(20) }
-  match choice {
-    0..=3 => {
-      map = drawn.next_map(edit rng, expected.map)
-      version = admin().get("/map").int_at("version")
-      expect put_map(admin(), json.encode(map), version).int_at("version") == version + 1
-      expected = expected.redrawn(map)
-    }
-    4..=10 => report_to_both(drawn.safe_full_report(edit rng, expected), edit expected, hands[0])
-    11..=18 => report_to_both(drawn.small_report(edit rng, expected.map), edit expected, hands[1])
-    else => {
-      kill()
-      start([])
-    }
-  }
-}
-
-fn report_to_both(report: model.Report, edit expected: Model, hand: TestClient) {
-  is_valid = expected.accepts(report)
-  expect hand.post("/reports", json.encode(report)).status() == if is_valid { 204 } else { 400 }
-  if is_valid { expected.take_report(report, by: hand.name) }
-}
-
-fn expect_same_farm(client: TestClient, expected: Model) {
-  expect json.decode<model.Drawing>(client.get("/map").json_at("map")) == expected.map
-  expect json.decode<List<model.KnownGate>>(client.get("/gates").json_at("gates")) == expected.gates
-  expect json.decode<List<model.ShownGroup>>(client.get("/groups").json_at("groups"))
-    == expected.shown_groups()
-}
-
-data ShownStep { gate: Text, position: Text, say: Text }
-
-data ShownPlan is Json {
-  outcome: Text,
-  steps: List<ShownStep> = [],
-  route: List<Text> = [],
-  could_stray_to: List<Text> = [],
-  groups: List<model.ShownGroup> = [],
-  walk_to: Text? = none,
-  walk_route: List<Text> = [],
-  open_to_road: List<Text>? = none,
-}
-
-// Asks for a plan and judges the answer by the model. Returns the outcome.
-fn expect_right_answer(client: TestClient, expected: Model, group: Str, to: Str) -> Text {
-  reply = client.get("/plan?{query_for(group, to)}")
-  if expected.map.places.has(model.Place { name: to, kind: "road" }) {
-    expect reply.status() == 400
-    return "refused"
-  }
-
-  answer = json.decode<ShownPlan>(reply.body)
-  if not expected.unseen().is_empty() {
-    expect answer == ShownPlan { outcome: "find_first", groups: expected.unseen() }
-  } else if not expected.endangered().is_empty() {
-    expect answer == ShownPlan { outcome: "in_danger", groups: expected.endangered() }
-  } else if expected.has_plan(group, to) {
-    expect_safe_plan(answer, expected, group, to)
-  } else if answer.outcome == "no_way" {
-    expect expected.is_hopeless(group, to)
-  } else if answer.outcome == "shut_first" {
-    expect_right_shutting(answer, expected, group, to)
-  } else {
-    expect_right_obstacles(answer, expected, group, to)
-  }
-
-  if not answer.groups.is_empty()
-      and (answer.walk_to is not none or answer.outcome == "shut_first") {
-    expect not expected.has_walk_with_nobody_moved(group, to)
-  }
-
-  exposed = answer.walk_route.filter(place => expected.is_open_to_road(place))
-  expect answer.open_to_road == answer.walk_to.map(_ => copy exposed)
-  (warning, rest) = reply.text_at("say").cut_text(" could be open to the road, so shut ")
-  expect (rest is none) == exposed.is_empty() and exposed.all(place => warning.contains(place))
-  if not exposed.is_empty() { return "open_to_road" }
-
-  if answer.walk_to is none { answer.outcome } else { "walk_to" }
-}
-
-// Does what each step's words say, and looks for a danger after each.
-fn follow(steps: [ShownStep], edit farm: Model) {
-  for step in steps {
-    expect farm.obeying(step.say) == model.GateReport { gate: step.gate, position: step.position }
-    farm.move_gate(step.gate, step.position)
-    expect farm.endangered() == []
-  }
-}
-
-fn expect_right_shutting(answer: ShownPlan, take farm: Model, group: Str, to: Str) {
-  alone = farm.without(farm.map.groups.filter(other => other != group))
-  expect not alone.has_plan(group, to) and not alone.would_be_safe_in(group, to)
-
-  named = answer.groups.map(shown => copy shown.name)
-  expect not named.has(group) and farm.without(named).can_be_made_safe(group, to)
-  for stays in named {
-    expect not farm.without(named.filter(other => other != stays)).can_be_made_safe(group, to)
-  }
-
-  follow(answer.steps, edit farm)
-  expect farm.would_be_safe_in(group, to) == named.is_empty()
-}
-
-fn expect_safe_plan(plan: ShownPlan, take farm: Model, group: Str, to: Str) {
-  expect plan.outcome == "go"
-  follow(plan.steps, edit farm)
-  expect plan.route.first() == farm.seen_in(group) and plan.route.last() == to
-  expect farm.is_open_route(plan.route)
-  expect plan.could_stray_to == farm.group(group).could_be_in.filter(at => not plan.route.has(at))
-}
-
-fn expect_right_obstacles(answer: ShownPlan, farm: Model, group: Str, to: Str) {
-  expect answer.outcome == "move_first"
-  named = answer.groups.map(shown => copy shown.name)
-  expect answer.groups == farm.shown_groups().filter(shown => named.has(shown.name))
-  expect not named.has(group)
-
-  // The herd is walked by hand only if moving every other group wouldn't do.
-  others = farm.map.groups.filter(other => other != group)
-  expect (answer.walk_to is none) == farm.without(others).has_plan(group, to)
-
-  ready = if answer.walk_to is some(place) { farm.after_walking(group, place) } else { copy farm }
-  expect answer.route.first() == ready.seen_in(group) and answer.route.last() == to
-  expect ready.without(named).has_plan(group, to)
-  for stays in named {
-    rest = named.filter(other => other != stays)
-    blocks_walk = answer.walk_to is some(place) and not farm.without(rest).can_walk(group, place)
-    expect blocks_walk or not ready.without(rest).has_plan(group, to)
-  }
-
-  walk = answer.walk_route
-  expect walk.last() == answer.walk_to
-  if answer.walk_to is some(place) {
-    ways = farm.without(named).ways_by_hand(group, place)
-    expect walk[0] == farm.seen_in(group)
-    for at in 1..walk.size {
-      expect ways.has((walk[at - 1], walk[at])) or ways.has((walk[at], walk[at - 1]))
-    }
-  }
-}
-
-// Returns how often each outcome came up.
-fn compare_with_model(seed: Int, change_count: Size) -> Map<Text, Int> {
-  var outcomes = Map<Text, Int>()
-  with_server(() => {
-    hands = [add_person("Ann"), add_person("Bo")]
-    var rng = random.new(seed), expected = Model {}
-    for _ in 0..change_count {
-      change_both(edit rng, edit expected, hands)
-      group = drawn.one_of(edit rng, expected.map.groups)
-
-      // While a group is in danger, the answer is much the same wherever the herd is to go.
-      destination_count = if expected.endangered().is_empty() { 8 } else { 1 }
-      for to in rng.sample(expected.map.place_names(), destination_count) {
-        outcomes.increment(expect_right_answer(hands[0], expected, group, to))
-      }
-
-      // This comes last, so that it also shows that asking for a plan changed nothing.
-      expect_same_farm(hands[0], expected)
-    }
-  })
-
-  outcomes
-}
-
-test "the service agrees with a plain model over drawn maps, reports and plans" (seed: Int) {
-  set_time_limit(5m)
-  _ = compare_with_model(seed, 12)
-}
-
-test "the service agrees with the model through a long season, which has every outcome" {
-  set_time_limit(5m)
-  outcomes = compare_with_model(1, 300)
-  for outcome in [
-    "go", "move_first", "walk_to", "open_to_road", "shut_first", "in_danger", "find_first",
-    "no_way", "refused",
-  ] {
-    expect (outcomes.get(outcome) else 0) >= 10
-  }
-}
-
-test "the service agrees with the model when rounds come between other changes" (seed: Int) {
-  set_time_limit(5m)
-  with_server(() => {
-    hands = [add_person("Ann"), add_person("Bo"), add_person("Cy")]
-    var rng = random.new(seed), expected = Model {}
-    for _ in 0..12 {
-      change_both(edit rng, edit expected, hands)
-      rest = drawn.small_report(edit rng, expected.map)
-      report_to_both(model.Report { ..rest, all_shut: rng.chance(0.75) }, edit expected, hands[2])
-      expect_same_farm(hands[0], expected)
-    }
-  })
-}
-
-fn query_for(group: Str, to: Str) -> Text {
-  "group={group.percent_encode()}&to={to.percent_encode()}"
-}
-
-// Asks for legs, and does them in both the service and the model. Returns what kind of answer it
-// was.
-fn expect_right_morning(hand: TestClient, edit farm: Model, group: Str, to: Str) -> Text {
-  (reply, plan) =
-    (hand.get("/moves?{query_for(group, to)}"), hand.get("/plan?{query_for(group, to)}"))
-  expect_same_farm(hand, farm)
-  planned = json.try_decode<ShownPlan>(plan.body) else ShownPlan { outcome: "refused" }
-  if planned.outcome is not "go" | "move_first" or planned.walk_to is not none {
-    expect reply.status() == plan.status() and reply.body == plan.body
-    return "unchanged"
-  }
-
-  if reply.text_at("outcome") == "no_room" {
-    expect planned.outcome == "move_first" and reply.json_at("groups") == plan.json_at("groups")
-    return "no_room"
-  }
-
-  legs = json.decode<List<ShownLeg>>(reply.json_at("legs"))
-  (earlier, last) = (legs[..legs.size - 1], legs[legs.size - 1])
-  expect earlier.is_empty() == (planned.outcome == "go")
-  expect last.group == group and last.route.last() == to
-  for leg in earlier {
-    place = leg.route[leg.route.size - 1]
-    expect place == farm.seen_in(leg.group) or farm.map.holding.has(place)
-    expect earlier.count(other => other.group == leg.group) == 1
-  }
-
-  for leg in legs { do_leg(leg, hand, edit farm) }
-  if earlier.is_empty() { "one leg" } else { "more legs" }
-}
-
-fn do_leg(leg: ShownLeg, hand: TestClient, edit farm: Model) {
-  to = leg.route[leg.route.size - 1]
-  plan = json.decode<ShownPlan>(hand.get("/plan?{query_for(leg.group, to)}").body)
-  expect plan.outcome == "go" and plan.steps == leg.steps and plan.route == leg.route
-
-  var walked = copy farm
-  follow(leg.steps + leg.shut_behind, edit walked)
-  expect leg.sweep == walked.group(leg.group).could_be_in.filter(place => not leg.pen.has(place))
-  expect leg.report == model.Report {
-    gates: (leg.steps + leg.shut_behind).map(step => model.GateReport {
-      gate: step.gate,
-      position: step.position,
-    }),
-    groups: [model.GroupReport { group: leg.group, place: to }],
-  }
-
-  expect hand.post("/reports", json.encode(leg.report)).status() == 204
-  farm.take_report(leg.report, by: hand.name)
-  expect_same_farm(hand, farm)
-  shown =
-    farm.shown_groups().first_where(shown => shown.name == leg.group) else panic("no such group")
-  expect shown.could_be_in == leg.pen
-
-  // Shutting every plain gate on the farm wouldn't make the pen any smaller.
-  for gate in farm.map.gates.filter(gate => gate.kind == "plain") {
-    walked.move_gate(gate.name, "closed")
-  }
-
-  expect walked.after_walking(leg.group, to).group(leg.group).could_be_in == leg.pen
-}
-
-test "mornings in legs agree with the model, and with the plans that are given along the way" {
-  set_time_limit(5m)
-  var outcomes = Map<Text, Int>()
-  with_server(() => {
-    hands = [add_person("Ann"), add_person("Bo")]
-    var rng = random.new(2), expected = Model {}
-    for _ in 0..300 {
-      change_both(edit rng, edit expected, hands)
-      for _ in 0..if expected.endangered().is_empty() { 4 } else { 1 } {
-        group = drawn.one_of(edit rng, expected.map.groups)
-        to = drawn.one_of(edit rng, expected.map.place_names())
-        outcomes.increment(expect_right_morning(hands[0], edit expected, group, to))
-      }
-    }
-  })
-
-  for outcome in ["one leg", "more legs", "no_room", "unchanged"] {
-    expect (outcomes.get(outcome) else 0) >= 10
-  }
 }
 
 // ## Access

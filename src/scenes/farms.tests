@@ -1,6 +1,6 @@
 // The farms that scenes run on. Each is drawn in words, which give both its map and a report of how
 // everything on it stands.
-import ./model { Drawing, Gate, GateReport, GroupReport, Place, Report }
+import /src/model { Drawing, Gate, GateReport, GroupReport, Place, Report }
 
 // Spaces divide the items of each field, so an underscore stands for a space in a name.
 // - A place is a name, which may have a kind, as in "Upper:lane". Otherwise it's as `kind_of` says.
@@ -33,6 +33,9 @@ pub const two_lane_farm = Farm {
   groups: "cows:Top heifers:Mid bull:Pen",
   holding: "Spare Far",
 }
+
+// On that farm, this is the cows' leg when nobody is in their way, as `legs_in` writes it.
+pub const cows_to_shed: Text = "cows | yard:open lane:open top:open | Top Upper Lower Yard Shed | yard:closed | Yard Shed | Top Upper Lower"
 
 // The groups of both farms, by their numbers.
 pub const cows = 0
