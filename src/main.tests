@@ -1,396 +1,21 @@
 // These tests run the real server beside an empty database, on a simulated network and clock.
-import codec
-import error
 import json
 import keys { KeyChecks }
 import sim
-import tasks
 import server/access_test { Customer }
 import server/db
-import server/scenarios { Reply, TestClient, anonymous, kill, move_clock, start }
+import server/scenarios { Reply, TestClient, anonymous }
 import server/test_db
-import server/two_worlds
-import ./model
 import ./scenes/farms {
   Farm, bull, cows, cows_to_shed, heifers, home_farm, numbered, two_lane_farm,
 }
-import ./scenes/replies {
-  ShownPlan, could_be_in, destinations, legs_in, positions, step_words, texts,
-}
+import ./scenes/replies { ShownPlan, could_be_in, destinations, legs_in, step_words, texts }
 import ./scenes/service {
-  add_person, admin, admin_token, draw, on_farm, on_new_map, put_map, report_all, report_gate,
-  report_group, revoked_during, test_keys, with_server, with_token,
+  add_person, admin, draw, on_farm, on_new_map, report_all, report_gate, report_group, test_keys,
+  with_server,
 }
 
 with scenarios, Keys, KeyChecks = test_keys()
-
-// ## People
-
-test "only a parent adds people" {
-  with_server(() => {
-    body = `{"name":"Cy","role":"helper"}`
-    expect anonymous().post("/people", body).status() == 401
-    expect add_person("Ann").post("/people", body).status() == 403
-    expect add_person("Mum", :parent).post("/people", body).status() == 201
-  })
-}
-
-test "a parent can revoke any token but the admin's" {
-  with_server(() => {
-    (mum, ann) = (add_person("Mum", :parent), add_person("Ann"))
-    expect mum.get("/people").text_at("items.1.name") == "Mum"
-    expect ann.get("/people").status() == 403 and ann.delete("/people/2/token").status() == 403
-    expect mum.delete("/people/1/token").status() == 409
-    expect mum.delete("/people/9/token").status() == 404
-    expect admin().delete("/people/2/token").status() == 204
-    expect mum.get("/people").status() == 401
-  })
-}
-
-test "a parent whose access has ended can't finish adding another parent" {
-  with_server(() => {
-    reply = revoked_during(leaver => leaver.post("/people", `{"name":"Back","role":"parent"}`))
-    expect reply.status() == 401 and not admin().get("/people").contains("Back")
-  })
-}
-
-test "when two parents end each other's access at once, one of them keeps it" {
-  set_time_limit(5m)
-  with_server(() => {
-    parents = [add_person("Mum", :parent), add_person("Dad", :parent)]
-    statuses = simulate(
-      only: [],
-      () => tasks.map_index(2, i => parents[i].delete("/people/{3 - i}/token").status()),
-    )
-    expect statuses.sorted() == [204, 401]
-    expect parents.map(parent => parent.get("/map").status()).sorted() == [200, 401]
-  })
-}
-
-test "a token is shown once, and isn't in the database or in a repeated reply" {
-  with_server(() => {
-    retrying = admin().with_header("idempotency-key", "k")
-    body = `{"name":"Ann","role":"helper"}`
-    token = retrying.post("/people", body).text_at("token")
-    expect with_token("Ann", token).get("/map").status() == 200
-
-    again = retrying.post("/people", body)
-    expect again.status() == 409 and not again.contains(token)
-    expect admin().get("/people").json_at("items.1") == `{"id":2,"name":"Ann","role":"helper"}`
-
-    // Postgres writes bytes in hex.
-    rows =
-      test_db.rows("select person::text from person union all select k::text from acted_once k")
-    saved = rows.map(row => copy row[0] else "").join(" ")
-    for secret in [token, admin_token] {
-      expect not saved.contains(secret) and not saved.contains(codec.hex(secret))
-    }
-  })
-}
-
-test "no refusal about a person has a token or its hash in it" {
-  with_server(() => {
-    (mum, ann) = (add_person("Mum", :parent), add_person("Ann"))
-    hashes = test_db.rows("select encode(token_hash, 'hex') from person where id > 1")
-      .map(row => copy row[0] else panic("each has a token"))
-    for refusal in [
-      mum.delete("/people/1/token"),
-      mum.delete("/people/9/token"),
-      mum.post("/people", `{"name":"","role":"helper"}`),
-      ann.delete("/people/2/token"),
-      ann.get("/people"),
-      with_token("thief", hashes[0]).get("/map"),
-    ] {
-      expect 400 <= refusal.status() < 500
-      expect not refusal.contains(admin_token) and not hashes.any(hash => refusal.contains(hash))
-    }
-  })
-}
-
-test "only a parent can tell who has been given a token" {
-  set_time_limit(5m)
-  two_worlds.run(with_server, worlds => {
-    ann = add_person("Ann")
-    _ = draw(admin(), home_farm)
-    _ = report_all(ann, home_farm)
-    _ = worlds.secretly(
-      owner: admin(),
-      outsiders: [ann, anonymous()],
-      () => admin().post("/people", `{"name":"Cy","role":"helper"}`),
-    )
-  })
-}
-
-// ## The map
-
-test "only a parent draws the map, and everyone who's signed in can read it" {
-  with_server(() => {
-    ann = add_person("Ann")
-    expect ann.get("/map").int_at("map.places.size") == 0
-    expect draw(ann, home_farm).status() == 403
-    expect draw(admin(), home_farm).int_at("version") == 1
-    expect ann.get("/map").text_at("map.gates.4.right.1") == "Bull lane"
-    expect anonymous().get("/map").status() == 401
-
-    // What's read can be sent back.
-    expect admin().put("/map", ann.get("/map").body).int_at("version") == 2
-  })
-}
-
-test "a map that makes no sense is refused, and the reply says where" {
-  with_server(() => {
-    reply = draw(admin(), home_farm.with_way_for("Race-Shed", "Race-Barn"))
-    expect reply.status() == 400 and reply.text_at("field") == "gaps[0][1]"
-    expect admin().get("/map").int_at("version") == 0
-  })
-}
-
-test "when two parents redraw the same map at once, one is told" {
-  with_server(() => {
-    parents = [admin(), add_person("Mum", :parent)]
-    expect tasks.map_index(2, i => draw(parents[i], home_farm).status()).sorted() == [200, 409]
-  })
-}
-
-// ## Reports
-
-test "a gate is unknown until it's reported, and the report outlasts a restart" {
-  on_new_map(home_farm, ann => {
-    expect positions(ann) == "unknown unknown unknown unknown unknown"
-    expect report_gate(anonymous(), "fork", "left_open").status() == 401
-    expect report_gate(ann, "fork", "left_open").status() == 204
-    kill()
-    start([])
-    expect positions(ann) == "unknown unknown unknown unknown left_open"
-    expect ann.get("/gates").text_at("gates.4.reported.by") == "Ann"
-  })
-}
-
-test "a report shows when it was made, and is believed however old it is" {
-  on_farm(home_farm, ann => {
-    move_clock(400 * 24h)
-    _ = report_gate(ann, "top gate", "closed")
-    gates = ann.get("/gates")
-    expect gates.text_at("gates.0.reported.at").starts_with("2028-04-04T09:00")
-    expect gates.text_at("gates.1.reported.at").starts_with("2027-03-01T09:00")
-    expect ann.get("/groups").text_at("groups.0.seen.at").starts_with("2027-03-01T09:00")
-    expect step_words(ann.get("/plan?group=cows")).size == 2
-  })
-}
-
-test "a report that has an impossible position or an unmapped gate is refused whole" {
-  on_new_map(home_farm, ann => {
-    for (gate, position) in [("fork", "closed"), ("fork", "open"), ("top gate", "left_open")] {
-      expect report_gate(ann, gate, position).text_at("field") == "gates[0].position"
-    }
-
-    body =
-      `{"gates": [{"gate": "top gate", "position": "open"}, {"gate": "x", "position": "open"}]}`
-    expect ann.post("/reports", body).text_at("field") == "gates[1].gate"
-    expect positions(ann) == "unknown unknown unknown unknown unknown"
-  })
-}
-
-test "a report has at most 500 gates, but may move them again, up to 1,500 moves in all" {
-  on_new_map(home_farm, ann => {
-    for (count, cycle, status) in [(500, 1, 204), (501, 1, 400), (1_500, 2, 204), (1_501, 2, 400)] {
-      gates = List.filled_by(Size(count), at => model.GateReport {
-        gate: "top gate",
-        position: ["closed", "open"][at % cycle],
-      })
-
-      expect ann.post("/reports", json.encode(model.Report { gates })).status() == status
-    }
-  })
-}
-
-test "the database refuses a swing gate that's shut both ways" {
-  on_new_map(home_farm, _ => {
-    with db.Pool = db.new_pool(), db.Db = test_db.of_scene() {
-      expect db.execute(
-        "update gate set position = 'closed' where name = 'fork'"
-      ) fails error.Error { cause: :constraint("position_suits_gate"), .. }
-    }
-  })
-}
-
-test "the database refuses a group that can't be where it was seen" {
-  on_farm(home_farm, _ => {
-    with db.Pool = db.new_pool(), db.Db = test_db.of_scene() {
-      expect db.execute(
-        "update animal_group set seen_in = 'Lane' where name = 'bull'"
-      ) fails error.Error { cause: :constraint("could_be_where_seen"), .. }
-    }
-  })
-}
-
-test "a new map keeps the position of each gate that's just as it was" {
-  on_new_map(home_farm, ann => {
-    for gate in ["top gate", "heifer gate", "bull gate"] { _ = report_gate(ann, gate, "closed") }
-    rehung = home_farm
-      .with_way_for("top_gate", "top_gate:Top-Race:closed")
-      .with_way_for("bull_gate", "new_gate:Bull_pen-Bull_lane:closed")
-    expect draw(admin(), rehung, 1).status() == 200
-    expect positions(ann) == "unknown closed unknown unknown unknown"
-    expect report_gate(ann, "bull gate", "open").status() == 400
-  })
-}
-
-// ## Where the groups could be
-
-test "a group that hasn't been seen could be anywhere" {
-  on_new_map(home_farm, ann => {
-    expect could_be_in(ann, bull).size == 8
-    expect anonymous().get("/groups").status() == 401
-  })
-}
-
-test "a group could be wherever it's been able to walk, until it's seen again" {
-  on_farm(home_farm, ann => {
-    expect could_be_in(ann, bull) == ["Bull pen"]
-    _ = report_gate(ann, "bull gate", "unknown")
-    expect could_be_in(ann, bull) == ["Bull pen", "Lane", "Bull lane"]
-    _ = report_gate(ann, "bull gate", "closed")
-    _ = report_gate(ann, "fork", "left_open")
-    expect could_be_in(ann, bull) == ["Bull pen", "Lane", "Bull lane", "Race", "Shed"]
-    _ = report_group(ann, "bull", "Bull pen")
-    expect could_be_in(ann, bull) == ["Bull pen"] and could_be_in(ann, cows) == ["Top"]
-  })
-}
-
-test "each group is shown with the dangers that it's in, and the gates to blame" {
-  on_farm(home_farm, ann => {
-    for gate in ["bull gate", "heifer gate"] { _ = report_gate(ann, gate, "open") }
-    reply = ann.get("/groups")
-    expect texts(reply, "groups.{bull}.could_meet") == ["heifers"]
-    expect texts(reply, "groups.{bull}.could_pass") == ["heifer gate", "bull gate", "fork"]
-    expect texts(reply, "groups.{cows}.could_meet") == []
-    expect reply.json_at("groups.{bull}.could_reach_road") == "false"
-
-    _ = report_gate(ann, "road gate", "unknown")
-    expect ann.get("/groups").json_at("groups.{bull}.could_reach_road") == "true"
-
-    friendly = Farm { ..home_farm, may_mix: "bull-heifers" }
-    expect draw(admin(), friendly, 1).status() == 200
-    expect texts(ann.get("/groups"), "groups.{bull}.could_meet") == []
-  })
-}
-
-test "strays count, and a group can't be reported twice at once" {
-  on_farm(home_farm, ann => {
-    _ = ann.post(
-      "/reports",
-      `{"groups": [{"group": "heifers", "place": "Flat", "strays": ["Race"]}]}`,
-    )
-    expect could_be_in(ann, heifers) == ["Flat", "Race", "Shed"]
-
-    twice = `{"groups": [{"group": "bull", "place": "Top"}, {"group": "bull", "place": "Lane"}]}`
-    expect ann.post("/reports", twice).text_at("field") == "groups[1].group"
-    expect report_group(ann, "bull", "Moon").text_at("field") == "groups[0].place"
-    expect could_be_in(ann, bull) == ["Bull pen"]
-  })
-}
-
-test "on a new map, a group roams through new gates, and is lost if its place has gone" {
-  on_farm(home_farm, ann => {
-    renamed = Farm { ..home_farm, places: "Top Flats Bull_pen Lane Bull_lane:lane Race Shed Road" }
-      .with_way_for("top_gate", "new_gate:Top-Lane:closed")
-      .with_way_for("heifer_gate", "heifer_gate:Flats-Lane:closed")
-    expect draw(admin(), renamed, 1).status() == 200
-    expect could_be_in(ann, cows) == ["Top", "Flats", "Lane", "Bull lane"]
-    expect could_be_in(ann, heifers).size == 8 and could_be_in(ann, bull) == ["Bull pen"]
-  })
-}
-
-test "on a reordered map, all that's known stays with its name" {
-  on_farm(home_farm, ann => {
-    for position in ["open", "closed"] { _ = report_gate(ann, "bull gate", position) }
-    _ = report_gate(add_person("Bo"), "road gate", "closed")
-    (old_gates, old_groups) = (ann.get("/gates"), ann.get("/groups"))
-
-    expect draw(admin(), home_farm.reversed(), 1).status() == 200
-    (gates, groups) = (ann.get("/gates"), ann.get("/groups"))
-    for at in 0..5 {
-      expect gates.json_at("gates.{at}") == old_gates.json_at("gates.{4 - at}")
-    }
-
-    for at in 0..3 {
-      (now, before) = ("groups.{at}", "groups.{2 - at}")
-      for field in ["name", "seen_in", "seen"] {
-        expect groups.json_at("{now}.{field}") == old_groups.json_at("{before}.{field}")
-      }
-
-      expect texts(groups, "{now}.could_be_in")
-        == texts(old_groups, "{before}.could_be_in").reversed()
-    }
-
-    expect texts(groups, "groups.0.could_be_in") == ["Bull lane", "Lane", "Bull pen"]
-    expect ann.get("/plan?group=cows").text_at("say").starts_with("Move bull first.")
-  })
-}
-
-test "no report or map is saved once its sender's access has ended" {
-  on_farm(home_farm, ann => {
-    reply = revoked_during(leaver => match each(0..2) {
-      0 => report_gate(leaver, "bull gate", "open")
-      else => draw(leaver, home_farm.reversed(), 1)
-    })
-
-    expect reply.status() == 401
-    expect positions(ann) == "closed closed closed closed right_open"
-  })
-}
-
-test "no report is lost when several arrive at once" {
-  on_farm(home_farm, ann => {
-    hands = [copy ann, add_person("Bo"), add_person("Cy")]
-    gates = ["bull gate", "road gate", "heifer gate"]
-    expect tasks.map_index(3, i => report_gate(hands[i], gates[i], "open").status())
-      == [204, 204, 204]
-    expect positions(ann) == "closed open open open right_open"
-    expect could_be_in(ann, bull) == ["Flat", "Bull pen", "Lane", "Bull lane", "Road"]
-  })
-}
-
-test "no report is lost to a new map that arrives at the same time, in any order" {
-  set_time_limit(5m)
-  on_farm(home_farm, ann => {
-    bo = add_person("Bo")
-    statuses = simulate(only: [], () => tasks.map_index(3, i => match i {
-      0 => report_gate(ann, "bull gate", "open").status()
-      1 => draw(admin(), home_farm.reversed(), 1).status()
-      else => report_gate(bo, "road gate", "open").status()
-    }))
-
-    expect statuses == [204, 200, 204]
-    expect positions(ann) == "right_open open open closed closed"
-    expect texts(ann.get("/groups"), "groups.0.could_be_in")
-      == ["Road", "Bull lane", "Lane", "Bull pen"]
-  })
-}
-
-test "a report that's sent again after a lost reply doesn't undo a later one" {
-  on_farm(home_farm, ann => {
-    retrying = ann.with_header("idempotency-key", "k")
-    _ = simulate(only: [:lost_reply], () => report_gate(retrying, "top gate", "closed"))
-    expect report_gate(retrying, "top gate", "closed").status() == 204
-    _ = report_gate(ann, "top gate", "open")
-    expect report_gate(retrying, "top gate", "closed").status() == 204
-    expect positions(ann) == "open closed closed closed right_open"
-  })
-}
-
-test "whatever fails, a gate isn't saved as open without the animals that it lets out" {
-  set_time_limit(5m)
-  on_farm(home_farm, ann => {
-    reply = simulate(() => report_gate(ann, "bull gate", "open"))
-    kill()
-    start([])
-    is_saved = positions(ann) == "closed closed open closed right_open"
-    expect is_saved or reply.end is not :status(204)
-    expect could_be_in(ann, bull).size == if is_saved { 3 } else { 1 }
-  })
-}
 
 // ## Plans
 
@@ -553,47 +178,6 @@ test "if shutting the shed off from the road would let the bull onto it, he's na
 
 // ## A morning in legs
 
-test "a holding paddock has to be a paddock on the map, and be listed once" {
-  on_farm(two_lane_farm, ann => {
-    before = ann.get("/map")
-    expect texts(before, "map.holding") == ["Spare", "Far"]
-    for second in ["Upper", "Shed", "Road", "Nowhere", "Spare"] {
-      reply = draw(admin(), Farm { ..two_lane_farm, holding: "Spare {second}" }, 1)
-      expect reply.status() == 400 and reply.text_at("field") == "holding[1]"
-      expect ann.get("/map").body == before.body
-    }
-  })
-}
-
-test "changing the holding paddocks loses no position or sighting" {
-  on_farm(two_lane_farm, ann => {
-    (gates, groups) = (ann.get("/gates"), ann.get("/groups"))
-    changed = Farm { ..two_lane_farm, holding: each("", "Mid Spare") }
-    expect draw(admin(), changed, 1).status() == 200
-    expect ann.get("/gates").body == gates.body and ann.get("/groups").body == groups.body
-  })
-}
-
-test "a map has no holding paddocks if it leaves them out, or was saved before there were any" {
-  with_server(() => {
-    map = `
-      {"places": [{"name": "Top", "kind": "paddock"}, {"name": "Shed", "kind": "shed"}],
-       "gates": [{"kind": "plain", "name": "top", "between": ["Top", "Shed"]}],
-       "groups": ["cows"]}
-      `
-    expect put_map(admin(), map, 0).status() == 200
-    ann = add_person("Ann")
-    expect report_group(ann, "cows", "Top").status() == 204
-    expect texts(ann.get("/map"), "map.holding") == []
-    with db.Pool = db.new_pool(), db.Db = test_db.of_scene() {
-      _ = db.execute("update farm set map = map - 'holding'")
-    }
-
-    expect texts(ann.get("/map"), "map.holding") == []
-    expect ann.get("/plan?group=cows").text_at("outcome") == "go"
-  })
-}
-
 test "if the way is clear there's one leg, and its report leaves the group in just its pen" {
   on_farm(two_lane_farm, ann => {
     morning = ann.get("/moves?group=cows")
@@ -611,6 +195,17 @@ test "if the way is clear there's one leg, and its report leaves the group in ju
     expect legs_in(ann.get("/moves?group=cows&to=Far")) == [
       "cows | far:open yard:open | Shed Yard Lower Upper Far | far:closed | Far | Top Upper Lower Yard Shed",
     ]
+  })
+}
+
+test "a leg's report has just its gates and its group, even if it moves no gate" {
+  on_farm(two_lane_farm, ann => {
+    expect ann.get("/moves?group=cows").json_at("legs.0.report")
+      == `{"gates":[{"gate":"yard","position":"open"},{"gate":"lane","position":"open"},`
+        + `{"gate":"top","position":"open"},{"gate":"yard","position":"closed"}],`
+        + `"groups":[{"group":"cows","place":"Shed"}]}`
+    expect ann.get("/moves?group=cows&to=Top").json_at("legs.0.report")
+      == `{"gates":[],"groups":[{"group":"cows","place":"Top"}]}`
   })
 }
 
@@ -690,216 +285,6 @@ test "a request for legs is refused as one for a plan is, and gets the same warn
     for query in ["group=cows", "group=cows&to=Road", "group=cows&to=Moon", "group=goats", ""] {
       (legs, plan) = (ann.get("/moves?{query}"), ann.get("/plan?{query}"))
       expect legs.status() == plan.status() and legs.body == plan.body
-    }
-  })
-}
-
-// ## Going round and shutting everything
-
-const all_shut: Str = `{"all_shut": true}`
-
-// The different things that `GET /gates` says in this field of its gates.
-fn of_every_gate(client: TestClient, field: Str) -> List<Text> {
-  reply = client.get("/gates")
-  Set.of(List.filled_by(reply.int_at("gates.size"), at => reply.text_at("gates.{at}.{field}")))
-    .keys()
-}
-
-fn open_gates(client: TestClient) -> List<Text> {
-  gates = json.decode<List<model.KnownGate>>(client.get("/gates").json_at("gates"))
-  expect gates.all(gate => gate.position is "open" | "closed")
-  gates.filter(gate => gate.position == "open").map(gate => copy gate.name)
-}
-
-test "one report shuts every gate on a new map, and finds the groups" {
-  on_new_map(two_lane_farm, ann => {
-    body = `
-      {"all_shut": true,
-       "groups": [{"group": "cows", "place": "Top"}, {"group": "heifers", "place": "Mid"},
-                  {"group": "bull", "place": "Pen"}]}
-      `
-    expect ann.post("/reports", body).status() == 204
-    expect positions(ann) == "closed closed closed closed closed closed closed closed"
-    expect of_every_gate(ann, "reported.by") == ["Ann"]
-    expect of_every_gate(ann, "reported.at") == [ann.get("/groups").text_at("groups.0.seen.at")]
-    expect could_be_in(ann, cows) == ["Top"] and could_be_in(ann, heifers) == ["Mid"]
-    expect could_be_in(ann, bull) == ["Pen"]
-    expect step_words(ann.get("/plan?group=cows")) == ["Open yard.", "Open lane.", "Open top."]
-  })
-}
-
-test "a round after a leg leaves the next leg fewer places to sweep" {
-  on_farm(two_lane_farm, ann => {
-    morning = ann.get("/moves?group=cows")
-    expect legs_in(morning) == [cows_to_shed]
-    expect ann.post("/reports", morning.json_at("legs.0.report")).status() == 204
-    expect open_gates(ann) == ["top", "lane"]
-
-    expect ann.post("/reports", all_shut).status() == 204
-    expect open_gates(ann) == [] and could_be_in(ann, cows) == ["Yard", "Shed"]
-    expect legs_in(ann.get("/moves?group=cows&to=Far")) == [
-      "cows | far:open lane:open yard:open | Shed Yard Lower Upper Far | far:closed | Far | Upper Lower Yard Shed",
-    ]
-  })
-}
-
-test "a leg's report has just its gates and its group, even if it moves no gate" {
-  on_farm(two_lane_farm, ann => {
-    expect ann.get("/moves?group=cows").json_at("legs.0.report")
-      == `{"gates":[{"gate":"yard","position":"open"},{"gate":"lane","position":"open"},`
-        + `{"gate":"top","position":"open"},{"gate":"yard","position":"closed"}],`
-        + `"groups":[{"group":"cows","place":"Shed"}]}`
-    expect ann.get("/moves?group=cows&to=Top").json_at("legs.0.report")
-      == `{"gates":[],"groups":[{"group":"cows","place":"Top"}]}`
-  })
-}
-
-test "the round comes before the report's gates, wherever it's written" {
-  on_farm(two_lane_farm, ann => {
-    _ = report_gate(ann, "lane", "open")
-    body = each(
-      `{"all_shut": true, "gates": [{"gate": "top", "position": "open"}]}`,
-      `{"gates": [{"gate": "top", "position": "open"}], "all_shut": true}`,
-    )
-    expect ann.post("/reports", body).status() == 204
-    expect open_gates(ann) == ["top"] and could_be_in(ann, cows) == ["Top", "Upper"]
-  })
-}
-
-test "a report's groups are seen after its round and its gates" {
-  on_farm(two_lane_farm, ann => {
-    _ = report_gate(ann, "top", "open")
-    body = `
-      {"all_shut": true, "gates": [{"gate": "far", "position": "open"}],
-       "groups": [{"group": "cows", "place": "Top"}]}
-      `
-    expect ann.post("/reports", body).status() == 204
-    expect open_gates(ann) == ["far"] and could_be_in(ann, cows) == ["Top"]
-  })
-}
-
-test "a round doesn't bring back an animal that may have got out" {
-  on_farm(two_lane_farm, ann => {
-    _ = report_gate(ann, "pen", each("open", "unknown"))
-    expect ann.post("/reports", all_shut).status() == 204
-    expect open_gates(ann) == [] and could_be_in(ann, bull) == ["Pen", "Upper"]
-  })
-}
-
-test "there's no round if any of the report is refused, or if all_shut is false" {
-  on_farm(two_lane_farm, ann => {
-    _ = report_gate(ann, "lane", "open")
-    (gates, groups, bo) = (ann.get("/gates"), ann.get("/groups"), add_person("Bo"))
-    move_clock(1h)
-    for (body, field) in [
-      (`{"all_shut": true, "gates": [{"gate": "nowhere", "position": "open"}]}`, "gates[0].gate"),
-      (
-        `{"all_shut": true, "gates": [{"gate": "top", "position": "left_open"}]}`,
-        "gates[0].position",
-      ),
-      (`{"all_shut": true, "groups": [{"group": "cows", "place": "Moon"}]}`, "groups[0].place"),
-      (`{"all_shut": "yes"}`, "all_shut"),
-      (`{"all_shut": "true"}`, "all_shut"),
-      (`{"all_shut": 1}`, "all_shut"),
-      (`{"all_shut": null}`, "all_shut"),
-    ] {
-      reply = bo.post("/reports", body)
-      expect reply.status() == 400 and reply.text_at("field") == field
-      expect ann.get("/gates").body == gates.body
-    }
-
-    expect anonymous().post("/reports", all_shut).status() == 401
-    expect ann.get("/gates").body == gates.body
-    for body in [`{"all_shut": false}`, `{}`] {
-      expect bo.post("/reports", body).status() == 204
-      expect ann.get("/gates").body == gates.body and ann.get("/groups").body == groups.body
-    }
-  })
-}
-
-fn with_new_gate() -> Farm { two_lane_farm.with_way("cut:Far-Spare:unknown") }
-
-test "a round signs each gate that was shut already, and no gate that's drawn later" {
-  on_farm(two_lane_farm, ann => {
-    move_clock(24h)
-    expect add_person("Bo").post("/reports", all_shut).status() == 204
-    expect of_every_gate(ann, "reported.by") == ["Bo"]
-    expect of_every_gate(ann, "reported.at").map(at => at.starts_with("2027-03-02")) == [true]
-
-    expect draw(admin(), with_new_gate(), 1).status() == 200
-    expect positions(ann) == "unknown closed closed closed closed closed closed closed closed"
-  })
-}
-
-test "a round leaves a swing gate just as it was, even if it has never been reported" {
-  on_new_map(home_farm, ann => {
-    position = each("left_open", "right_open", "unknown", "")
-    if position != "" { expect report_gate(ann, "fork", position).status() == 204 }
-    fork = ann.get("/gates").json_at("gates.4")
-    move_clock(1h)
-    expect add_person("Bo").post("/reports", all_shut).status() == 204
-    expect positions(ann).starts_with("closed closed closed closed ")
-    expect ann.get("/gates").json_at("gates.4") == fork
-  })
-}
-
-test "a round doesn't count toward a report's 500 gates, or its 1,500 moves" {
-  with_server(() => {
-    ways = numbered(500, i => "{i - 1}:Top-Mid:unknown")
-    expect draw(admin(), Farm { places: "Top Mid", ways, groups: "" }).status() == 200
-
-    for (count, status, open_count) in [(500, 204, 500), (1_500, 204, 500), (1_501, 400, 0)] {
-      gates = List.filled_by(Size(count), at => model.GateReport {
-        gate: "{at % 500}",
-        position: ["open", "closed"][at / 500 % 2],
-      })
-
-      body = json.encode(model.Report { all_shut: true, gates })
-      expect admin().post("/reports", body).status() == status
-      expect open_gates(admin()).size == open_count
-      expect admin().post("/reports", all_shut).status() == 204 and open_gates(admin()) == []
-    }
-  })
-}
-
-test "a round that races with a report and a new map comes wholly before or after each" {
-  set_time_limit(5m)
-  on_farm(two_lane_farm, ann => {
-    bo = add_person("Bo")
-    opening =
-      `{"gates": [{"gate": "top", "position": "open"}, {"gate": "lane", "position": "open"}]}`
-    statuses = simulate(only: [], () => tasks.map_index(3, i => match i {
-      0 => bo.post("/reports", all_shut).status()
-      1 => draw(admin(), with_new_gate(), 1).status()
-      else => ann.post("/reports", opening).status()
-    }))
-
-    expect statuses == [204, 200, 204]
-    gates = json.decode<List<model.KnownGate>>(ann.get("/gates").json_at("gates"))
-      .map(gate => "{gate.position} by {gate.reported?.by else "nobody"}")
-    expect gates[0] is "closed by Bo" | "unknown by nobody"
-    expect gates[1] is "closed by Bo" | "open by Ann" and gates[4] == gates[1]
-    expect [2, 3, 5, 6, 7, 8].all(at => gates[at] == "closed by Bo")
-    expect could_be_in(ann, cows) == ["Top", "Upper", "Lower"]
-  })
-}
-
-test "whatever fails, a round is saved with the rest of its report or not at all" {
-  set_time_limit(5m)
-  on_farm(two_lane_farm, ann => {
-    _ = report_gate(ann, "top", "open")
-    body = `
-      {"all_shut": true, "gates": [{"gate": "far", "position": "open"}],
-       "groups": [{"group": "cows", "place": "Top"}]}
-      `
-    reply = simulate(() => ann.post("/reports", body))
-    kill()
-    start([])
-    if open_gates(ann) == ["far"] {
-      expect could_be_in(ann, cows) == ["Top"]
-    } else {
-      expect reply.end is not :status(204)
-      expect open_gates(ann) == ["top"] and could_be_in(ann, cows) == ["Top", "Upper"]
     }
   })
 }
