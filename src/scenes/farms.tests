@@ -42,6 +42,9 @@ pub const cows = 0
 pub const heifers = 1
 pub const bull = 2
 
+// The two gates that many small farms begin with.
+pub const down_the_lane: Text = "top:Top-Lane:closed yard:Lane-Shed:closed"
+
 // A word for each number from 1 up to `last`.
 pub fn numbered(last: Size, word: fn(Int) -> Text) -> Text {
   List.filled_by(last, at => word(at + 1)).join(" ")

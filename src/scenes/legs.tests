@@ -2,9 +2,9 @@
 import json
 import keys { KeyChecks }
 import server/scenarios { anonymous }
-import ./farms { Farm, cows, cows_to_shed, numbered, two_lane_farm }
-import ./replies { ShownPlan, could_be_in, destinations, legs_in }
-import ./service { admin, draw, on_farm, report_gate, report_group, test_keys }
+import ./farms { Farm, cows, cows_to_shed, down_the_lane, numbered, two_lane_farm }
+import ./replies { ShownPlan, could_be_in, destinations, groups_named, legs_in }
+import ./service { admin, draw, on_farm, report_all, report_gate, report_group, test_keys }
 
 with scenarios, Keys, KeyChecks = test_keys()
 
@@ -119,10 +119,41 @@ test "a request for legs is refused as one for a plan is, and gets the same warn
   })
 }
 
+test "two groups that may mix each need a holding paddock of their own" {
+  farm = Farm {
+    places: "Top Lane Shed Far Spare",
+    ways: "{down_the_lane} far:Lane-Far:closed spare:Lane-Spare:closed",
+    groups: "cows:Top heifers:Lane calves:Lane",
+    may_mix: "heifers-calves",
+    holding: "Far",
+  }
+
+  on_farm(farm, ann => {
+    answer = ann.get("/moves?group=cows")
+    expect answer.text_at("outcome") == "no_room" and groups_named(answer) == ["heifers", "calves"]
+
+    expect draw(admin(), Farm { ..farm, holding: "Far Spare" }, 1).status() == 200
+    expect destinations(ann.get("/moves?group=cows"))
+      == ["heifers:Far", "calves:Spare", "cows:Shed"]
+  })
+}
+
+test "a leg's report that's sent late replaces a newer sighting" {
+  on_farm(Farm { places: "Top Lane Shed Road", ways: down_the_lane, groups: "cows:Top" }, ann => {
+    morning = ann.get("/moves?group=cows")
+    stray = `{"groups": [{"group": "cows", "place": "Top", "strays": ["Road"]}]}`
+    expect ann.post("/reports", stray).status() == 204
+    expect ann.get("/plan?group=cows").text_at("outcome") == "in_danger"
+
+    expect ann.post("/reports", morning.json_at("legs.0.report")).status() == 204
+    expect could_be_in(ann, cows) == ["Shed"]
+    expect ann.get("/plan?group=cows").text_at("outcome") == "go"
+  })
+}
+
 // ## Turning a gate to clear the way
 
 const pen_gate: Text = "pen:Pen-Lane/Pen-Orchard:left_open"
-const down_the_lane: Text = "top:Top-Lane:closed yard:Lane-Shed:closed"
 
 test "the bull is shut in beside the lane, whichever swing gate is listed first" {
   spare_gate = "spare:Spare-Lane/Spare-Back:right_open"
@@ -167,7 +198,50 @@ test "there's no room if swinging the bull's gate would let him onto the road" {
   })
 }
 
+test "the cows' first leg turns one of the bull's two gates, but there's no room if he has three" {
+  two_gates = Farm {
+    places: "Top Lane Shed Pen Orchard Back",
+    ways: "{down_the_lane} orchard:Pen-Lane/Pen-Orchard:left_open back:Pen-Lane/Pen-Back:left_open",
+    groups: "cows:Top bull:Pen",
+  }
+
+  three_gates = Farm {
+    ..two_gates,
+    places: "{two_gates.places} Far",
+    ways: "{two_gates.ways} far:Pen-Lane/Pen-Far:left_open",
+  }
+
+  on_farm(two_gates, ann => {
+    expect legs_in(ann.get("/moves?group=cows")) == [
+      "cows |  | Top | orchard:right_open | Top | ",
+      "bull |  | Pen | back:right_open | Pen Orchard Back | Lane",
+      "cows | yard:open top:open | Top Lane Shed | yard:closed | Shed | Top Lane",
+    ]
+
+    expect draw(admin(), three_gates, 1).status() == 200
+    expect report_all(ann, three_gates).status() == 204
+    answer = ann.get("/moves?group=cows")
+    expect answer.text_at("outcome") == "no_room" and groups_named(answer) == ["bull"]
+  })
+}
+
 // ## Large farms
+
+test "a lane with 13 swing gates and too few paddocks gets no_room, and not too_tangled" {
+  set_time_limit(5m)
+  swings = numbered(12, i => "swing{14 - i}:Lane-A{14 - i}/Lane-B{14 - i}:left_open")
+  farm = Farm {
+    places: "Lane Shed {numbered(13, i => "A{14 - i} B{14 - i}")} Z0 Z1 Z2",
+    ways: "yard:Lane-Shed:closed {swings} swing1:Lane-A1/Lane-B1:right_open",
+    groups: "cows:A1 bull:B3 heifers:Shed calves:B2 steers:Lane ewes:Z0 rams:Z1 lambs:Z2",
+    holding: "A4 B1 A2 A3",
+  }
+
+  on_farm(farm, ann => {
+    answer = ann.get("/moves?group=cows")
+    expect answer.text_at("outcome") == "no_room" and groups_named(answer) == ["heifers", "steers"]
+  })
+}
 
 test "on a long race where each paddock's gate swings across it, the bull is named and moved" {
   set_time_limit(5m)

@@ -4,8 +4,8 @@ import tasks
 import server/db
 import server/scenarios { anonymous }
 import server/test_db
-import ./farms { Farm, bull, cows, heifers, home_farm, two_lane_farm }
-import ./replies { could_be_in, positions, texts }
+import ./farms { Farm, bull, cows, down_the_lane, heifers, home_farm, two_lane_farm }
+import ./replies { could_be_in, groups_named, positions, texts }
 import ./service {
   add_person, admin, draw, on_farm, on_new_map, put_map, report_gate, report_group, test_keys,
   with_server,
@@ -91,6 +91,24 @@ test "on a reordered map, all that's known stays with its name" {
 
     expect texts(groups, "groups.0.could_be_in") == ["Bull lane", "Lane", "Bull pen"]
     expect ann.get("/plan?group=cows").text_at("say").starts_with("Move bull first.")
+  })
+}
+
+test "a place that's redrawn as a road counts as one at once, and no gate is changed" {
+  farm = Farm { places: "Top Lane Shed", ways: down_the_lane, groups: "cows:Top" }
+  on_farm(farm, ann => {
+    (mum, gates) = (add_person("Mum", :parent), ann.get("/gates"))
+    expect draw(mum, Farm { ..farm, places: "Top Lane:road Shed" }, 1).status() == 200
+    expect ann.get("/gates").body == gates.body
+    walk = mum.get("/plan?group=cows")
+    expect walk.text_at("outcome") == "move_first" and groups_named(walk) == []
+    expect texts(walk, "walk_route") == ["Top", "Lane", "Shed"]
+    expect texts(walk, "open_to_road") == []
+    expect admin().get("/moves?group=cows").body == walk.body
+
+    expect draw(mum, Farm { ..farm, places: "Top:road Lane:road Shed" }, 2).status() == 200
+    danger = mum.get("/plan?group=cows")
+    expect danger.text_at("outcome") == "in_danger" and groups_named(danger) == ["cows"]
   })
 }
 

@@ -35,6 +35,16 @@ test "a parent can revoke any token but the admin's" {
   })
 }
 
+test "a parent whose access has ended is still listed, and their helper's token still works" {
+  with_server(() => {
+    mum = add_person("Mum", :parent)
+    ann = with_token("Ann", mum.post("/people", `{"name":"Ann","role":"helper"}`).text_at("token"))
+    expect admin().delete("/people/2/token").status() == 204
+    expect mum.get("/map").status() == 401 and ann.get("/map").status() == 200
+    expect admin().get("/people").json_at("items.1") == `{"id":2,"name":"Mum","role":"parent"}`
+  })
+}
+
 test "a parent whose access has ended can't finish adding another parent" {
   with_server(() => {
     reply = revoked_during(leaver => leaver.post("/people", `{"name":"Back","role":"parent"}`))

@@ -33,6 +33,10 @@ pub fn step_words(plan: Reply) -> List<Text> {
   List.filled_by(plan.int_at("steps.size"), at => plan.text_at("steps.{at}.say"))
 }
 
+pub fn groups_named(answer: Reply) -> List<Text> {
+  List.filled_by(answer.int_at("groups.size"), at => answer.text_at("groups.{at}.name"))
+}
+
 // ## Legs
 
 pub data ShownLeg is Json {

@@ -3,7 +3,7 @@ import json
 import keys { KeyChecks }
 import server/scenarios { Reply, TestClient }
 import ./farms { Farm, home_farm }
-import ./replies { ShownPlan, step_words, texts }
+import ./replies { ShownPlan, groups_named, step_words, texts }
 import ./service { admin, draw, on_farm, report_gate, report_group, test_keys }
 
 with scenarios, Keys, KeyChecks = test_keys()
@@ -56,6 +56,33 @@ test "a walk over the road warns of a gap beside it, and not of the road itself"
     answer = walk_for_cows(ann)
     expect texts(answer, "walk_route") == ["Top", "Lane", "Road", "Shed"]
     expect texts(answer, "open_to_road") == ["Lane"]
+  })
+}
+
+test "the words name the group to move, then warn of the road, and then give the walk" {
+  ways = "top:Top-Pen:closed pen:Pen-Lane:closed shed:Road-Shed:closed Lane-Road"
+  on_farm(Farm { places: "Top Pen Lane Road Shed", ways, groups: "cows:Top bull:Pen" }, ann => {
+    answer = walk_for_cows(ann)
+    expect groups_named(answer) == ["bull"]
+    expect texts(answer, "walk_route") == ["Top", "Pen", "Lane", "Road", "Shed"]
+    expect texts(answer, "open_to_road") == ["Lane"]
+    expect answer.text_at("say")
+      == "Move bull first. Otherwise the way through Top, Pen, Lane, Road and Shed can't be opened "
+        + "without letting them reach the road or a group that they must be kept from. "
+        + "Lane could be open to the road, so shut it off or post somebody there before you start. "
+        + "Take cows to Shed by hand through Pen, Lane and Road, since no setting of the gates is "
+        + "safe for the whole way. Then report where the animals are, and ask again."
+  })
+}
+
+test "a walk warns of a swing gate to the road, unless it's known to lie the other way" {
+  position = each<Text>("unknown", "left_open", "right_open")
+  ways = "top:Top-Lane:closed fork:Lane-Road/Lane-Back:{position} shed:Road-Shed:closed"
+  on_farm(Farm { places: "Top Lane Road Shed Back", ways, groups: "cows:Top" }, ann => {
+    answer = walk_for_cows(ann)
+    expect texts(answer, "walk_route") == ["Top", "Lane", "Road", "Shed"]
+    expect texts(answer, "open_to_road").join(" ")
+      == if position == "right_open" { "" } else { "Lane" }
   })
 }
 
