@@ -1,15 +1,16 @@
 import ./dairy { random_dairy }
 import ./farm { Farm, Position }
-import ./sketch { place, places, random_sketch, range_of, sketch, steps }
+import ./sketch { all_closed, place, places, random_sketch, range_of, sketch, steps }
 
-// The groups to move, the route that's then possible, and where to walk the herd.
-type Moves = (List<Size>, List<Size>, Size?)
+// What `move_first` tells us: the groups to move, the route that's then possible, and where to walk
+// the herd.
+type Remedy = (List<Size>, List<Size>, Size?)
 
-fn move_first(groups: [Size], route: Str, walk_to: u8? = none) -> Moves {
+fn move_first(groups: [Size], route: Str, walk_to: u8? = none) -> Remedy {
   (groups, places(route), walk_to.map(letter => place(letter)))
 }
 
-fn moves_for(errand: Errand) -> Moves? {
+fn remedy_for(errand: Errand) -> Remedy? {
   :move_first(found) = advise(errand) else return none
   (found.groups, found.plan.route, found.walk_to())
 }
@@ -26,33 +27,33 @@ test "there's no plan while any group is in danger" {
 }
 
 test "the groups on the way have to move, and no others" {
-  expect moves_for(sketch("AB:closed BS:closed CS:closed", "ABC")) == move_first([1], "ABS")
-  expect moves_for(sketch("AB:closed BC:closed CS:closed", "ABC")) == move_first([1, 2], "ABCS")
+  expect remedy_for(sketch("AB:closed BS:closed CS:closed", "ABC")) == move_first([1], "ABS")
+  expect remedy_for(sketch("AB:closed BC:closed CS:closed", "ABC")) == move_first([1, 2], "ABCS")
 }
 
 test "if either of two groups could move, only one is named" {
-  expect moves_for(sketch("AB:closed BS:closed AC:closed CS:closed", "ABC"))
+  expect remedy_for(sketch("AB:closed BS:closed AC:closed CS:closed", "ABC"))
     == move_first([2], "ACS")
 }
 
 test "a group that could have strayed into the lane has to move" {
-  expect moves_for(sketch("AL:closed LS:closed BL:open", "AB")) == move_first([1], "ALS")
+  expect remedy_for(sketch("AL:closed LS:closed BL:open", "AB")) == move_first([1], "ALS")
 }
 
 test "a group has to move if a swing gate would let it out" {
-  expect moves_for(sketch("AS:closed SR/BR:left_open", "AB")) == move_first([1], "AS")
+  expect remedy_for(sketch("AS:closed SR/BR:left_open", "AB")) == move_first([1], "AS")
 }
 
 test "the cows have to be walked over the road, or past a swing gate that they need both ways" {
-  expect moves_for(sketch("AR:closed RL:closed LS:closed", "A")) == move_first([], "LS", 'L')
-  expect moves_for(sketch("AL/LS:left_open", "A")) == move_first([], "LS", 'L')
-  expect moves_for(sketch("AR:closed RB:closed BS:closed", "AB")) == move_first([1], "BS", 'B')
+  expect remedy_for(sketch("AR:closed RL:closed LS:closed", "A")) == move_first([], "LS", 'L')
+  expect remedy_for(sketch("AL/LS:left_open", "A")) == move_first([], "LS", 'L')
+  expect remedy_for(sketch("AR:closed RB:closed BS:closed", "AB")) == move_first([1], "BS", 'B')
 }
 
 test "the cows aren't walked to a place until it's known to be shut off from the road" {
   expect advise(sketch("AR:closed RS:unknown", "A"))
     == :shut_first(ShutOff { groups: [], steps: steps("1:closed") })
-  expect moves_for(sketch("AR:closed RS:closed", "A")) == move_first([], "S", 'S')
+  expect remedy_for(sketch("AR:closed RS:closed", "A")) == move_first([], "S", 'S')
 }
 
 test "a swing gate shuts the shed off from the road only once that lets nobody else onto it" {
@@ -64,13 +65,13 @@ test "a swing gate shuts the shed off from the road only once that lets nobody e
 }
 
 test "the cows aren't sent along the road if they can be walked through the farm" {
-  expect moves_for(sketch("AL/LM:left_open MS:closed AR:closed RS:open", "A"))
+  expect remedy_for(sketch("AL/LM:left_open MS:closed AR:closed RS:open", "A"))
     == move_first([], "LMS", 'L')
 }
 
 test "the bull has to move if the cows can only be walked through his paddock" {
-  expect moves_for(sketch("AB:closed BR:closed RS:closed", "AB")) == move_first([1], "S", 'S')
-  expect moves_for(sketch("AB:closed BL:closed LM/MS:left_open", "AB"))
+  expect remedy_for(sketch("AB:closed BR:closed RS:closed", "AB")) == move_first([1], "S", 'S')
+  expect remedy_for(sketch("AB:closed BL:closed LM/MS:left_open", "AB"))
     == move_first([1], "MS", 'M')
 }
 
@@ -79,18 +80,18 @@ test "the cows are walked around the bull if they can be, but not by the road" {
     sketch("AB:closed BR:closed AL:closed LM:closed MR:closed RS:closed", "AB")
   ) else panic("they have to cross the road")
   expect (found.groups, found.walk) == ([], places("ALMRS"))
-  expect moves_for(sketch("AB:closed BL:closed LM/MS:left_open AR:closed RL:closed", "AB"))?.0
+  expect remedy_for(sketch("AB:closed BL:closed LM/MS:left_open AR:closed RL:closed", "AB"))?.0
     == some([1])
 }
 
 test "the cows are walked past a place that the bull would have to leave, if the rest is clear" {
-  expect moves_for(sketch("AR:closed RL:closed LM:closed MS:closed MR/BR:left_open", "AB"))
+  expect remedy_for(sketch("AR:closed RL:closed LM:closed MS:closed MR/BR:left_open", "AB"))
     == move_first([], "S", 'S')
 }
 
 test "the cows are walked to a place beside the way, if all those on it are open to the road" {
   ways = "AR:closed RB:closed BS:closed RL:unknown LS:unknown"
-  expect moves_for(sketch("{ways} LM:closed", "AB")) == move_first([], "MLS", 'M')
+  expect remedy_for(sketch("{ways} LM:closed", "AB")) == move_first([], "MLS", 'M')
   expect advise(sketch(ways, "AB")) is :shut_first(ShutOff { groups: [], .. })
 }
 
@@ -101,8 +102,7 @@ test "however early the search gives up, it names nobody if the herd can be walk
 
 test "a block of paddocks doesn't hide that the calves can't be brought to the heifers" {
   block = "AB BC CD EF FG GH IJ JK KL MN NO OS AE BF CG DH EI FJ GK HL IM JN KO LS"
-  ways = block.words().map(way => "{way}:closed").join(" ")
-  expect moves_for(sketch(ways, "AAS", may_mix: [(0, 1), (0, 2)]))?.0 == some([2])
+  expect remedy_for(sketch(all_closed(block), "AAS", may_mix: [(0, 1), (0, 2)]))?.0 == some([2])
 }
 
 test "a lane with a dozen swing gates beside it, each with one safe side, has a plan" {

@@ -1,30 +1,11 @@
-import random
 import ./advice { advise }
 import ./budget { TooTangled }
 import ./dairy { crowded_morning, random_morning, random_race }
 import ./farm { Farm, Step }
+import ./jobs { earlier, legs_for, needs_clearing, random_small_job }
 import ./plan { Errand }
 import ./roaming { range_after }
-import ./sketch { place, places, random_sketch, range_of, sketch }
-
-fn legs_for(job: Job) -> List<Leg>? {
-  var budget = Budget.for_morning(job.errand)
-  find_legs(job, edit budget)
-}
-
-// Each earlier leg, as the letter where its group was seen and the one where it's put.
-fn earlier(ways: Str, groups: Str, holding: Str, may_mix: [(Size, Size)] = []) -> Text? {
-  job = Job {
-    errand: sketch(ways, groups, may_mix),
-    seen_in: places(groups),
-    holding: places(holding),
-  }
-
-  legs = try legs_for(job)
-  legs[..legs.size - 1]
-    .map(leg => "{Char(groups[leg.group])}{Char(u8(Int('A') + leg.to))}")
-    .join(" ")
-}
+import ./sketch { places, range_of, sketch }
 
 const lane: Str = "AL:closed LM:closed MS:closed"
 
@@ -218,25 +199,20 @@ fn demerits(job: Job, moves: [Move]) -> (Int, Int, Int) {
   )
 }
 
-fn needs_clearing(job: Job) -> Bool {
-  advise(job.errand) is :move_first(found) and found.walk_to() is none
-}
+// What a job turned out to need. `usual_legs` has how many earlier legs there were.
+type Outcome = no_room | usual_legs(Int) | turn_to_clear_the_way
 
-const turned = 5
-
-// Returns how many earlier legs there were, or 0 if none would do. Those that need a turn to clear
-// the way count as `turned`.
-fn compare_with_model(seed: Int, job: Job) -> Int {
+fn compare_with_model(seed: Int, job: Job) -> Outcome {
   all = mornings(job, [], may_turn: false)
   if all.is_empty() {
     found = legs_for(job) else {
       expect (seed, mornings(job, [], may_turn: true)) == (seed, [])
-      return 0
+      return :no_room
     }
 
     expect job.allows(found)
     expect_right_turns(seed, job, found)
-    return turned
+    return :turn_to_clear_the_way
   }
 
   legs = legs_for(job) else panic("the model has legs for seed {seed}")
@@ -251,33 +227,37 @@ fn compare_with_model(seed: Int, job: Job) -> Int {
   chosen = moves[..moves.size - 1]
   expect all.has(chosen)
   expect all.all(other => demerits(job, other) >= demerits(job, chosen))
-  chosen.size
+  :usual_legs(chosen.size)
+}
+
+fn count_of(outcomes: [Outcome], wanted: Outcome) -> Int {
+  outcomes.count(other => other == wanted)
 }
 
 test "on small, tangled farms, the best legs are found exactly when the slow model has any" {
   set_time_limit(5m)
-  var counts = [0; 6]
+  var outcomes = List<Outcome>()
   for seed in 0..100_000 {
-    var rng = random.new(seed + 1)
-    errand = random_sketch(seed, 5 + seed % 8)
-    holding = rng.sample(places("ABCDEFS"), Size(rng.between(1, 4)))
-    job = Job { seen_in: places("ABC"[..errand.ranges.size]), errand, holding }
-    if needs_clearing(job) { counts[compare_with_model(seed, job)] += 1 }
+    job = random_small_job(seed)
+    if needs_clearing(job) { outcomes.push(compare_with_model(seed, job)) }
   }
 
-  expect counts[0] > 500 and counts[1] > 500 and counts[2] > 50 and counts[3] > 5
-  expect counts[turned] > 50
+  expect count_of(outcomes, :no_room) > 500 and count_of(outcomes, :turn_to_clear_the_way) > 50
+  expect count_of(outcomes, :usual_legs(1)) > 500 and count_of(outcomes, :usual_legs(2)) > 50
+  expect count_of(outcomes, :usual_legs(3)) > 5
 }
 
 test "on small dairies, the best legs are found exactly when the slow model has any" {
   set_time_limit(5m)
-  var counts = [0; 6]
+  var outcomes = List<Outcome>()
   for seed in 0..1_000 {
     job = random_morning(seed, 3 + seed % 3, 4)
-    if job.seen_in.size == 4 and needs_clearing(job) { counts[compare_with_model(seed, job)] += 1 }
+    if job.seen_in.size == 4 and needs_clearing(job) {
+      outcomes.push(compare_with_model(seed, job))
+    }
   }
 
-  expect counts[1] > 50 and counts[2] > 5
+  expect count_of(outcomes, :usual_legs(1)) > 50 and count_of(outcomes, :usual_legs(2)) > 5
 }
 
 test "the search doesn't give up on a working dairy of up to 120 paddocks and 8 groups" {

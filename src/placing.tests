@@ -1,47 +1,33 @@
-import random
-import ./advice { advise }
 import ./dairy { crowded_morning, random_morning }
-import ./sketch { places, random_sketch, sketch }
+import ./jobs { earlier, legs_for, needs_clearing, random_small_job }
+import ./sketch { all_closed }
 import ./stages { Stages }
-
-fn legs_for(job: Job) -> List<Leg>? {
-  var budget = Budget.for_morning(job.errand)
-  clearing.with_least_leeway(job, edit budget, find_legs)
-}
-
-// Each earlier leg, as the letter where its group was seen and the one where it's put.
-fn earlier(ways: Str, groups: Str, holding: Str, may_mix: [(Size, Size)] = []) -> Text? {
-  errand = sketch(ways.words().map(way => "{way}:closed").join(" "), groups, may_mix)
-  legs = try legs_for(Job { errand, seen_in: places(groups), holding: places(holding) })
-  legs[..legs.size - 1]
-    .map(leg => "{Char(groups[leg.group])}{Char(u8(Int('A') + leg.to))}")
-    .join(" ")
-}
 
 const row: Str = "AB BC CD DL LS"
 
 test "each leg takes the first paddock that it can get to" {
-  expect earlier("{row} LH LI LJ LK", "ABCD", "EKHIJ") == "DK CH BI"
+  ways = all_closed("{row} LH LI LJ LK")
+  expect earlier(ways, "ABCD", "EKHIJ", by: :placing_alone) == "DK CH BI"
 }
 
 test "a leg passes over a paddock on the herd's way, or one that leads to those that others need" {
-  expect earlier("{row} LH HI IJ JK", "ABCD", "BCHIJK") == "DJ CI BH"
+  ways = all_closed("{row} LH HI IJ JK")
+  expect earlier(ways, "ABCD", "BCHIJK", by: :placing_alone) == "DJ CI BH"
 }
 
 test "there are no legs if there's a paddock too few" {
-  expect earlier("{row} LH HI", "ABCD", "BCDHI") is none
+  ways = all_closed("{row} LH HI")
+  expect earlier(ways, "ABCD", "BCDHI", by: :placing_alone) is none
 }
 
 test "the herd takes the way that has the fewest groups to move" {
-  expect earlier("AB BC CS AD DE EF FS CH CI CJ FK", "ABCE", "HIJK") == "EK"
+  ways = all_closed("AB BC CS AD DE EF FS CH CI CJ FK")
+  expect earlier(ways, "ABCE", "HIJK", by: :placing_alone) == "EK"
 }
 
 test "a group that stays is shut in after a leg that lets it out" {
-  expect earlier("AL LM MS AH LI", "ALM", "HI", [(0, 1)]) == "LH AA MI"
-}
-
-fn needs_clearing(job: Job) -> Bool {
-  advise(job.errand) is :move_first(found) and found.walk_to() is none
+  ways = all_closed("AL LM MS AH LI")
+  expect earlier(ways, "ALM", "HI", [(0, 1)], by: :placing_alone) == "LH AA MI"
 }
 
 // How many groups leave their places, and how many legs there are.
@@ -54,14 +40,7 @@ test "on small farms, as few groups move as when every choice of paddocks is com
   set_time_limit(5m)
   var found_count = 0, none_count = 0
   for seed in 0..40_000 {
-    var rng = random.new(seed + 1)
-    errand = random_sketch(seed, 5 + seed % 8)
-    var job = Job {
-      seen_in: places("ABC"[..errand.ranges.size]),
-      errand,
-      holding: rng.sample(places("ABCDEFS"), Size(rng.between(1, 4))),
-    }
-
+    var job = random_small_job(seed)
     if seed % 100 == 0 { job = random_morning(seed, 3 + seed % 3, 5) }
     if seed % 100 == 1 {
       job = crowded_morning(seed, 3)
@@ -69,9 +48,9 @@ test "on small farms, as few groups move as when every choice of paddocks is com
     }
 
     if not needs_clearing(job) { continue }
-    var budget = Budget.for_morning(job.errand)
-    best = clearing.find_legs(job, edit budget).map(legs => size_of(job, legs))
-    expect (seed, legs_for(job).map(legs => size_of(job, legs))) == (seed, best)
+    best = legs_for(job).map(legs => size_of(job, legs))
+    placed = legs_for(job, by: :placing_alone).map(legs => size_of(job, legs))
+    expect (seed, placed) == (seed, best)
     if best is none { none_count += 1 } else { found_count += 1 }
   }
 
@@ -93,7 +72,7 @@ test "on a crowded dairy it doesn't give up, and no leg is needless or could hav
   for seed in 0..500 {
     job = crowded_morning(seed, 3 + seed % 38)
     if not needs_clearing(job) { continue }
-    legs = legs_for(job) else continue
+    legs = legs_for(job, by: :placing_alone) else continue
     counts[legs.size] += 1
 
     moves = legs.map(leg => leg.move())

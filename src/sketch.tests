@@ -43,6 +43,9 @@ pub fn sketch(ways: Str, groups: Str, may_mix: [(Size, Size)] = []) -> Errand {
   Errand { farm, positions, ranges, group: 0, from: place(groups[0]), to: place('S') }
 }
 
+// Puts a shut gate on each of these ways, so "AB BC" becomes "AB:closed BC:closed".
+pub fn all_closed(ways: Str) -> Text { ways.words().map(way => "{way}:closed").join(" ") }
+
 // Reads steps such as "1:closed 0:open".
 pub fn steps(text: Str) -> List<Step> {
   text.words().map(word => {
