@@ -3,6 +3,7 @@ import ./budget { TooTangled }
 import ./dairy { crowded_morning, random_morning, random_race }
 import ./farm { Farm, Step }
 import ./jobs { earlier, legs_for, needs_clearing, random_small_job }
+import ./legs { Move }
 import ./plan { Errand }
 import ./roaming { range_after }
 import ./sketch { places, range_of, sketch }

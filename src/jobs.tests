@@ -14,7 +14,7 @@ pub fn legs_for(job: Job, by: Search = :whole) -> List<Leg>? {
   var budget = Budget.for_morning(job.errand)
   match by {
     :whole => clearing.find_legs(job, edit budget)
-    :placing_alone => clearing.with_least_leeway(job, edit budget, placing.find_legs)
+    :placing_alone => clearing.with_least_leeway(job, edit budget, placing.leg_by_leg)
   }
 }
 

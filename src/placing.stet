@@ -1,10 +1,10 @@
-// Looks for earlier legs when there are too many holding paddocks to compare every way of sharing
-// them out. It first chooses who has a leg, and then each leg in turn takes the first paddock that
-// leaves a way to finish.
+// The second search for earlier legs, for when there are too many holding paddocks to compare every
+// way of sharing them out. It first chooses who has a leg, and then each leg in turn takes the
+// first paddock that leaves a way to finish.
 import graph
 import ./budget { Budget }
-import ./clearing { Memory }
 import ./legs { Job, Leg, Move, Spot }
+import ./memory { Memory }
 import ./outlook { Outlook }
 import ./penning { Leeway }
 import ./stages { Stage }
@@ -13,44 +13,50 @@ import ./stages { Stage }
 type Role = idle | stays | leaves
 
 // Returns none only if no legs will do.
-pub fn find_legs(job: Job, leeway: Leeway, edit memory: Memory, edit budget: Budget) -> List<Leg>? {
-  var queue = Heap<Attempt>(), queued = Set<List<Role>>()
-  queue.push(Attempt { cast: List.filled(job.seen_in.size, Role.idle), leeway }, is_sooner)
+pub fn leg_by_leg(
+  job: Job,
+  leeway: Leeway,
+  edit memory: Memory,
+  edit budget: Budget,
+) -> List<Leg>? {
+  var queue = Heap<Casting>(), queued = Set<List<Role>>()
+  queue.push(Casting { cast: List.filled(job.seen_in.size, Role.idle), leeway }, is_sooner)
   while queue.pop(is_sooner) is some(popped) {
-    var attempt = popped
-    if attempt.run(job, edit memory, edit budget) is some(legs) { return legs }
+    var casting = popped
+    if casting.run(job, edit memory, edit budget) is some(legs) { return legs }
 
     // A larger cast may well be easier, so one that's slow to rule out waits for those.
-    if attempt.is_cut_short() {
-      queue.push(Attempt { cast: attempt.cast, leeway, max_legs: 8 * attempt.max_legs }, is_sooner)
+    if casting.is_cut_short() {
+      queue.push(Casting { cast: casting.cast, leeway, max_legs: 8 * casting.max_legs }, is_sooner)
     }
 
-    for (group, role) in attempt.remedies {
-      budget.exert_lightly(attempt.cast.size)
-      var cast = copy attempt.cast
+    for (group, role) in casting.remedies {
+      budget.exert_lightly(casting.cast.size)
+      var cast = copy casting.cast
       cast[group] = role
-      if attempt.cast[group] != :idle or queued.has(cast) { continue }
+      if casting.cast[group] != :idle or queued.has(cast) { continue }
 
       budget.keep(400 + 2 * cast.size)
       queued.add(cast)
-      queue.push(Attempt { cast, leeway }, is_sooner)
+      queue.push(Casting { cast, leeway }, is_sooner)
     }
   }
 
   none
 }
 
-fn is_sooner(a: Attempt, b: Attempt) -> Bool { a.cost() < b.cost() }
+fn is_sooner(a: Casting, b: Casting) -> Bool { a.cost() < b.cost() }
 
 // Every cast has a short try before any has a longer one. Otherwise the fewest groups leave their
 // places, and then the fewest have a leg.
-fn Attempt.cost(self) -> (Int, Int, Int) {
+fn Casting.cost(self) -> (Int, Int, Int) {
   (@max_legs, @cast.count(role => role == :leaves), @cast.count(role => role != :idle))
 }
 
 // ## Trying one cast
 
-data Attempt {
+// A cast, and what trying it has shown.
+data Casting {
   cast: List<Role>,
   leeway: Leeway,
   max_legs: Int = 400,  // how many it may try
@@ -59,9 +65,9 @@ data Attempt {
   remedies: Set<(Size, Role)> = Set(),  // Any larger cast that works has one of these.
 }
 
-fn Attempt.is_cut_short(self) -> Bool { @legs_tried == @max_legs }
+fn Casting.is_cut_short(self) -> Bool { @legs_tried == @max_legs }
 
-fn Attempt.run(edit self, job: Job, edit memory: Memory, edit budget: Budget) -> List<Leg>? {
+fn Casting.run(edit self, job: Job, edit memory: Memory, edit budget: Budget) -> List<Leg>? {
   first = Stage.first(job)
   if @cast[job.errand.group] != :leaves
       and memory.outlook.block(job, job.last_move(), @at_best(job, first), edit budget)
@@ -80,21 +86,21 @@ fn Attempt.run(edit self, job: Job, edit memory: Memory, edit budget: Budget) ->
 }
 
 // The groups in this role that haven't yet had their legs.
-fn Attempt.waiting(self, stage: Stage, role: Role) -> List<Size> {
+fn Casting.waiting(self, stage: Stage, role: Role) -> List<Size> {
   List
     .filled_by(@cast.size, group => Size(group))
     .filter(group => @cast[group] == role and stage.spots[group] == :unmoved)
 }
 
 // The most that the legs which are still to come could do. Every other group counts as unmoved.
-fn Attempt.at_best(self, job: Job, stage: Stage) -> List<Spot> {
+fn Casting.at_best(self, job: Job, stage: Stage) -> List<Spot> {
   var spots = List.filled(@cast.size, Spot.unmoved)
   for group in @waiting(stage, :stays) { spots[group] = :put_in(job.seen_in[group]) }
   for group in @waiting(stage, :leaves) { spots[group] = :gone }
   spots
 }
 
-fn Attempt.finish(
+fn Casting.finish(
   edit self,
   job: Job,
   stage: Stage,
@@ -155,7 +161,7 @@ fn gist_of(job: Job, stage: Stage) -> Stage {
 
 // A group that stays is shut in first, unless a leg that's still to come might let it out again.
 // The other moves are in the order of their paddocks.
-fn Attempt.next_moves(self, job: Job, stage: Stage, edit budget: Budget) -> List<Move> {
+fn Casting.next_moves(self, job: Job, stage: Stage, edit budget: Budget) -> List<Move> {
   leaving = @waiting(stage, :leaves)
   var first = List<Move>(), last = List<Move>()
   for group in @waiting(stage, :stays) {
@@ -187,7 +193,7 @@ fn rivals_of(job: Job, group: Size) -> List<Bool> {
 // ## Seeing a dead end early
 // With a hundred paddocks for each group, trying them all is no way to find one.
 
-fn Attempt.might_finish(
+fn Casting.might_finish(
   self,
   job: Job,
   stage: Stage,
@@ -244,7 +250,7 @@ fn can_all_get_out(
 
 // Whether the move could be made and leave the herd's way clear, if the cast's other legs all did
 // their best.
-fn Attempt.might_help(
+fn Casting.might_help(
   self,
   job: Job,
   move: Move,

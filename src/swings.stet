@@ -50,19 +50,20 @@ fn leak(opening: Opening, start: Trial, end: Trial, is_walled: [Bool]) -> Size? 
   }
 }
 
-data Attempt {
+// Some swings in order, and the trial that they lead to.
+data Sequence {
   trial: Trial,
   swings: List<Step>,
   left_to_do: Int,  // how many gates aren't yet where the search hopes to leave them
   moves_tried: Size = 0,
 }
 
-fn is_more_promising(a: Attempt, b: Attempt) -> Bool {
+fn is_more_promising(a: Sequence, b: Sequence) -> Bool {
   (a.left_to_do, a.swings.size) < (b.left_to_do, b.swings.size)
 }
 
-// This is high because an attempt is kept in memory.
-const attempt_work = 25
+// This is high because a sequence is kept in memory.
+const sequence_work = 25
 
 // Tries the gates that aren't walled in every order, and may move one more than once. The result's
 // trial has the group driven through the way.
@@ -72,7 +73,7 @@ fn search(
   way: [Opening],
   is_walled: [Bool],
   edit budget: Budget,
-) -> Attempt? {
+) -> Sequence? {
   needed = way.filter_map(opening => swing_to_open(opening.barrier))
   others = ground.errand.farm.openings
     .filter_map(opening => swing_to_open(opening.barrier))
@@ -89,33 +90,33 @@ fn search(
   aims = ending + needed
   moves = aims + others.filter(move => not ending.has(move))
 
-  var queue = Heap<Attempt>(), seen = Set<Trial>()
-  queue.push(attempt_of(start, [], aims), is_more_promising)
+  var queue = Heap<Sequence>(), seen = Set<Trial>()
+  queue.push(sequence_of(start, [], aims), is_more_promising)
   while queue.pop(is_more_promising) is some(popped) {
-    var attempt = popped
-    if attempt.moves_tried == 0 and undone_count(attempt.trial, needed) == 0 {
-      if driven(ground, attempt.trial, is_walled, way) is some(trial) {
-        return Attempt { ..attempt, trial }
+    var sequence = popped
+    if sequence.moves_tried == 0 and undone_count(sequence.trial, needed) == 0 {
+      if driven(ground, sequence.trial, is_walled, way) is some(trial) {
+        return Sequence { ..sequence, trial }
       }
     }
 
-    // An attempt tries one move and goes back in the queue, so that a long lane of swing gates that
-    // gives no trouble takes just one attempt for each.
-    move = moves.get(attempt.moves_tried) else continue
-    attempt.moves_tried += 1
-    if attempt.trial.positions[move.gate] != move.position {
+    // A sequence tries one move and goes back in the queue, so that a long lane of swing gates that
+    // gives no trouble takes just one sequence for each.
+    move = moves.get(sequence.moves_tried) else continue
+    sequence.moves_tried += 1
+    if sequence.trial.positions[move.gate] != move.position {
       budget.spend(1)
-      var next = copy attempt.trial
+      var next = copy sequence.trial
       if next.take_step(ground, is_walled, move)
           and not seen.has(next)
           and driven(ground, next, most_walls, way) is not none {
-        budget.spend(attempt_work)
+        budget.spend(sequence_work)
         seen.add(next)
-        queue.push(attempt_of(next, attempt.swings + [move], aims), is_more_promising)
+        queue.push(sequence_of(next, sequence.swings + [move], aims), is_more_promising)
       }
     }
 
-    queue.push(attempt, is_more_promising)
+    queue.push(sequence, is_more_promising)
   }
 
   none
@@ -152,9 +153,9 @@ fn safe_ending(
   none
 }
 
-fn attempt_of(take trial: Trial, take swings: List<Step>, aims: [Step]) -> Attempt {
+fn sequence_of(take trial: Trial, take swings: List<Step>, aims: [Step]) -> Sequence {
   left_to_do = undone_count(trial, aims)
-  Attempt { trial, swings, left_to_do }
+  Sequence { trial, swings, left_to_do }
 }
 
 fn undone_count(trial: Trial, steps: [Step]) -> Int {

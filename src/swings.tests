@@ -48,12 +48,12 @@ test "a search that runs out of work says so" {
   expect swings("AS/AC:right_open", "A", [0], work: 3) fails TooTangled {}
 }
 
-test "a lane of swing gates that gives no trouble takes one attempt for each" {
+test "a lane of swing gates that gives no trouble takes one sequence for each" {
   ways = "AB/AI:right_open BC/BJ:right_open CD/CK:right_open DE/DL:right_open EF/EM:right_open FS/FN:right_open"
-  expect swings(ways, "A", [0, 2, 4, 6, 8, 10], work: 7 * attempt_work)?.size == 6
+  expect swings(ways, "A", [0, 2, 4, 6, 8, 10], work: 7 * sequence_work)?.size == 6
 }
 
 test "a gate that spoils the way in both positions is found without trying every order" {
   ways = "AB/AI:right_open BC/BJ:right_open CD/CK:right_open DS/DL:right_open BR/SR:left_open"
-  expect swings(ways, "A", [0, 2, 4, 6], work: 6 * attempt_work) is none
+  expect swings(ways, "A", [0, 2, 4, 6], work: 6 * sequence_work) is none
 }
