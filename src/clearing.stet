@@ -24,7 +24,7 @@ pub fn with_least_leeway(
   edit budget: Budget,
   search: fn(Job, Leeway, edit Memory, edit Budget) -> List<Leg>? fails TooTangled,
 ) -> List<Leg>? {
-  var memory = Memory {}
+  var memory = Memory(job)
   for leeway in [Leeway.no_gate, :own_gate] {
     if search(job, leeway, edit memory, edit budget) is some(legs) { return legs }
     if memory.is_all_explained or not job.errand.farm.has_swing_gates() { return none }

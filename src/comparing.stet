@@ -129,17 +129,17 @@ fn MoveSet.finish(
 
   for move in left {
     (leg, next) = @make(job, stage, move, edit memory, edit budget) else continue
-
-    // allow(may-not-terminate): it goes one level down for each group, and a map has at most 64.
-    if @finish(job, next, edit memory, edit budget) is some(rest) { return [leg] + rest }
-
-    // The usual leg comes first, so a gate is turned to clear the way only if it has to be.
-    for other in memory.stages.variants(job, stage, leg, @leeway, edit budget) {
-      turned = stage.after_variant(job, other, edit budget)
-
-      // allow(may-not-terminate): as above.
-      if @finish(job, turned, edit memory, edit budget) is some(rest) { return [other] + rest }
-    }
+    legs = memory.legs_beginning_with(
+      job,
+      stage,
+      leg,
+      next,
+      @leeway,
+      edit budget,
+      // allow(may-not-terminate): it goes one level down for each group, and a map has at most 64.
+      (later, edit known, edit rest) => @finish(job, later, edit known, edit rest),
+    )
+    if legs is not none { return legs }
   }
 
   none

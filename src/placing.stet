@@ -8,6 +8,7 @@ import ./memory { Memory }
 import ./outlook { Outlook }
 import ./penning { Leeway }
 import ./stages { Stage }
+import ./trial { Ground }
 
 // What a group's earlier leg does, if it has one. A cast has a role for each group.
 type Role = idle | stays | leaves
@@ -119,24 +120,25 @@ fn Casting.finish(
     return [(try memory.stages.after(job, stage, job.last_move(), edit budget)).0]
   }
 
-  if not @might_finish(job, stage, edit memory.outlook, edit budget) { return none }
+  if not @might_finish(job, stage, edit memory, edit budget) { return none }
 
-  for move in @next_moves(job, stage, edit budget) {
+  for move in @next_moves(job, memory.ground, stage, edit budget) {
     if @is_cut_short() { return none }
     if not @might_help(job, move, edit memory.outlook, edit budget) { continue }
 
     @legs_tried += 1
     (leg, next) = memory.stages.after(job, stage, move, edit budget) else continue
-
-    // allow(may-not-terminate): it goes one level down for each group, and a map has at most 64.
-    if @finish(job, next, edit memory, edit budget) is some(rest) { return [leg] + rest }
-
-    for other in memory.stages.variants(job, stage, leg, @leeway, edit budget) {
-      turned = stage.after_variant(job, other, edit budget)
-
-      // allow(may-not-terminate): as above.
-      if @finish(job, turned, edit memory, edit budget) is some(rest) { return [other] + rest }
-    }
+    legs = memory.legs_beginning_with(
+      job,
+      stage,
+      leg,
+      next,
+      @leeway,
+      edit budget,
+      // allow(may-not-terminate): it goes one level down for each group, and a map has at most 64.
+      (later, edit known, edit rest) => @finish(job, later, edit known, edit rest),
+    )
+    if legs is not none { return legs }
   }
 
   none
@@ -161,33 +163,27 @@ fn gist_of(job: Job, stage: Stage) -> Stage {
 
 // A group that stays is shut in first, unless a leg that's still to come might let it out again.
 // The other moves are in the order of their paddocks.
-fn Casting.next_moves(self, job: Job, stage: Stage, edit budget: Budget) -> List<Move> {
+fn Casting.next_moves(
+  self,
+  job: Job,
+  ground: Ground,
+  stage: Stage,
+  edit budget: Budget,
+) -> List<Move> {
   leaving = @waiting(stage, :leaves)
   var first = List<Move>(), last = List<Move>()
   for group in @waiting(stage, :stays) {
     move = Move { group, to: job.seen_in[group] }
-    if is_apart_from_all(job, group, leaving) { first.push(move) } else { last.push(move) }
+    if is_apart_from_all(ground, group, leaving) { first.push(move) } else { last.push(move) }
   }
 
   as_now = List.filled(@cast.size, Spot.unmoved)
-  moves = leaving.flat_map(group => moves_for(job, stage, as_now, group, edit budget))
+  moves = leaving.flat_map(group => moves_for(job, ground, stage, as_now, group, edit budget))
   first + moves.sorted_by(move => job.rank(move)) + last
 }
 
-fn is_apart_from_all(job: Job, group: Size, others: [Size]) -> Bool {
-  is_rival = rivals_of(job, group)
-  others.all(other => is_rival[other])
-}
-
-// A flag for each group that this one is kept from.
-fn rivals_of(job: Job, group: Size) -> List<Bool> {
-  var is_rival = List.filled_by(job.seen_in.size, other => other != group)
-  for (a, b) in job.errand.farm.may_mix {
-    if a == group { is_rival[b] = false }
-    if b == group { is_rival[a] = false }
-  }
-
-  is_rival
+fn is_apart_from_all(ground: Ground, group: Size, others: [Size]) -> Bool {
+  others.all(other => ground.keeps_apart(group, other))
 }
 
 // ## Seeing a dead end early
@@ -197,11 +193,13 @@ fn Casting.might_finish(
   self,
   job: Job,
   stage: Stage,
-  edit outlook: Outlook,
+  edit memory: Memory,
   edit budget: Budget,
 ) -> Bool {
   (leaving, at_best) = (@waiting(stage, :leaves), @at_best(job, stage))
-  if not can_all_get_out(job, stage, copy at_best, copy leaving, edit budget) { return false }
+  if not can_all_get_out(job, memory.ground, stage, copy at_best, copy leaving, edit budget) {
+    return false
+  }
 
   if not leaving.has(job.errand.group) {
     var fresh = Outlook {}
@@ -215,13 +213,13 @@ fn Casting.might_finish(
   var rival_count = 0, choices = List<(Int, Int)>()
   for at, group in leaving {
     var paddocks = List<Size>()
-    for move in moves_for(job, stage, at_best, group, edit budget) {
+    for move in moves_for(job, memory.ground, stage, at_best, group, edit budget) {
       if paddocks.size == leaving.size { break }
-      if @might_help(job, move, edit outlook, edit budget) { paddocks.push(move.to) }
+      if @might_help(job, move, edit memory.outlook, edit budget) { paddocks.push(move.to) }
     }
 
     if paddocks.is_empty() { return false }
-    if not is_apart_from_all(job, group, leaving[at + 1..]) { continue }
+    if not is_apart_from_all(memory.ground, group, leaving[at + 1..]) { continue }
     rival_count += 1
     choices.append(paddocks.map(paddock => (Int(at), leaving.size + paddock)))
   }
@@ -234,18 +232,21 @@ fn Casting.might_finish(
 // Whether there's an order in which each group can get to a paddock, if those before it vanish.
 fn can_all_get_out(
   job: Job,
+  ground: Ground,
   stage: Stage,
   take spots: List<Spot>,
   take waiting: List<Size>,
   edit budget: Budget,
 ) -> Bool {
   for group in waiting { spots[group] = :unmoved }
-  while waiting.find_where(group => not moves_for(job, stage, spots, group, edit budget).is_empty())
-      is some(at) {
+  while not waiting.is_empty() {
+    at = waiting.find_where(
+      group => not moves_for(job, ground, stage, spots, group, edit budget).is_empty()
+    ) else return false
     spots[waiting.remove(at)] = :gone
   }
 
-  waiting.is_empty()
+  true
 }
 
 // Whether the move could be made and leave the herd's way clear, if the cast's other legs all did
@@ -274,13 +275,14 @@ fn Casting.might_help(
 // A move to each holding paddock that the group might get to, best first.
 fn moves_for(
   job: Job,
+  ground: Ground,
   stage: Stage,
   spots: [Spot],
   group: Size,
   edit budget: Budget,
 ) -> List<Move> {
   budget.exert(4)
-  (farm, is_rival) = (job.errand.farm, rivals_of(job, group))
+  farm = job.errand.farm
 
   // Places that only gaps divide are barred together.
   var joined = graph.UnionFind.new()
@@ -294,7 +296,7 @@ fn moves_for(
   }
 
   for other, spot in spots {
-    if not is_rival[other] { continue }
+    if not ground.keeps_apart(group, other) { continue }
     match spot {
       :unmoved => for place, is_here in stage.ranges[other] { is_barred[place] |= is_here }
       :put_in(place) => is_barred[joined.find(place)] = true

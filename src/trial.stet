@@ -42,6 +42,10 @@ pub fn Ground.new(take errand: Errand, take latecomers: List<Latecomer> = []) ->
   Ground { errand, exits, gate_openings, kept_from, latecomers }
 }
 
+pub fn Ground.keeps_apart(self, group: Size, other: Size) -> Bool {
+  (@kept_from[group] & bit(other)) != 0
+}
+
 // How things stand before the first step, or none if that isn't safe.
 pub fn Ground.start(self) -> Trial? {
   var groups_at = List.filled(@exits.size, u64(0))
