@@ -67,7 +67,7 @@ pub spec fn would_leave_a_plan(errand: Errand, obstacles: Obstacles) -> Bool {
     }
 }
 
-pub fn advise(errand: Errand, allowed: Budget = Budget {}) -> Advice {
+pub fn advise(errand: Errand, allowed: Budget = Budget.for_plan()) -> Advice {
   claim if result is :go(plan) { keeps_promises(errand, plan) }
   claim if result is :move_first(obstacles) { would_leave_a_plan(errand, obstacles) }
   claim if result is :shut_first(shut_off) { can_be_done_safely(errand, shut_off.steps) }
@@ -144,7 +144,7 @@ fn propose(errand: Errand, edit budget: Budget) -> Advice {
 
   sparing = with_nobody_moved(errand, edit budget) catch TooTangled(_) {
     // Walking the whole way takes next to no search.
-    var afresh = Budget {}
+    var afresh = Budget.for_plan()
     first_walk(errand, [errand.to], edit afresh).map(found => Advice.move_first(found))
   }
 

@@ -19,7 +19,7 @@ expect advise(sketch("AL:closed LS LR:unknown", "A"))
   == :go(Plan { steps: steps("1:closed 0:open"), route: places("ALS") })
 
 expect advise(sketch("AL:closed", "A")) == :no_way
-expect advise(sketch("AS:closed", "A"), Budget { left: 1 }) == :too_tangled
+expect advise(sketch("AS:closed", "A"), Budget.for_plan(work: 1)) == :too_tangled
 
 test "there's no plan while any group is in danger" {
   expect advise(sketch("AS:closed BR:unknown", "AB")) == :in_danger([1])
@@ -97,7 +97,9 @@ test "the cows are walked to a place beside the way, if all those on it are open
 
 test "however early the search gives up, it names nobody if the herd can be walked all the way" {
   errand = sketch("AR:closed RB:closed BS:closed RL:closed LM:closed MS:closed", "AB")
-  for left in 0..1_000 { expect not advise(errand, Budget { left }).names_a_group() }
+  for work in 0..1_000 {
+    expect not advise(errand, Budget.for_plan(work)).names_a_group()
+  }
 }
 
 test "a block of paddocks doesn't hide that the calves can't be brought to the heifers" {

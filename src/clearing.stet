@@ -11,9 +11,8 @@ import ./placing
 
 // Returns none only if no legs will do. The last one is the errand's.
 pub fn find_legs(job: Job, edit budget: Budget) -> List<Leg>? {
-  spare_effort = budget.effort_left / 3
   with_least_leeway(job, edit budget, comparing.best_legs) catch TooTangled(_) {
-    budget = Budget { effort_left: budget.effort_left + spare_effort }
+    budget.begin_placing()
     with_least_leeway(job, edit budget, placing.leg_by_leg)
   }
 }
@@ -32,6 +31,6 @@ pub fn with_least_leeway(
 
   // There are no legs by the groups' own gates. Now and then it helps for one group's leg to turn a
   // gate for another, but on a large farm there are far too many ways to do that to try them all.
-  budget.effort_left /= 4
+  budget.begin_last_look()
   search(job, :any_gate, edit memory, edit budget) catch TooTangled(_) { none }
 }

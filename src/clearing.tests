@@ -68,10 +68,10 @@ test "a leg turns one gate to clear the way and no more, but another leg may tur
 test "however early the search gives up, it never says that there are no legs" {
   errand = sketch("{lane} HM:closed HI:closed", "AMH")
   job = Job { errand, seen_in: places("AMH"), holding: places("HI") }
-  for effort_left in 0..3_000 by 7 {
-    var budget = Budget { effort_left }
+  for effort in 0..3_000 by 7 {
+    var budget = Budget.with_effort(effort)
     found = find_legs(job, edit budget) catch TooTangled(_) { continue }
-    expect effort_left > 0 and found == legs_for(job)
+    expect effort > 0 and found == legs_for(job)
   }
 }
 
@@ -84,7 +84,7 @@ fn Job.errand_of(self, move: Move) -> Errand {
 
 fn Job.usual_leg(self, move: Move) -> Leg? {
   :go(plan) = advise(@errand_of(move)) else return none
-  var budget = Budget {}
+  var budget = Budget.for_plan()
   Leg.along(@errand_of(move), plan, edit budget)
 }
 

@@ -97,9 +97,6 @@ fn Outlook.narrowed(
   Block { culprits }
 }
 
-// A missed block only costs time, so it's not worth a long search.
-const glance_work = 10_000
-
 const plans_kept = 8
 
 pub fn Outlook.might_work(
@@ -129,7 +126,7 @@ pub fn Outlook.might_work(
     if still_works(ground, plan) { return true }
   }
 
-  budget.left = glance_work
+  budget.begin_glance()
   found = search.find_plan(errand, edit budget, latecomers) catch TooTangled(_) { return true }
   plans.push(found else return false)
   if plans.size > plans_kept { _ = plans.remove(0) }

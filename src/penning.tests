@@ -6,7 +6,7 @@ import ./tidy
 
 // The steps that open the way to S, and those that then shut the group in.
 fn leg_for(errand: Errand) -> (List<Step>, List<Step>)? {
-  var budget = Budget {}
+  var budget = Budget.for_plan()
   plan = tidy.without_needless_steps(errand, try search.find_plan(errand, edit budget))
   ground = Ground(errand)
   arrived = try (try ground.start()).after(ground, plan.steps)

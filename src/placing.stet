@@ -2,7 +2,7 @@
 // way of sharing them out. It first chooses who has a leg, and then each leg in turn takes the
 // first paddock that leaves a way to finish.
 import graph
-import ./budget { Budget }
+import ./budget { Budget, first_try_legs, retry_growth }
 import ./legs { Job, Leg, Move, Spot }
 import ./memory { Memory }
 import ./outlook { Outlook }
@@ -28,7 +28,8 @@ pub fn leg_by_leg(
 
     // A larger cast may well be easier, so one that's slow to rule out waits for those.
     if casting.is_cut_short() {
-      queue.push(Casting { cast: casting.cast, leeway, max_legs: 8 * casting.max_legs }, is_sooner)
+      max_legs = retry_growth * casting.max_legs
+      queue.push(Casting { cast: casting.cast, leeway, max_legs }, is_sooner)
     }
 
     for (group, role) in casting.remedies {
@@ -37,7 +38,7 @@ pub fn leg_by_leg(
       cast[group] = role
       if casting.cast[group] != :idle or queued.has(cast) { continue }
 
-      budget.keep(400 + 2 * cast.size)
+      budget.keep(casting_bytes + 2 * cast.size)
       queued.add(cast)
       queue.push(Casting { cast, leeway }, is_sooner)
     }
@@ -60,11 +61,14 @@ fn Casting.cost(self) -> (Int, Int, Int) {
 data Casting {
   cast: List<Role>,
   leeway: Leeway,
-  max_legs: Int = 400,  // how many it may try
+  max_legs: Int = first_try_legs,  // how many it may try
   legs_tried: Int = 0,
   reached: Set<Stage> = Set(),
   remedies: Set<(Size, Role)> = Set(),  // Any larger cast that works has one of these.
 }
+
+// A generous estimate of what one takes up in the queue, apart from its two copies of the cast.
+const casting_bytes = 400
 
 fn Casting.is_cut_short(self) -> Bool { @legs_tried == @max_legs }
 

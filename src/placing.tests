@@ -58,7 +58,7 @@ test "on small farms, as few groups move as when every choice of paddocks is com
 }
 
 fn can_be_made(job: Job, moves: [Move]) -> Bool {
-  var stages = Stages {}, stage = Stage.first(job), budget = Budget {}
+  var stages = Stages {}, stage = Stage.first(job), budget = Budget.for_plan()
   for move in moves {
     stage = (stages.after(job, stage, move, edit budget) else return false).1
   }

@@ -3,7 +3,7 @@ import ./farm { Position }
 import ./sketch { place, places, random_sketch, sketch }
 
 fn plan_for(errand: Errand) -> Plan? {
-  var budget = Budget {}
+  var budget = Budget.for_plan()
   find_plan(errand, edit budget)
 }
 
@@ -156,7 +156,7 @@ test "with latecomers too, a plan is found exactly when the slow model has one" 
       latecomers.push(late)
     }
 
-    var budget = Budget {}
+    var budget = Budget.for_plan()
     is_found = find_plan(errand, edit budget, latecomers) is not none
     expect (seed, is_found) == (seed, has_plan(errand, latecomers))
     if is_found { plan_count += 1 }

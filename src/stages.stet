@@ -1,5 +1,5 @@
 // Works out the leg that `GET /plan` would lead to for a move, and how it leaves the farm.
-import ./budget { Budget, plan_work }
+import ./budget { Budget }
 import ./farm { Position }
 import ./legs { Job, Leg, Move, Spot }
 import ./penning { Leeway }
@@ -119,7 +119,7 @@ fn Stage.is_as_tight_as(self, other: Stage) -> Bool {
 
 fn make(job: Job, stage: Stage, move: Move, edit budget: Budget) -> (Leg, Stage)? {
   errand = stage.errand_for(job, move)
-  budget.left = plan_work
+  budget.begin_plan()
   plan = try search.find_plan(errand, edit budget)
 
   // Tidying tries the steps without each one, and the final check takes each group through them.

@@ -11,7 +11,7 @@ fn swings(
 ) -> List<Step>? {
   ground = Ground(sketch(ways, groups, may_mix))
   start = ground.start() else panic("it starts safe")
-  var budget = Budget { left: work }
+  var budget = Budget.for_plan(work)
   find(ground, start, way.map(at => ground.errand.farm.openings[at]), edit budget)
 }
 

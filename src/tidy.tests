@@ -3,7 +3,7 @@ import ./search
 import ./sketch { random_sketch, sketch, steps }
 
 fn tidy_plan(errand: Errand) -> Plan? {
-  var budget = Budget {}
+  var budget = Budget.for_plan()
   without_needless_steps(errand, try search.find_plan(errand, edit budget))
 }
 
