@@ -69,6 +69,10 @@ pub fn Farm.has_swing_gates(self) -> Bool { @openings.any(opening => opening.bar
 
 pub fn Opening.joins(self, a: Size, b: Size) -> Bool { (@a, @b) == (a, b) or (@a, @b) == (b, a) }
 
+pub fn Opening.other_end(self, place: Size) -> Size {
+  if @a == place { @b } else { @a }
+}
+
 pub proof fn an_unknown_gate_lets_animals_through(positions: [Position], gate: Size) {
   require gate < positions.size, positions[gate] == :unknown
 

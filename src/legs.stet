@@ -3,7 +3,7 @@ import ./budget { Budget }
 import ./farm { Step }
 import ./penning
 import ./plan { Errand, Plan, are_sound, can_be_done_safely, opens_the_way }
-import ./trial { Ground }
+import ./trial
 
 // An errand for which other groups may be shut in first. `seen_in` has a place for each group.
 pub data Job { errand: Errand, seen_in: List<Size>, holding: List<Size> }
@@ -36,9 +36,7 @@ pub fn Job.place_of(self, group: Size, spots: [Spot]) -> Size {
 pub data Leg { group: Size, to: Size, plan: Plan, shut_behind: List<Step> }
 
 pub fn Leg.along(errand: Errand, take plan: Plan, edit budget: Budget) -> Leg {
-  ground = Ground(errand)
-  start = ground.start() else panic("a plan can't begin in danger")
-  arrived = start.after(ground, plan.steps) else panic("a plan has to be safe")
+  (ground, arrived) = trial.replay(errand, plan.steps)
   shut_behind = penning.shut_behind(ground, arrived, edit budget)
   Leg { group: errand.group, to: errand.to, plan, shut_behind }
 }

@@ -123,7 +123,7 @@ pub fn Outlook.might_work(
   budget.exert(4)
   for plan in reverse plans {
     budget.exert_lightly(plan.steps.size)
-    if still_works(ground, plan) { return true }
+    if can_be_reused(ground, plan) { return true }
   }
 
   budget.begin_glance()
@@ -133,7 +133,7 @@ pub fn Outlook.might_work(
   true
 }
 
-fn still_works(ground: Ground, plan: Plan) -> Bool {
+fn can_be_reused(ground: Ground, plan: Plan) -> Bool {
   var trial = ground.start()?.after(ground, plan.steps) else return false
   no_walls = List.filled(trial.positions.size, false)
   plan.route.first() == some(ground.errand.from) and trial.drive_through(ground, no_walls, [])

@@ -2,6 +2,7 @@
 // get to from its destination.
 import ./budget { Budget }
 import ./farm { Position, Step }
+import ./tidy
 import ./trial { Ground, Trial }
 
 // Shuts every plain gate that leads out of the pen, and turns each swing gate that can safely make
@@ -40,7 +41,7 @@ fn pen_of(ground: Ground, positions: [Position], edit budget: Budget) -> Pen {
         :gap => {}
       }
 
-      pending.push(if exit.a == place { exit.b } else { exit.a })
+      pending.push(exit.other_end(place))
     }
   }
 
@@ -93,26 +94,12 @@ fn without_needless(
   edit budget: Budget,
 ) -> List<Step> {
   var size = (shut_in(ground, arrived, steps, edit budget) else panic("they leave a way out")).size
-  fewest(steps, shorter => {
+  tidy.fewest(steps, shorter => {
     pen = shut_in(ground, arrived, shorter, edit budget) else return false
     if pen.size > size { return false }
     size = pen.size
     true
   })
-}
-
-// Drops steps one at a time, for as long as the rest will do.
-fn fewest<E>(take steps: List<Step>, will_do: fn([Step]) -> Bool fails E) -> List<Step> {
-  loop {
-    count_before = steps.size
-    var at = 0
-    while at < steps.size {
-      shorter = steps[..at] + steps[at + 1..]
-      if will_do(shorter) { steps = shorter } else { at += 1 }
-    }
-
-    if steps.size == count_before { return steps }
-  }
 }
 
 // The pen, if the steps are safe and no plain gate then leads out of it.
@@ -188,7 +175,7 @@ fn every_turn(ground: Ground, now: Trial) -> List<Step> {
 // and not just how many. Returns none if the steps aren't safe.
 fn Shutting.trimmed(self, ground: Ground, arrived: Trial, edit budget: Budget) -> Shutting? {
   pen = try shut_in(ground, arrived, @steps, edit budget)
-  steps = fewest(copy @steps, shorter => {
+  steps = tidy.fewest(copy @steps, shorter => {
     if @free_turn is some(turn) and position_after(arrived, shorter, turn.gate) != turn.position {
       return false
     }

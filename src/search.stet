@@ -85,7 +85,7 @@ fn might_get_through(errand: Errand, avoided: Set<Size>) -> Bool {
       if way_in is some(last) and doubles_back(last, exit) {
         untried[place].push(exit)
       } else {
-        pending.push((if exit.a == place { exit.b } else { exit.a }, exit))
+        pending.push((exit.other_end(place), exit))
       }
     }
   }

@@ -7,7 +7,7 @@ import ./plan { Errand }
 import ./roaming
 import ./search
 import ./tidy
-import ./trial { Ground }
+import ./trial
 
 // The farm between two legs.
 pub data Stage { positions: List<Position>, ranges: List<List<Bool>>, spots: List<Spot> }
@@ -88,8 +88,7 @@ fn make_variants(
   leeway: Leeway,
   edit budget: Budget,
 ) -> List<Leg> {
-  ground = Ground(stage.errand_for(job, leg.move()))
-  arrived = ground.start()?.after(ground, leg.plan.steps) else panic("a plan has to be safe")
+  (ground, arrived) = trial.replay(stage.errand_for(job, leg.move()), leg.plan.steps)
   all = Set.of(penning.every_shutting(ground, arrived, leeway, edit budget))
     .keys()
     .filter(steps => steps != leg.shut_behind)
@@ -137,14 +136,11 @@ pub fn Stage.after_variant(self, job: Job, leg: Leg, edit budget: Budget) -> Sta
 }
 
 fn Stage.after(self, job: Job, leg: Leg) -> Stage {
-  errand = @errand_for(job, leg.move())
-  ground = Ground(errand)
-  start = ground.start() else panic("a leg can't begin in danger")
-  end = start.after(ground, leg.all_steps()) else panic("a leg has to be safe")
+  (ground, end) = trial.replay(@errand_for(job, leg.move()), leg.all_steps())
 
   var ranges = List.filled_by(@ranges.size, group => end.range_of(group))
   ranges[leg.group] = List.filled_by(end.groups_at.size, place => place == leg.to)
-  roaming.spread(errand.farm, end.positions, edit ranges[leg.group])
+  roaming.spread(ground.errand.farm, end.positions, edit ranges[leg.group])
 
   var spots = copy @spots
   spots[leg.group] = :put_in(leg.to)

@@ -11,17 +11,25 @@ pub fn without_needless_steps(errand: Errand, plan: Plan) -> Plan {
   // Steps are dropped from the front. So if there's a choice of gates to shut, those beside the
   // route are kept, and the group has the least room to wander. The order of shutting doesn't
   // matter.
-  var steps =
+  steps =
     plan.steps.sorted_by(step => step.position != :closed or is_beside(ground, plan.route, step))
+  Plan {
+    steps: fewest(steps, shorter => opens_route_safely(ground, start, shorter, plan.route)),
+    route: plan.route,
+  }
+}
+
+// Drops steps one at a time, from the front, for as long as the rest will do.
+pub fn fewest<E>(take steps: List<Step>, will_do: fn([Step]) -> Bool fails E) -> List<Step> {
   loop {
-    size_before = steps.size
+    count_before = steps.size
     var at = 0
     while at < steps.size {
       shorter = steps[..at] + steps[at + 1..]
-      if still_works(ground, start, shorter, plan.route) { steps = shorter } else { at += 1 }
+      if will_do(shorter) { steps = shorter } else { at += 1 }
     }
 
-    if steps.size == size_before { return Plan { steps, route: plan.route } }
+    if steps.size == count_before { return steps }
   }
 }
 
@@ -29,7 +37,7 @@ fn is_beside(ground: Ground, route: [Size], step: Step) -> Bool {
   ground.gate_openings[step.gate].any(opening => route.has(opening.a) or route.has(opening.b))
 }
 
-fn still_works(ground: Ground, start: Trial, steps: [Step], route: [Size]) -> Bool {
+fn opens_route_safely(ground: Ground, start: Trial, steps: [Step], route: [Size]) -> Bool {
   end = start.after(ground, steps) else return false
   for i in 1..route.size {
     is_open = ground.exits[route[i]].any(

@@ -136,7 +136,7 @@ fn Trial.flood(edit self, ground: Ground, is_walled: [Bool], take pending: List<
     if not ground.can_hold(place, groups) { return false }
 
     for exit in ground.exits[place] {
-      next = if exit.a == place { exit.b } else { exit.a }
+      next = exit.other_end(place)
       if (groups & ~@groups_at[next]) == 0 or not exit.barrier.lets_through(@positions) { continue }
       if exit.barrier.gate() is some(gate) and is_walled[gate] { continue }
 
@@ -157,4 +157,12 @@ pub fn Trial.after(self, ground: Ground, steps: [Step]) -> Trial? {
   }
 
   trial
+}
+
+// The errand's ground, and how things stand after steps that are already known to be safe.
+pub fn replay(take errand: Errand, steps: [Step]) -> (Ground, Trial) {
+  ground = Ground(errand)
+  start = ground.start() else panic("safe steps can't begin in danger")
+  end = start.after(ground, steps) else panic("the steps have to be safe")
+  (ground, end)
 }
