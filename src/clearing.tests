@@ -1,4 +1,4 @@
-import ./advice { advise }
+import ./advising { advise }
 import ./budget { TooTangled }
 import ./dairy { crowded_morning, random_morning, random_race }
 import ./farm { Farm, Step }

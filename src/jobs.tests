@@ -1,6 +1,6 @@
 // What the tests of the searches for legs share.
 import random
-import ./advice { advise }
+import ./advising { advise }
 import ./budget { Budget }
 import ./clearing
 import ./legs { Job, Leg }

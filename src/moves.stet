@@ -5,6 +5,7 @@ import server/http
 import server/verbs { Verbs }
 import ./access { Hand }
 import ./advice { Advice }
+import ./advising
 import ./budget { Budget, TooTangled }
 import ./chores { GateReport, GroupReport, Report, are_steps_of, has_moves, has_sightings }
 import ./clearing
@@ -153,7 +154,7 @@ fn answer(state: State, group: Size, to: Size) -> Answer {
   }
 
   errand = errand_for(state, group, to)
-  advised = advice.advise(errand)
+  advised = advising.advise(errand)
   morning = morning_for(state, errand, advised) catch TooTangled(_) {
     return :as_plan(planning.explained(state, errand, :too_tangled))
   }

@@ -14,6 +14,10 @@ pub data Errand {
   to: Size,
 }
 
+pub fn Errand.all_groups(self) -> List<Size> { List.filled_by(@ranges.size, group => Size(group)) }
+
+pub fn Errand.other_groups(self) -> List<Size> { @all_groups().filter(group => group != @group) }
+
 // `route` lists the places that the group walks through, once the steps are done.
 pub data Plan { steps: List<Step>, route: List<Size> }
 

@@ -6,6 +6,7 @@ import server/http
 import server/verbs { Verbs }
 import ./access { Hand }
 import ./advice { Advice, Obstacles, ShutOff, would_leave_a_plan }
+import ./advising
 import ./farm { Position, Step }
 import ./farm_map { Chart, Pair, invalid }
 import ./names { Name }
@@ -233,7 +234,7 @@ pub fn answer(state: State, group: Size, to: Size) -> Answer {
   }
 
   errand = errand_for(state, group, to)
-  explained(state, errand, advice.advise(errand))
+  explained(state, errand, advising.advise(errand))
 }
 
 pub fn errand_for(state: State, group: Size, to: Size) -> Errand {
