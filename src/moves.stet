@@ -13,12 +13,13 @@ import ./farm_map { Chart }
 import ./legs { Job, Leg, are_allowed, is_safe_leg }
 import ./plan { Errand, could_be }
 import ./planning {
-  StepView, Trouble, Wanted, are_names_of, errand_for, is_errand_of, is_wanted, listed, names_of,
-  shows_steps, step_view, trip, views_of,
+  StepView, Trouble, Wanted, are_names_of, errand_for, is_errand_of, is_wanted, shows_steps,
+  step_view, views_of,
 }
 import ./records
 import ./roaming { covers, is_in }
 import ./state { Stamp, State }
+import ./wording
 
 pub fn add_routes(edit router: http.Router<Text>) { router.read("GET /moves", show_moves) }
 
@@ -188,10 +189,7 @@ fn morning_for(state: State, errand: Errand, advised: Advice) -> Morning? {
 }
 
 fn no_room(state: State, errand: Errand, groups: [Size]) -> Trouble {
-  Trouble {
-    say: "There's nowhere to shut {names_of(state, groups)} in that clears the way for {trip(state.chart, errand)}. List another holding paddock on the map, or move them by hand and report where they are. Then ask again.",
-    groups: views_of(state, groups),
-  }
+  Trouble { say: wording.no_room(state.chart, errand, groups), groups: views_of(state, groups) }
 }
 
 fn go(state: State, errand: Errand, legs: [Leg]) -> Go {
@@ -204,13 +202,7 @@ fn go(state: State, errand: Errand, legs: [Leg]) -> Go {
     shown.push(rehearse(edit now, leg))
   }
 
-  doing = if legs.size == 1 {
-    "Do this leg and send its report"
-  } else {
-    "Do these {legs.size} legs in order, and send each one's report before the next"
-  }
-
-  Go { say: "{doing}. That brings {trip(state.chart, errand)}.", legs: shown }
+  Go { say: wording.morning(state.chart, errand, legs.size), legs: shown }
 }
 
 // Checks the leg, and takes its report just as `POST /reports` would. So the pen that's shown is
@@ -230,7 +222,7 @@ fn rehearse(edit state: State, leg: Leg) -> LegView {
   sweep = reach_of(chart, errand, leg).filter(name => not pen.has(name))
   LegView {
     group: chart.map.groups[leg.group],
-    say: leg_words(chart, errand, leg, pen, sweep),
+    say: wording.for_leg(chart, errand, leg, pen, sweep),
     steps: leg.plan.steps.map(step => step_view(chart, step)),
     route: leg.plan.route.map(place => chart.place_name(place)),
     shut_behind: leg.shut_behind.map(step => step_view(chart, step)),
@@ -260,26 +252,4 @@ fn report_of(chart: Chart, leg: Leg) -> Report {
       .map(step => GateReport { gate: chart.map.gates[step.gate].name(), position: step.position }),
     groups: [GroupReport { group: chart.map.groups[leg.group], place: chart.place_name(leg.to) }],
   }
-}
-
-fn leg_words(chart: Chart, errand: Errand, leg: Leg, pen: [Text], sweep: [Text]) -> Text {
-  going = if errand.from == leg.to {
-    "Leave {chart.map.groups[leg.group]} in {chart.place_name(leg.to)}."
-  } else {
-    "Take {trip(chart, errand)}."
-  }
-
-  shutting = if leg.shut_behind.is_empty() {
-    "There's no gate to shut behind them, and they have just {listed(pen)}."
-  } else {
-    "Shut them in, so that they have just {listed(pen)}."
-  }
-
-  looking = if sweep.is_empty() {
-    "There's nowhere else to look for stragglers."
-  } else {
-    "Then look for stragglers in {listed(sweep)}, and put any with the rest."
-  }
-
-  "{going} {shutting} {looking}"
 }

@@ -8,7 +8,7 @@ import ./access { Hand }
 import ./advice { Advice, Obstacles, ShutOff, would_leave_a_plan }
 import ./advising
 import ./farm { Position, Step }
-import ./farm_map { Chart, Pair, invalid }
+import ./farm_map { Chart, invalid }
 import ./names { Name }
 import ./plan { Errand, Plan, can_be_done_safely, could_be, keeps_promises }
 import ./records
@@ -16,6 +16,7 @@ import ./roaming { covers, is_in, is_spread_of, is_walk }
 import ./safety { is_clear }
 import ./state { State, positions_of }
 import ./views { GroupView }
+import ./wording
 
 pub fn add_routes(edit router: http.Router<Text>) { router.read("GET /plan", show_plan) }
 
@@ -229,7 +230,7 @@ pub fn answer(state: State, group: Size, to: Size) -> Answer {
   unseen =
     List.filled_by(state.groups.size, at => Size(at)).filter(at => state.groups[at].seen is none)
   if not unseen.is_empty() {
-    say = "Find {names_of(state, unseen)} first, and report where."
+    say = wording.find_first(state.chart, unseen)
     return :find_first(Trouble { say, groups: views_of(state, unseen) })
   }
 
@@ -257,12 +258,8 @@ pub fn explained(state: State, errand: Errand, advised: Advice) -> Answer {
     :in_danger(groups) => :in_danger(in_danger(state, groups))
     :move_first(obstacles) => :move_first(move_first(state, errand, obstacles))
     :shut_first(shut_off) => :shut_first(shut_first(state, errand, shut_off))
-    :no_way => :no_way(NoPlan {
-      say: "The map has no safe way for {trip(state.chart, errand)}, even if every other group is moved.",
-    })
-    :too_tangled => :too_tangled(NoPlan {
-      say: "There are too many routes and settings of the gates to try them all. Ask for a nearer place.",
-    })
+    :no_way => :no_way(NoPlan { say: wording.no_way(state.chart, errand) })
+    :too_tangled => :too_tangled(NoPlan { say: wording.too_tangled })
   }
 }
 
@@ -286,11 +283,7 @@ fn go(chart: Chart, errand: Errand, plan: Plan) -> Go {
 
   route = plan.route.map(place => chart.place_name(place))
   Go {
-    say: if plan.steps.is_empty() {
-      "The way is open for {trip(chart, errand)}."
-    } else {
-      "Do these in order, and the way is open for {trip(chart, errand)}."
-    },
+    say: wording.go(chart, errand, plan),
     steps: plan.steps.map(step => step_view(chart, step)),
     could_stray_to: chart.places_in(range).filter(name => not route.has(name)),
     route,
@@ -299,40 +292,15 @@ fn go(chart: Chart, errand: Errand, plan: Plan) -> Go {
 
 pub fn step_view(chart: Chart, step: Step) -> StepView {
   gate = chart.map.gates[step.gate]
-  say = match (gate, step.position) {
-    (:plain(_), :open) => "Open {gate.name()}."
-    (:plain(_), :closed) => "Shut {gate.name()}."
-    (:swing(swing), :left_open) => swing_words(swing.name, swing.left, swing.right)
-    (:swing(swing), :right_open) => swing_words(swing.name, swing.right, swing.left)
-    else => panic("a checked plan has a step that can't be done")
-  }
-
-  StepView { gate: gate.name(), position: step.position, say }
-}
-
-fn swing_words(gate: Str, opens: Pair, shuts: Pair) -> Text {
-  "Swing {gate} so that {opens.0} opens to {opens.1}, and {shuts.0} is shut off from {shuts.1}."
+  StepView { gate: gate.name(), position: step.position, say: wording.for_step(chart, step) }
 }
 
 fn in_danger(state: State, groups: [Size]) -> Trouble {
   claim are_views_of(result.groups, groups, state.chart)
 
   shown = views_of(state, groups)
-  var say = ""
-  for group in shown {
-    dangers = if group.could_reach_road {
-      ["the road"] + group.could_meet
-    } else {
-      copy group.could_meet
-    }
-
-    say.add("As things stand, {group.name} could get to {listed(dangers)}. ")
-  }
-
-  say.add(
-    "Shut {names_of(state, groups)} in first, then report the gates and where the animals are."
-  )
-  Trouble { say, groups: shown }
+  dangers = shown.map(group => wording.danger(group.name, group.could_reach_road, group.could_meet))
+  Trouble { say: wording.in_danger(state.chart, groups, dangers), groups: shown }
 }
 
 fn move_first(state: State, errand: Errand, obstacles: Obstacles) -> MoveFirst {
@@ -343,38 +311,9 @@ fn move_first(state: State, errand: Errand, obstacles: Obstacles) -> MoveFirst {
   chart = state.chart
   route = obstacles.plan.route.map(place => chart.place_name(place))
   walk_route = obstacles.walk.map(place => chart.place_name(place))
-
-  var say = ""
-  if not obstacles.groups.is_empty() {
-    whole_way = if walk_route.is_empty() { copy route } else { walk_route + route[1..] }
-    say.add(
-      "Move {names_of(state, obstacles.groups)} first. Otherwise the way through {listed(whole_way)} can't be opened without letting them reach the road or a group that they must be kept from. "
-    )
-  }
-
   exposed = open_to_road(errand, obstacles.walk).map(place => chart.place_name(place))
-  if not exposed.is_empty() {
-    them = if exposed.size == 1 { "it" } else { "them" }
-    say.add(
-      "{listed(exposed)} could be open to the road, so shut {them} off or post somebody there before you start. "
-    )
-  }
-
-  if walk_route.last() is some(place) {
-    via = if walk_route.size > 2 {
-      " through {listed(walk_route[1..walk_route.size - 1])}"
-    } else {
-      ""
-    }
-
-    say.add(
-      "Take {chart.map.groups[errand.group]} to {place} by hand{via}, since no setting of the gates is safe for the whole way. "
-    )
-  }
-
-  say.add("Then report where the animals are, and ask again.")
   MoveFirst {
-    say,
+    say: wording.move_first(chart, errand, obstacles.groups, route, walk_route, exposed),
     groups: views_of(state, obstacles.groups),
     walk_to: copy walk_route.last(),
     open_to_road: if walk_route.is_empty() { none } else { exposed },
@@ -405,22 +344,11 @@ fn shut_first(state: State, errand: Errand, shut_off: ShutOff) -> ShutFirst {
   claim shows_steps(result.steps, state.chart, shut_off.steps)
 
   chart = state.chart
-  trouble = "The gates alone can't take {trip(chart, errand)}, and animals that were walked there could get to the road."
-  remedy = if shut_off.groups.is_empty() {
-    "Do these in order, report the gates"
-  } else {
-    "Move {names_of(state, shut_off.groups)} first, so that it can be shut off. Then report where the animals are"
-  }
-
   ShutFirst {
-    say: "{trouble} {remedy}, and ask again.",
+    say: wording.shut_first(chart, errand, shut_off.groups),
     groups: views_of(state, shut_off.groups),
     steps: shut_off.steps.map(step => step_view(chart, step)),
   }
-}
-
-pub fn trip(chart: Chart, errand: Errand) -> Text {
-  "{chart.map.groups[errand.group]} from {chart.place_name(errand.from)} to {chart.place_name(errand.to)}"
 }
 
 pub fn views_of(state: State, groups: [Size]) -> List<GroupView> {
@@ -428,14 +356,3 @@ pub fn views_of(state: State, groups: [Size]) -> List<GroupView> {
 
   groups.map(group => views.group_view(state, group))
 }
-
-pub fn names_of(state: State, groups: [Size]) -> Text {
-  listed(groups.map(group => copy state.chart.map.groups[group]))
-}
-
-pub fn listed(names: [Text]) -> Text {
-  if names.size <= 1 { return names.join("") }
-  "{names[..names.size - 1].join(", ")} and {names[names.size - 1]}"
-}
-
-expect listed(["a"]) == "a" and listed(["a", "b", "c"]) == "a, b and c"
