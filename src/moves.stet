@@ -6,19 +6,19 @@ import server/verbs { Verbs }
 import ./access { Hand }
 import ./advice { Advice }
 import ./advising
+import ./answering
+import ./answers { Trouble }
+import ./asking { Wanted, destination, errand_for, is_errand_of, is_wanted }
 import ./budget { Budget, TooTangled }
 import ./chores { GateReport, GroupReport, Report, are_steps_of, has_moves, has_sightings }
 import ./clearing
 import ./farm_map { Chart }
 import ./legs { Job, Leg, are_allowed, is_safe_leg }
 import ./plan { Errand, could_be }
-import ./planning {
-  StepView, Trouble, Wanted, are_names_of, errand_for, is_errand_of, is_wanted, shows_steps,
-  step_view, views_of,
-}
 import ./records
 import ./roaming { covers, is_in }
 import ./state { Stamp, State }
+import ./views { StepView, are_names_of, shows_steps, step_view, views_of }
 import ./wording
 
 pub fn add_routes(edit router: http.Router<Text>) { router.read("GET /moves", show_moves) }
@@ -39,7 +39,7 @@ data Go { say: Text, legs: List<LegView> }
 type Morning = go(Go) | no_room(Trouble)
 Morning is Json { tag = :member("outcome") }
 
-type Answer = own(Morning) | as_plan(planning.Answer)
+type Answer = own(Morning) | as_plan(answers.Answer)
 
 // A report's stamp has no bearing on where any group could be.
 const rehearsal = Stamp { at: Moment.epoch(), by: "nobody" }
@@ -135,7 +135,7 @@ fn show_moves(hand: Hand, request: http.Request, wanted: Wanted) -> http.Respons
 
   state = db.snapshot(tx => records.load(edit tx, hand))
   group = state.chart.groups.of_field("group", wanted.group)
-  to = planning.destination(state.chart, wanted.to)
+  to = destination(state.chart, wanted.to)
   http.json(200, request.compute(() => answer(state, group, to).encoded()))
 }
 
@@ -148,19 +148,19 @@ fn Answer.encoded(self) -> Text {
 
 fn answer(state: State, group: Size, to: Size) -> Answer {
   claim if result is :own(:go(shown)) { is_right_morning(shown, state, group, to) }
-  claim if result is :as_plan(planned) { planning.is_right(planned, state, group, to) }
+  claim if result is :as_plan(planned) { answers.is_right(planned, state, group, to) }
 
   if state.groups.any(known => known.seen is none) {
-    return :as_plan(planning.answer(state, group, to))
+    return :as_plan(answering.answer(state, group, to))
   }
 
   errand = errand_for(state, group, to)
   advised = advising.advise(errand)
   morning = morning_for(state, errand, advised) catch TooTangled(_) {
-    return :as_plan(planning.explained(state, errand, :too_tangled))
+    return :as_plan(answering.explained(state, errand, :too_tangled))
   }
 
-  :own(morning else return :as_plan(planning.explained(state, errand, advised)))
+  :own(morning else return :as_plan(answering.explained(state, errand, advised)))
 }
 
 // Returns none if the advice isn't something that legs can help with.

@@ -1,7 +1,12 @@
-// How a group is shown in a reply.
+// How groups and steps are shown in a reply.
 import json { Json }
+import ./farm { Position, Step }
+import ./farm_map { Chart }
 import ./safety { are_kept_apart, overlap }
 import ./state { Stamp, State }
+import ./wording
+
+// ## Groups
 
 pub data GroupView {
   name: Text,
@@ -74,4 +79,37 @@ fn passable_gates(state: State, range: [Bool]) -> List<Text> {
   }
 
   gates.map(gate => copy state.chart.map.gates[gate].name())
+}
+
+pub spec fn are_views_of(shown: [GroupView], groups: [Size], chart: Chart) -> Bool {
+  shown.size == groups.size and every at, group in groups {
+    group < chart.groups.names.size and shown[at].name == chart.groups.names[group]
+  }
+}
+
+pub fn views_of(state: State, groups: [Size]) -> List<GroupView> {
+  claim are_views_of(result, groups, state.chart)
+
+  groups.map(group => group_view(state, group))
+}
+
+// ## Steps and names
+
+pub data StepView { gate: Text, position: Position, say: Text }
+
+pub spec fn shows_steps(shown: [StepView], chart: Chart, steps: [Step]) -> Bool {
+  shown.size == steps.size and every at, step in steps {
+    chart.gates.names.get(step.gate) == some(shown[at].gate) and shown[at].position == step.position
+  }
+}
+
+pub fn step_view(chart: Chart, step: Step) -> StepView {
+  gate = chart.map.gates[step.gate]
+  StepView { gate: gate.name(), position: step.position, say: wording.for_step(chart, step) }
+}
+
+// `shown` has the name of each of these things, in order.
+pub spec fn are_names_of(shown: [Text], numbers: [Size], names: [Text]) -> Bool {
+  shown.size == numbers.size
+    and every at, number in numbers { names.get(number) == some(shown[at]) }
 }
